@@ -1,0 +1,30 @@
+// The deck. Each card is one parcel, and the rarer kinds start out worth more.
+import json { Json }
+
+pub table Kind | one: Str | many: Str | copies: Int | first_worth: Int {
+  letter       | "letter" | "letters" | 11          | 1
+  tea          | "tea"    | "teas"    | 11          | 1
+  book         | "book"   | "books"   | 8           | 2
+  plant        | "plant"  | "plants"  | 8           | 2
+  clock        | "clock"  | "clocks"  | 6           | 3
+  gem          | "gem"    | "gems"    | 6           | 3
+}
+
+pub Kind is Json
+
+pub const deck_size = 50
+
+// A card is known by its position in the unshuffled deck.
+pub type Card = Int where 0 <= it < deck_size
+
+const deck: List<Kind> = Kind.all.flat_map(kind => List.filled(kind.copies, kind))
+
+pub fn kind_of(card: Card) -> Kind { deck[card] }
+
+pub fn count_of(kind: Kind, cards: [Card]) -> Int { cards.count(card => kind_of(card) == kind) }
+
+// Such as "1 gem" or "3 gems".
+pub fn Kind.counted(self, count: Int) -> Text { count.with_noun(@one, @many) }
+
+expect deck.size == deck_size
+expect kind_of(10) == :letter and kind_of(11) == :tea and kind_of(49) == :gem

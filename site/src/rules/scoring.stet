@@ -1,0 +1,43 @@
+// What a collection is worth.
+import ./parcels { Card, Kind, count_of }
+
+pub const sets_that_score = 3
+pub const stray_penalty = 1
+
+// The first clerk to hold this many of a kind wins its seal.
+pub const seal_size = 3
+pub const seal_points = 5
+
+// All of one kind that a clerk holds.
+pub data Pile { key kind: Kind, count: Int }
+
+pub data Score { sets: Int, seals: Int, strays: Int }
+
+pub fn Score.total(self) -> Int { @sets + @seals + @strays }
+
+// Each parcel in a set is worth one more than the parcel before it.
+pub fn Pile.points(self) -> Int { @count * @kind.first_worth + @count * (@count - 1) / 2 }
+
+// A pile that scores also escapes the penalty for strays, so both decide which piles are best.
+fn best_first(cards: [Card]) -> List<Pile> {
+  piles = Kind.all.map(kind => Pile { kind, count: count_of(kind, cards) })
+  piles.sorted_by(pile => -(pile.points() + pile.count * stray_penalty))
+}
+
+// The piles that don't score.
+pub fn strays(cards: [Card]) -> List<Pile> {
+  best_first(cards)[sets_that_score..].filter(pile => pile.count > 0)
+}
+
+pub fn score(cards: [Card], seal_count: Int) -> Score {
+  Score {
+    sets: best_first(cards)[..sets_that_score].sum(pile => pile.points()),
+    seals: seal_count * seal_points,
+    strays: -strays(cards).sum(pile => pile.count) * stray_penalty,
+  }
+}
+
+// How much keeping `card` would change the score, apart from any seal.
+pub fn gain(cards: [Card], card: Card) -> Int {
+  score(cards.list() + [card], 0).total() - score(cards, 0).total()
+}
