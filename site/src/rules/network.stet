@@ -1,0 +1,97 @@
+// The five desks and the one-way tubes between them.
+import json { Json }
+import random { Rng }
+
+// The desks stand in a ring, in this order.
+pub table Clerk | title: Str {
+  you           | "You"
+  pip           | "Pip"
+  mabel         | "Mabel"
+  otto          | "Otto"
+  wren          | "Wren"
+}
+
+// Every desk has one tube of each lane. Three lead to other clerks, and the loop comes back.
+pub table Lane | title: Str {
+  short        | "Short tube"
+  middle       | "Middle tube"
+  long         | "Long tube"
+  return_loop  | "Return loop"
+}
+
+pub Lane is Json
+
+pub type Ticks = Int where 1 <= it <= 9
+
+pub data Tube { from: Clerk, lane: Lane, to: Clerk, ticks: Ticks }
+
+type Run { to: Clerk, ticks: Ticks }
+
+// `runs` has each desk's tubes, in the order of the lanes.
+pub type Network { runs: List<List<Run>> }
+
+pub fn Network.tube(self, from: Clerk, lane: Lane) -> Tube {
+  run = @runs[Int(from)][Int(lane)]
+  Tube { from, lane, to: run.to, ticks: run.ticks }
+}
+
+pub fn Network.tubes_from(self, clerk: Clerk) -> List<Tube> {
+  Lane.all.map(lane => @tube(clerk, lane))
+}
+
+pub fn Network.tubes(self) -> List<Tube> { Clerk.all.flat_map(clerk => @tubes_from(clerk)) }
+
+// Each desk lacks a tube to one clerk, and no two desks lack the same one. So every clerk is fed by
+// three others, and no seat starts out starved.
+pub fn Network.generate(edit rng: Rng) -> Network {
+  skipped = pair_off(edit rng)
+  loop_ticks = rng.between(7, 9)
+  var runs = List<List<Run>>()
+  for from in Clerk.all {
+    var outgoing = runs_to_others(from, skipped[Int(from)], edit rng)
+    outgoing.push(Run { to: from, ticks: loop_ticks })
+    runs.push(outgoing)
+  }
+
+  Network { runs }
+}
+
+// Shuffles the clerks until none is in their own position.
+fn pair_off(edit rng: Rng) -> List<Clerk> {
+  var clerks = Clerk.all.list()
+  while Clerk.all.any(clerk => clerks[Int(clerk)] == clerk) { rng.shuffle(edit clerks) }
+
+  clerks
+}
+
+// A tube across the room tends to be slower than one to the next desk, and a desk's tubes all take
+// different times.
+fn runs_to_others(from: Clerk, skipped: Clerk, edit rng: Rng) -> List<Run> {
+  var runs = List<Run>()
+  for to in Clerk.all {
+    if to == from or to == skipped { continue }
+    is_neighbor = (Int(to) - Int(from)).abs() is 1 | 4
+    times = if is_neighbor { [1, 2, 3] } else { [3, 4, 5] }
+    unused = times.filter(ticks => not runs.any(run => run.ticks == ticks))
+    runs.push(Run { to, ticks: unused[rng.below(unused.size)] })
+  }
+
+  runs.sorted_by(run => run.ticks)
+}
+
+// The quickest way that a canister sent down `first` could return to its sender, starting with that
+// tube. It comes that way only if the clerks along it choose to send it so.
+pub fn Network.quickest_return(self, first: Tube) -> List<Tube> {
+  var routes: List<List<Tube>> = [[first]]
+  loop {
+    quickest = routes.find_min_by(route => travel_time(route)) else panic("a desk is cut off")
+    route = routes.remove(quickest)
+    reached = route[route.size - 1].to
+    if reached == first.from { return route }
+    for tube in @tubes_from(reached) {
+      if not route.any(earlier => earlier.to == tube.to) { routes.push(route + [tube]) }
+    }
+  }
+}
+
+pub fn travel_time(route: [Tube]) -> Int { route.sum(tube => tube.ticks) }

@@ -1,0 +1,43 @@
+fn generated(seed: u32) -> Network {
+  var rng = random.new(seed)
+  Network.generate(edit rng)
+}
+
+test "every desk feeds three others and itself, and is fed as often" (seed: u32) {
+  network = generated(seed)
+  for clerk in Clerk.all {
+    expect Set.of(network.tubes_from(clerk).map(tube => tube.to)).size == 4
+    expect network.tube(clerk, :return_loop).to == clerk
+    expect network.tubes().count(tube => tube.to == clerk) == 4
+  }
+}
+
+test "a desk's lanes run from quickest to slowest" (seed: u32, clerk: Clerk) {
+  times = generated(seed).tubes_from(clerk).map(tube => tube.ticks)
+  expect times[0] < times[1] < times[2] < times[3]
+}
+
+// Tries every walk of up to `hops` tubes.
+fn soonest(network: Network, from: Clerk, home: Clerk, hops: Int) -> Int? {
+  if from == home { return 0 }
+  if hops == 0 { return none }
+  network.tubes_from(from)
+    .filter_map(tube => soonest(network, tube.to, home, hops - 1).map(rest => rest + tube.ticks))
+    .min()
+}
+
+test "the quickest return is a real route, and none is quicker" (
+  seed: u32,
+  clerk: Clerk,
+  lane: Lane,
+) {
+  network = generated(seed)
+  first = network.tube(clerk, lane)
+  route = network.quickest_return(first)
+  expect route[0] == first and route.last()?.to == clerk
+  for at in 1..route.size {
+    expect route[at] == network.tube(route[at - 1].to, route[at].lane)
+  }
+
+  expect soonest(network, first.to, clerk, 4) == travel_time(route) - first.ticks
+}
