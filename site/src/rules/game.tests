@@ -1,0 +1,93 @@
+import ./parcels { Kind }
+
+// Runs the clock to the next opening, and keeps its first card. Returns false if the game is over.
+pub fn step(edit game: Game, wanted: Lane) -> Bool {
+  while game.waiting() is none and not game.is_over() { game.tick() }
+
+  opening = game.opening() else return false
+  can_use = wanted != :return_loop or loops_left(opening.arrival.clerk, game.turns) > 0
+  lane: Lane? = if opening.cards.size == 1 { none } else if can_use { wanted } else { :long }
+  game.play(Move { keep: kind_of(opening.cards[0]), lane })
+  true
+}
+
+// Plays a whole game, using the given lanes and then the short ones.
+pub fn played(seed: Int, lanes: [Lane]) -> Game {
+  var game = Game(seed)
+  while step(edit game, lanes.get(game.turns.size) else :short) {}
+
+  game
+}
+
+fn all_cards(game: Game) -> List<Card> {
+  inside = Canister.all.flat_map(canister => game.cards_at(:inside(canister)))
+  (inside + Clerk.all.flat_map(clerk => game.cards_at(:held_by(clerk)))).sorted()
+}
+
+test "each clerk is dealt a canister of ten, and you open first" (seed: u32) {
+  game = Game(seed)
+  expect Canister.all.map(canister => game.cards_at(:inside(canister)).size) == [10, 10, 10, 10, 10]
+  expect Canister.all.filter_map(canister => game.next_stop(canister)?.clerk) == Clerk.all
+  expect game.waiting() == Arrival { canister: :a, clerk: :you, tick: 0 }
+}
+
+test "a game ends after fifty turns, and never loses a card" (seed: u32, lanes: List<Lane>) {
+  var game = Game(seed)
+  deck = all_cards(game)
+  expect Set.of(deck).size == 50
+  while step(edit game, lanes.get(game.turns.size) else :middle) { expect all_cards(game) == deck }
+
+  expect game.turns.map(turn => turn.kept).sorted() == deck
+}
+
+test "a canister arrives on time, with its leftovers and a signed slip" (
+  seed: u32,
+  lanes: List<Lane>,
+) {
+  game = played(seed, lanes)
+  for canister in Canister.all {
+    journey = game.turns.filter(turn => turn.canister() == canister)
+    for at in 1..journey.size {
+      (sent, opened) = (journey[at - 1], journey[at])
+      tube = sent.tube else panic("it wasn't sent on")
+      expect (opened.tick() - sent.tick(), opened.clerk()) == (tube.ticks, tube.to)
+      expect opened.opening.cards == sent.leftovers()
+      expect opened.opening.slip == sent.opening.slip + [sent.clerk()]
+    }
+  }
+}
+
+test "simultaneous arrivals are opened in the order of their letters" (
+  seed: u32,
+  lanes: List<Lane>,
+) {
+  expect played(seed, lanes).turns.is_sorted_by(turn => (turn.tick(), turn.canister().letter))
+}
+
+test "the clock waits for an open canister" {
+  var game = Game(1)
+  game.tick()
+  expect game.now == 0
+}
+
+test "a move that breaks a rule is refused" {
+  var game = Game(1)
+  expect game.play(Move { keep: first_kind(game), lane: none }) fails Refusal.needs_tube
+  for _ in 0..10 { _ = step(edit game, :return_loop) }
+
+  expect game.play(Move { keep: :tea, lane: :short }) fails Refusal.nothing_open
+  while game.waiting() is none { game.tick() }
+
+  expect game.play(Move { keep: first_kind(game), lane: :return_loop }) fails Refusal.no_loops_left
+  while game.turns.size < 49 { _ = step(edit game, :short) }
+  while game.waiting() is none { game.tick() }
+
+  last = first_kind(game)
+  absent: Kind = if last == :tea { :gem } else { :tea }
+  expect game.play(Move { keep: absent, lane: none }) fails Refusal.not_in_canister
+  expect game.play(Move { keep: last, lane: :short }) fails Refusal.nothing_to_send
+}
+
+fn first_kind(game: Game) -> Kind {
+  kind_of((game.opening() else panic("nothing is open")).cards[0])
+}

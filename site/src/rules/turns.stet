@@ -1,0 +1,43 @@
+// The record of play: what each clerk found, kept and sent on.
+import json { Json }
+import ./network { Clerk, Lane, Tube }
+import ./parcels { Card, Kind }
+
+// Canisters that arrive on the same tick are opened in this order.
+pub table Canister | letter: Str {
+  a                | "A"
+  b                | "B"
+  c                | "C"
+  d                | "D"
+  e                | "E"
+}
+
+// A canister reaching a desk.
+pub data Arrival { canister: Canister, clerk: Clerk, tick: Int }
+
+pub fn Arrival.is_before(self, other: Arrival) -> Bool {
+  @tick < other.tick or (@tick == other.tick and Int(@canister) < Int(other.canister))
+}
+
+// What a clerk sees on opening a canister. Everyone who has opened it before has signed its `slip`.
+pub data Opening { arrival: Arrival, cards: List<Card>, slip: List<Clerk> }
+
+// A clerk's choice. There's no lane when the card that's kept is the canister's last.
+pub data Move is Json { keep: Kind, lane: Lane? }
+
+pub data Turn { opening: Opening, kept: Card, tube: Tube? }
+
+pub fn Turn.clerk(self) -> Clerk { @opening.arrival.clerk }
+
+pub fn Turn.canister(self) -> Canister { @opening.arrival.canister }
+
+pub fn Turn.tick(self) -> Int { @opening.arrival.tick }
+
+pub fn Turn.leftovers(self) -> List<Card> { @opening.cards.filter(card => card != @kept) }
+
+// Without a limit, a clerk could loop one canister until they had all of it.
+pub const loops_each = 2
+
+pub fn loops_left(clerk: Clerk, turns: [Turn]) -> Int {
+  loops_each - turns.count(turn => turn.clerk() == clerk and turn.tube?.lane == :return_loop)
+}
