@@ -17,6 +17,30 @@ pub type Game {
   // Each canister's next stop, or none once it's empty.
   stops: List<Arrival?>,
 }
+  claim @places.size == deck_size and @stops.size == Canister.all.size
+  // No canister is ever overdue.
+  claim every at, stop in @stops {
+    if stop is some(arrival) { Int(arrival.canister) == at and arrival.tick >= @now }
+  }
+  // No card is stranded in a canister that has stopped moving.
+  claim every place in @places {
+    if place is :inside(canister) { @stops[Int(canister)] is not none }
+  }
+  // Nobody is sent an empty canister, which would leave them with no move.
+  claim every canister: Canister {
+    if @stops[Int(canister)] is not none { @places.has(:inside(canister)) }
+  }
+  // Canisters are opened in order of their ticks, and then of their letters.
+  claim every at in 1..@turns.size {
+    @turns[at - 1].opening.arrival.is_before(@turns[at].opening.arrival)
+  }
+  claim every stop in @stops {
+    if stop is some(arrival) and @turns.last() is some(turn) {
+      turn.opening.arrival.is_before(arrival)
+    }
+  }
+  // Whoever kept a card still has it.
+  claim every turn in @turns { @places[turn.kept] == :held_by(turn.clerk()) }
 
 // The same seed always gives the same tubes and the same deal. Each clerk starts with a canister.
 pub fn Game.new(seed: Int) -> Game {
@@ -33,6 +57,9 @@ fn first_stop(canister: Canister) -> Arrival {
 }
 
 pub fn Game.cards_at(self, place: Place) -> List<Card> {
+  claim every card: Card { result.has(card) == (@places[card] == place) }
+  claim every at in 1..result.size { result[at - 1] < result[at] }
+
   var cards = List<Card>()
   for card in 0..deck_size {
     if @places[card] == place { cards.push(card) }
@@ -41,12 +68,29 @@ pub fn Game.cards_at(self, place: Place) -> List<Card> {
   cards
 }
 
+// Every card is in one canister or one collection, and in nothing else.
+pub proof fn is_in_one_place(game: Game, card: Card, first: Place, second: Place) {
+  claim any place: Place { game.cards_at(place).has(card) }
+  claim if game.cards_at(first).has(card) and game.cards_at(second).has(card) { first == second }
+}
+
 pub fn Game.next_stop(self, canister: Canister) -> Arrival? { @stops[Int(canister)] }
 
-pub fn Game.is_over(self) -> Bool { @stops.all(stop => stop is none) }
+pub fn Game.is_over(self) -> Bool {
+  claim if result {
+    every place in @places { place is :held_by(_) }
+  }
+
+  @stops.all(stop => stop is none)
+}
 
 // The arrival at the head of the queue, if any canister is waiting to be opened.
 pub fn Game.waiting(self) -> Arrival? {
+  claim if result is some(head) { head.tick == @now and @next_stop(head.canister) == head }
+  claim every stop in @stops {
+    if stop is some(due) and due.tick == @now { result is some(head) and not due.is_before(head) }
+  }
+
   for stop in @stops {
     if stop is some(arrival) and arrival.tick == @now { return arrival }
   }
@@ -65,11 +109,50 @@ pub fn Game.opening(self) -> Opening? {
 
 // The clock stands still while a canister waits to be opened.
 pub fn Game.tick(edit self) {
+  claim @now == old @now + if old (@waiting() is none and not @is_over()) { 1 } else { 0 }
+  claim identical(@stops, old @stops) and identical(@places, old @places)
+
   if @waiting() is none and not @is_over() { @now += 1 }
+}
+
+spec fn Game.allows(self, move: Move) -> Bool {
+  here = @waiting() else return false
+  cards = @cards_at(:inside(here.canister))
+  cards.any(card => kind_of(card) == move.keep)
+    and (move.lane is none) == (cards.size == 1)
+    and (move.lane != :return_loop or loops_left(here.clerk, @turns) > 0)
 }
 
 // Makes a move for whichever clerk is at the head of the queue.
 pub fn Game.play(edit self, move: Move) {
+  claim succeeds == old @allows(move)
+  claim if fails { identical(self, old self) }
+  claim @now == old @now
+
+  // One card of the chosen kind goes from the open canister to its clerk, and no other card moves.
+  claim if succeeds {
+    old @waiting() is some(here)
+      and @turns.last() is some(turn)
+      and kind_of(turn.kept) == move.keep
+      and (old @places)[turn.kept] == :inside(here.canister)
+      and every card: Card {
+        @places[card] == if card == turn.kept { :held_by(here.clerk) } else { (old @places)[card] }
+      }
+  }
+
+  // The canister is due at the far end of the chosen tube after exactly that tube's ticks.
+  claim if succeeds and old @waiting() is some(here) and move.lane is some(lane) {
+    chosen = @network.tube(here.clerk, lane)
+    @next_stop(here.canister) is some(next)
+      and next.clerk == chosen.to
+      and next.tick == @now + chosen.ticks
+  }
+
+  // No other canister is hurried, delayed or diverted.
+  claim every other: Canister {
+    if old @waiting()?.canister != other { @next_stop(other) == (old self).next_stop(other) }
+  }
+
   opening = @opening() else fail Refusal.nothing_open
   kept =
     opening.cards.first_where(card => kind_of(card) == move.keep) else fail Refusal.not_in_canister

@@ -29,6 +29,7 @@ type Run { to: Clerk, ticks: Ticks }
 
 // `runs` has each desk's tubes, in the order of the lanes.
 pub type Network { runs: List<List<Run>> }
+  where runs.size == Clerk.all.size and every desk in runs { desk.size == Lane.all.size }
 
 pub fn Network.tube(self, from: Clerk, lane: Lane) -> Tube {
   run = @runs[Int(from)][Int(lane)]
