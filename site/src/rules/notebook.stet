@@ -1,0 +1,89 @@
+// All that one clerk knows about the cards, and what they can work out from it. Your own notes on
+// the page come from a Notebook too, so you and your rivals reason from the same kind of evidence.
+import ./game { Game }
+import ./network { Clerk }
+import ./parcels { Card, Kind, count_of }
+import ./turns { Canister, Opening, Turn }
+
+// `open` is the canister on the owner's desk, which they haven't yet chosen from.
+pub type Notebook {
+  pub readonly owner: Clerk,
+  pub readonly turns: List<Turn>,
+  pub readonly open: Opening?,
+}
+  // A notebook has nothing but canisters that its owner opened.
+  claim every turn in @turns { turn.opening.arrival.clerk == @owner }
+  claim if @open is some(opening) { opening.arrival.clerk == @owner }
+
+pub fn Notebook.new(owner: Clerk, game: Game) -> Notebook {
+  claim result.owner == owner
+  claim result.turns == game.turns.filter(turn => turn.opening.arrival.clerk == owner)
+
+  Notebook {
+    owner,
+    turns: game.turns.filter(turn => turn.clerk() == owner),
+    open: if game.waiting()?.clerk == owner { game.opening() } else { none },
+  }
+}
+
+pub fn Notebook.collection(self) -> List<Card> { @turns.map(turn => turn.kept) }
+
+pub fn Notebook.last_turn_with(self, canister: Canister) -> read Turn? {
+  @turns.last_where(turn => turn.canister() == canister)
+}
+
+fn Notebook.openings(self) -> List<Opening> {
+  var openings = @turns.map(turn => turn.opening)
+  if @open is some(opening) { openings.push(opening) }
+  openings
+}
+
+// How many turns the slips show `clerk` to have had.
+pub fn Notebook.signatures(self, clerk: Clerk) -> Int {
+  openings = @openings()
+  Canister.all.sum(canister => {
+    latest = openings.last_where(opening => opening.arrival.canister == canister) else return 0
+    latest.slip.count(signer => signer == clerk)
+  })
+}
+
+// A canister came back without these cards. Each new signature on its slip took one of them.
+pub data Clue { canister: Canister, tick: Int, missing: List<Card>, signers: List<Clerk> }
+
+// The oldest comes first.
+pub fn Notebook.clues(self) -> List<Clue> {
+  var clues = List<Clue>()
+  for at, opening in @openings() {
+    canister = opening.arrival.canister
+    sent = @turns[..at].last_where(turn => turn.canister() == canister) else continue
+    missing = sent.leftovers().filter(card => not opening.cards.has(card))
+    if missing.is_empty() { continue }
+    signers = opening.slip.last_items(missing.size).list()
+    clues.push(Clue { canister, tick: opening.arrival.tick, missing, signers })
+  }
+
+  clues
+}
+
+// A clerk has taken at least `certain` of a kind. `expected` is how many they'd have on average, if
+// each missing card were as likely to have gone to one signature as to another.
+pub data Hunch { key kind: Kind, certain: Int = 0, expected: F64 = 0.0 }
+
+pub fn hunch(clues: [Clue], clerk: Clerk, kind: Kind) -> Hunch {
+  var found = Hunch { kind }
+  for clue in clues {
+    taken = count_of(kind, clue.missing)
+    theirs = clue.signers.count(signer => signer == clerk)
+    others = clue.signers.size - theirs
+    found.certain += max(taken - others, 0)
+    found.expected += F64(taken * theirs) / F64(clue.signers.size)
+  }
+
+  found
+}
+
+// The kinds that a clerk seems to collect, with the strongest evidence first.
+pub fn leanings(clues: [Clue], clerk: Clerk) -> List<Hunch> {
+  hunches = Kind.all.map(kind => hunch(clues, clerk, kind))
+  hunches.filter(it => it.expected >= 0.5).sorted_by(it => (-it.certain, (-it.expected).sort_key()))
+}

@@ -1,0 +1,54 @@
+import ./game { played, step }
+import ./network { Lane }
+import ./scoring { cards_of }
+
+test "a missing card is shared among the signatures, unless the others can't account for it" {
+  clues = [
+    Clue { canister: :a, tick: 4, missing: cards_of([:gem]), signers: [:pip] },
+    Clue {
+      canister: :b,
+      tick: 9,
+      missing: cards_of([:tea, :tea, :tea, :book]),
+      signers: [:pip, :otto, :pip, :wren],
+    },
+  ]
+
+  expect leanings(clues, :pip) == [
+    Hunch { kind: :tea, certain: 1, expected: 1.5 },
+    Hunch { kind: :gem, certain: 1, expected: 1.0 },
+    Hunch { kind: :book, certain: 0, expected: 0.5 },
+  ]
+  expect leanings(clues, :otto) == [Hunch { kind: :tea, certain: 0, expected: 0.75 }]
+  expect leanings(clues, :mabel).is_empty()
+}
+
+test "a canister that comes back by the loop gives no clue" {
+  var game = Game(1)
+  for _ in 0..10 { _ = step(edit game, :return_loop) }
+
+  notes = Notebook(:you, game)
+  expect notes.turns.size == 2 and notes.clues().is_empty()
+  expect notes.signatures(:pip) == 0
+}
+
+test "a clue names just the clerks who took its cards" (
+  seed: u32,
+  lanes: List<Lane>,
+  owner: Clerk,
+) {
+  game = played(seed, lanes)
+  for clue in Notebook(owner, game).clues() {
+    takings = game.turns.filter(turn => clue.missing.has(turn.kept))
+    expect takings.map(turn => turn.clerk()) == clue.signers
+  }
+}
+
+test "what a clerk is certain of is true" (seed: u32, lanes: List<Lane>, owner: Clerk) {
+  game = played(seed, lanes)
+  clues = Notebook(owner, game).clues()
+  for clerk in Clerk.all {
+    for kind in Kind.all {
+      expect hunch(clues, clerk, kind).certain <= count_of(kind, game.cards_at(:held_by(clerk)))
+    }
+  }
+}
