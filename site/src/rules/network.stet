@@ -7,8 +7,8 @@ pub table Clerk | title: Str {
   you           | "You"
   pip           | "Pip"
   mabel         | "Mabel"
-  otto          | "Otto"
   wren          | "Wren"
+  otto          | "Otto"
 }
 
 // Every desk has one tube of each lane. Three lead to other clerks, and the loop comes back.

@@ -2,12 +2,12 @@
 import json { Json }
 
 pub table Kind | one: Str | many: Str | copies: Int | first_worth: Int {
-  letter       | "letter" | "letters" | 11          | 1
-  tea          | "tea"    | "teas"    | 11          | 1
+  letter       | "letter" | "letters" | 10          | 1
+  tea          | "tea"    | "teas"    | 10          | 1
   book         | "book"   | "books"   | 8           | 2
   plant        | "plant"  | "plants"  | 8           | 2
-  clock        | "clock"  | "clocks"  | 6           | 3
-  gem          | "gem"    | "gems"    | 6           | 3
+  clock        | "clock"  | "clocks"  | 7           | 3
+  gem          | "gem"    | "gems"    | 7           | 3
 }
 
 pub Kind is Json
@@ -27,4 +27,4 @@ pub fn count_of(kind: Kind, cards: [Card]) -> Int { cards.count(card => kind_of(
 pub fn Kind.counted(self, count: Int) -> Text { count.with_noun(@one, @many) }
 
 expect deck.size == deck_size
-expect kind_of(10) == :letter and kind_of(11) == :tea and kind_of(49) == :gem
+expect kind_of(9) == :letter and kind_of(10) == :tea and kind_of(49) == :gem

@@ -4,6 +4,9 @@ import ./parcels { Card, Kind, count_of }
 pub const sets_that_score = 3
 pub const stray_penalty = 1
 
+// Without this limit, taking nothing but the commonest kind would win most games.
+pub const top_worth = 5
+
 // The first clerk to hold this many of a kind wins its seal.
 pub const seal_size = 3
 pub const seal_points = 5
@@ -15,8 +18,10 @@ pub data Score { sets: Int, seals: Int, strays: Int }
 
 pub fn Score.total(self) -> Int { @sets + @seals + @strays }
 
-// Each parcel in a set is worth one more than the parcel before it.
-pub fn Pile.points(self) -> Int { @count * @kind.first_worth + @count * (@count - 1) / 2 }
+// Each parcel in a set is worth one more than the parcel before it, up to `top_worth`.
+pub fn worth(kind: Kind, held_before: Int) -> Int { min(kind.first_worth + held_before, top_worth) }
+
+pub fn Pile.points(self) -> Int { List.filled_by(@count, held => worth(@kind, held)).sum() }
 
 // A pile that scores also escapes the penalty for strays, so both decide which piles are best.
 fn best_first(cards: [Card]) -> List<Pile> {

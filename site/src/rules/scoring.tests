@@ -12,7 +12,7 @@ pub fn cards_of(kinds: [Kind]) -> List<Card> {
 
 expect score([], 0).total() == 0
 expect Pile { kind: :letter, count: 4 }.points() == 1 + 2 + 3 + 4
-expect Pile { kind: :gem, count: 3 }.points() == 3 + 4 + 5
+expect Pile { kind: :gem, count: 5 }.points() == 3 + 4 + 5 + 5 + 5
 
 test "the three best sets score, and each other parcel costs a point" {
   cards = cards_of([:gem, :book, :book, :tea, :tea, :tea, :letter, :plant])
@@ -35,7 +35,11 @@ fn total_choosing(chosen: [Kind], cards: [Card]) -> Int {
   var total = 0
   for at, card in cards {
     kind = kind_of(card)
-    total += if chosen.has(kind) { kind.first_worth + count_of(kind, cards[..at]) } else { -1 }
+    total += if chosen.has(kind) {
+      min(kind.first_worth + count_of(kind, cards[..at]), 5)
+    } else {
+      -1
+    }
   }
 
   total
