@@ -1,16 +1,28 @@
-import ./map/floor_plan { FloorPlan }
-import ./rules/game { Game }
+import widgets/toasts
+import widgets/tooltips
+import ./session
 import ./views/office_map { OfficeMap }
-
-const seed = 1
+import ./views/tray { Tray }
 
 view Page() {
-  live game = Game(seed)
-
-  <main>
-    <h1>"Draft by Pneumatic Tube"</h1>
-    <div class="wall">
-      <OfficeMap game={@game} plan={FloorPlan(@game.network, seed)} progress={0.0}/>
-    </div>
+  <main class="dark">
+    <header><h1>"Draft " <em>"by"</em> " Pneumatic Tube"</h1></header>
+    <Playing/>
+    <toasts.ToastList/>
+    <tooltips.Tooltips/>
   </main>
+}
+
+view Playing() {
+  <div class="office">
+    <OfficeMap
+      game={session.draft}
+      plan={session.plan}
+      progress={session.progress}
+      route={session.aimed_route}
+      on.aim={session.aim(value)}
+      on.send={session.send(value)}
+    />
+    <div class="beside"><Tray/></div>
+  </div>
 }

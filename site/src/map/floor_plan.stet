@@ -7,6 +7,8 @@ import ./grid { Cell, Grid, Socket }
 pub const desk_reach = Cell { x: 3, y: 2 }
 const loop_rows = 2
 
+pub const clock = Cell { x: grid.columns / 2, y: 2 }
+
 // `label` is a cell near the pipe's mouth that no other pipe crosses.
 pub data Pipe { key tube: Tube, cells: List<Cell>, label: Cell }
 
@@ -16,6 +18,8 @@ pub fn FloorPlan.new(network: Network, seed: Int) -> FloorPlan {
   var rng = random.new(seed), room = Grid()
   desks = Clerk.all.map(clerk => place_desk(clerk, edit rng))
   for desk in desks { reserve(desk, edit room) }
+
+  room.block(Cell { x: clock.x - 3, y: 1 }, Cell { x: clock.x + 3, y: clock.y })
 
   tubes = network.tubes().sorted_by(tube => tube.ticks)
   routes = tubes.map(tube => {

@@ -6,7 +6,13 @@ import ./turns { Arrival, Canister, Move, Opening, Turn, loops_left }
 
 pub type Place = inside(Canister) | held_by(Clerk)
 
-pub type Refusal = nothing_open | not_in_canister | needs_tube | nothing_to_send | no_loops_left
+pub table Refusal | reason: Str {
+  nothing_open    | "No canister is open."
+  not_in_canister | "That parcel isn't in this canister."
+  needs_tube      | "Choose a tube for the rest."
+  nothing_to_send | "That's the last parcel, so there's nothing to send."
+  no_loops_left   | "You've used up your loops."
+}
 
 pub type Game {
   pub readonly network: Network,

@@ -38,12 +38,13 @@ fn Notebook.openings(self) -> List<Opening> {
   openings
 }
 
-// How many turns the slips show `clerk` to have had.
-pub fn Notebook.signatures(self, clerk: Clerk) -> Int {
+// How many turns `clerk` is known to get, from the slips and from what the owner has sent them.
+pub fn Notebook.known_turns(self, clerk: Clerk) -> Int {
   openings = @openings()
   Canister.all.sum(canister => {
     latest = openings.last_where(opening => opening.arrival.canister == canister) else return 0
-    latest.slip.count(signer => signer == clerk)
+    is_theirs_next = @turns.any(turn => turn.opening == latest and turn.tube?.to == clerk)
+    latest.slip.count(signer => signer == clerk) + if is_theirs_next { 1 } else { 0 }
   })
 }
 

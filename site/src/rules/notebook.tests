@@ -28,7 +28,7 @@ test "a canister that comes back by the loop gives no clue" {
 
   notes = Notebook(:you, game)
   expect notes.turns.size == 2 and notes.clues().is_empty()
-  expect notes.signatures(:pip) == 0
+  expect notes.known_turns(:pip) == 0
 }
 
 test "a clue names just the clerks who took its cards" (

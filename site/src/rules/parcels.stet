@@ -1,13 +1,13 @@
 // The deck. Each card is one parcel, and the rarer kinds start out worth more.
 import json { Json }
 
-pub table Kind | one: Str | many: Str | copies: Int | first_worth: Int {
-  letter       | "letter" | "letters" | 10          | 1
-  tea          | "tea"    | "teas"    | 10          | 1
-  book         | "book"   | "books"   | 8           | 2
-  plant        | "plant"  | "plants"  | 8           | 2
-  clock        | "clock"  | "clocks"  | 7           | 3
-  gem          | "gem"    | "gems"    | 7           | 3
+pub table Kind | one: Str  | many: Str  | copies: Int | first_worth: Int {
+  letter       | "letter"  | "letters"  | 10          | 1
+  tea          | "tea tin" | "tea tins" | 10          | 1
+  book         | "book"    | "books"    | 8           | 2
+  plant        | "plant"   | "plants"   | 8           | 2
+  clock        | "clock"   | "clocks"   | 7           | 3
+  gem          | "gem"     | "gems"     | 7           | 3
 }
 
 pub Kind is Json

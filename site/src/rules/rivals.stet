@@ -3,7 +3,7 @@
 import ./network { Clerk, Lane, Network, Tube }
 import ./notebook { Clue, Notebook, hunch }
 import ./parcels { Card, Kind, count_of, kind_of }
-import ./scoring { gain, seal_points, seal_size }
+import ./scoring { gain, seal_points, seal_size, top_worth }
 import ./turns { Move, loops_left }
 
 // Each weight is in points of score.
@@ -22,7 +22,7 @@ table habits(clerk: Clerk) -> Habits {
   :you   => Habits {}
   :pip   => Habits { haste: 0.9, hope: 0.4 }
   :mabel => Habits { haste: -0.9, hope: 0.8 }
-  :otto  => Habits { spite: 2.5, homing: 2.0, hope: 0.7 }
+  :otto  => Habits { spite: 2.5, homing: 2.0, hope: 0.6 }
   :wren  => Habits { homing: 4.0 }
 }
 
@@ -67,7 +67,7 @@ fn choose_lane(notes: Notebook, network: Network, mine: [Card], leftovers: [Card
   second_choice = try leftovers.map(card => gain(mine, card)).max()
 
   // An unused loop is worth nothing at the end, so a clerk gets less choosy about them.
-  worth_a_loop = if mine.size < usual_turns - 3 { 4 } else { 2 }
+  worth_a_loop = if mine.size < usual_turns - 3 { top_worth } else { 2 }
   if second_choice >= worth_a_loop and loops_left(notes.owner, notes.turns) > 0 {
     return :return_loop
   }
@@ -81,7 +81,7 @@ fn merit(tube: Tube, notes: Notebook, network: Network, leftovers: [Card]) -> F6
   leads_back = network.tubes_from(tube.to).any(next => next.to == notes.owner)
   return_bonus = if leads_back and leftovers.size > 1 { homing } else { 0.0 }
   spite_bonus = spite * disappointment(tube.to, leftovers, notes.clues())
-  return_bonus + spite_bonus - haste * F64(tube.ticks) - envy * F64(notes.signatures(tube.to))
+  return_bonus + spite_bonus - haste * F64(tube.ticks) - envy * F64(notes.known_turns(tube.to))
 }
 
 // How far the best of `cards` falls short of what `clerk` seems to want most.

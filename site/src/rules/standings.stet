@@ -1,8 +1,8 @@
 // Who won the seals, and who is ahead.
 import ./game { Game }
 import ./network { Clerk }
-import ./parcels { Card, Kind, kind_of }
-import ./scoring { Score, score, seal_size }
+import ./parcels { Card, Kind, count_of, kind_of }
+import ./scoring { Score, gain, score, seal_points, seal_size }
 import ./turns { Turn }
 
 pub data Standing {
@@ -31,6 +31,17 @@ pub fn seals_of(clerk: Clerk, turns: [Turn]) -> List<Kind> {
 
 pub fn score_of(clerk: Clerk, game: Game) -> Score {
   score(game.cards_at(:held_by(clerk)), seals_of(clerk, game.turns).size)
+}
+
+pub fn would_win_seal(clerk: Clerk, kind: Kind, game: Game) -> Bool {
+  held = count_of(kind, game.cards_at(:held_by(clerk)))
+  held + 1 == seal_size and sealing_turn(kind, game.turns) is none
+}
+
+// How much keeping `card` now would change a clerk's score.
+pub fn gain_for(clerk: Clerk, card: Card, game: Game) -> Int {
+  seal = if would_win_seal(clerk, kind_of(card), game) { seal_points } else { 0 }
+  gain(game.cards_at(:held_by(clerk)), card) + seal
 }
 
 // The best comes first, and clerks with equal scores share a place.

@@ -1,4 +1,4 @@
-import ./game { played }
+import ./game { played, step }
 import ./network { Lane }
 import ./turns { Arrival, Opening }
 
@@ -29,5 +29,16 @@ test "a better score has a better place, and a tie shares one" (seed: u32, lanes
     lead = rows[at - 1].score.total() - rows[at].score.total()
     expect lead >= 0
     expect rows[at].place == if lead == 0 { rows[at - 1].place } else { at + 1 }
+  }
+}
+
+test "a card changes the score by just what was promised" (seed: u32, lanes: List<Lane>) {
+  var draft = Game(seed)
+  for at in 0..50 {
+    before = copy draft
+    _ = step(edit draft, lanes.get(at) else :short)
+    (clerk, kept) = (draft.turns[at].clerk(), draft.turns[at].kept)
+    change = score_of(clerk, draft).total() - score_of(clerk, before).total()
+    expect change == gain_for(clerk, kept, before)
   }
 }

@@ -1,7 +1,21 @@
-.office-map { display: block; width: 100%; font-family: var(--font-heading); user-select: none; }
+.office-map {
+  grid-area: map;
+  width: 100%;
+  max-height: max(100dvh - 250px, 440px);
+  font-family: var(--font-heading);
+  user-select: none;
+  border: 1px solid #7a6530;
+  border-radius: 14px;
+  background:
+    radial-gradient(#ffffff0d 1px, transparent 1.5px) 0 0 / 20px 20px,
+    radial-gradient(ellipse at 50% 55%, #20463f, var(--wall) 60%, #112623);
+  box-shadow: inset 0 0 0 4px #0d1d1b, inset 0 0 0 5px #7a653088;
+}
 
-.pipe { --metal: color-mix(in oklab, var(--clerk) 58%, var(--wall)); }
-.pipe.clerk-you { --metal: var(--clerk); }
+.pipe { --metal: color-mix(in oklab, var(--clerk) 58%, var(--wall)); transition: opacity 0.2s; }
+.pipe.clerk-you { --metal: var(--clerk); cursor: pointer; }
+.pipe.lit { --metal: var(--clerk); filter: drop-shadow(0 0 5px var(--clerk)); }
+.aiming .pipe:not(.lit) { opacity: 0.3; }
 .pipe path { fill: none; transition: stroke 0.2s; }
 .pipe .shadow { stroke: #081614; stroke-width: 19; }
 .pipe .wall { stroke: var(--metal); stroke-width: 14; }
@@ -26,3 +40,8 @@
 .capsule rect { stroke: var(--ink); stroke-width: 2; }
 .capsule .ends { fill: var(--wax); }
 .capsule .body { fill: var(--paper); }
+
+.wall-clock rect { fill: #081614; stroke: #7a6530; stroke-width: 2; }
+.wall-clock circle { fill: var(--paper); stroke: var(--brass); stroke-width: 3; }
+.wall-clock path { stroke: var(--wax); stroke-width: 3; stroke-linecap: round; }
+.wall-clock text { fill: var(--paper); font-size: 23px; font-weight: 700; }

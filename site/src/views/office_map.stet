@@ -3,21 +3,38 @@ import ../map/floor_plan { FloorPlan, Pipe }
 import ../map/geometry { Spot, cell_size, spot_of }
 import ../map/grid
 import ../rules/game { Game }
-import ../rules/network { Clerk }
+import ../rules/network { Clerk, Lane, Tube }
 import ../rules/turns { Canister }
 import ./portrait { Face }
 
-pub view OfficeMap(game: Game, plan: FloorPlan, progress: F64) {
+// `route` is lit up. Pointing at one of your own pipes calls `on.aim`, and a click calls `on.send`.
+pub view OfficeMap(
+  game: Game,
+  plan: FloorPlan,
+  progress: F64,
+  route: [Tube] = [],
+  on.aim: Lane?,
+  on.send: Lane,
+) {
   <svg
     class="office-map"
+    class.aiming={not route.is_empty()}
     viewBox="0 0 {F64(grid.columns) * cell_size} {F64(grid.rows) * cell_size}"
     role="img"
     aria-label="A map of the five desks and the tubes between them"
   >
     // Your own pipes are drawn last, so that they pass over the others.
     for pipe in plan.pipes.sorted_by(pipe => pipe.tube.from == :you) {
-      <PipeRun pipe={pipe}/>
+      is_yours = pipe.tube.from == :you
+      <PipeRun
+        pipe={pipe}
+        class.lit={route.has(pipe.tube)}
+        on.pointerenter={if is_yours { on.aim(pipe.tube.lane) }}
+        on.pointerleave={on.aim(none)}
+        on.click={if is_yours { on.send(pipe.tube.lane) }}
+      />
     }
+    <WallClock tick={game.now} progress={progress}/>
     for clerk in Clerk.all {
       <Desk
         clerk={clerk}
@@ -73,5 +90,16 @@ view Capsule(canister: Canister, spot: Spot) {
       <rect class="body" x="-12" y="-12" width="24" height="24"/>
     </g>
     <text>{canister.letter}</text>
+  </g>
+}
+
+view WallClock(tick: Int, progress: F64) {
+  live spot = spot_of(floor_plan.clock)
+
+  <g class="wall-clock" transform="translate({@spot.x} {@spot.y - 4.0})">
+    <rect x="-74" y="-24" width="148" height="48" rx="24"/>
+    <circle cx="-50" r="17"/>
+    <path d="M0 2V-13" transform="translate(-50 0) rotate({(F64(tick) + progress) * 30.0})"/>
+    <text x="-24" y="8">"Tick {tick}"</text>
   </g>
 }

@@ -68,3 +68,7 @@ pub view Face(clerk: Clerk) {
     <path d={@face.hat} fill={@face.hat_color}/>
   </g>
 }
+
+pub view Portrait(clerk: Clerk) {
+  <svg class="portrait" viewBox="-24 -24 48 48" aria-hidden="true"><Face clerk={clerk}/></svg>
+}

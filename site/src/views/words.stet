@@ -1,0 +1,64 @@
+// The sentences that tell you what's going on.
+import ../rules/game { Game }
+import ../rules/network { Clerk }
+import ../rules/notebook { Clue, Notebook }
+import ../rules/parcels { kind_of }
+import ../rules/turns { Canister, Opening, Turn }
+import ./parcel { describe, in_words }
+
+pub fn ticks(count: Int) -> Text { count.with_noun("tick", "ticks") }
+
+pub fn signed(points: Int) -> Text {
+  if points < 0 { "−{-points}" } else { "+{points}" }
+}
+
+// Such as "Pip (×2) and Otto".
+pub fn signers(slip: [Clerk]) -> Text {
+  in_words(Clerk.all.filter(clerk => slip.has(clerk)).map(clerk => {
+    times = slip.count(signer => signer == clerk)
+    if times > 1 { "{clerk.title} (×{times})" } else { "{clerk.title}" }
+  }))
+}
+
+pub fn headline(game: Game) -> Text {
+  if game.waiting() is some(arrival) and arrival.clerk == :you {
+    "Canister {arrival.canister.letter} is at your desk"
+  } else {
+    "The tubes are humming"
+  }
+}
+
+// What has happened to the canister that's open, or else what you did with the last one.
+pub fn news(notes: Notebook) -> Text {
+  if notes.open is some(opening) { return history(opening, notes) }
+  notes.turns.last().map(turn => report(turn)) else ""
+}
+
+fn history(opening: Opening, notes: Notebook) -> Text {
+  if opening.slip.is_empty() { return "You're the first to open it." }
+  if opening.slip.last() == :you { return "It's back from your loop, untouched." }
+  if opening.slip.has(:you) and notes.clues().last() is some(clue) {
+    return "Since you sent it, {signers(clue.signers)} took {describe(clue.missing)}."
+  }
+
+  "It's new to you. {signers(opening.slip)} opened it first."
+}
+
+pub fn report(turn: Turn) -> Text {
+  kept = "{turn.clerk().title} kept a {kind_of(turn.kept).one} from {turn.canister().letter}"
+  tube = turn.tube else return "{kept}, which emptied it."
+  if tube.lane == :return_loop { return "{kept}, and sent the rest round the loop." }
+  "{kept}, and sent the rest to {as_object(tube.to)}."
+}
+
+pub fn as_object(clerk: Clerk) -> Str {
+  if clerk == :you { "you" } else { clerk.title }
+}
+
+pub fn forecast(game: Game) -> Text {
+  stops = Canister.all.filter_map(canister => game.next_stop(canister))
+  next = stops.filter(stop => stop.clerk == :you).min_by(stop => stop.tick)
+    else return "Nothing is on its way to you yet."
+  if next.tick == game.now { return "Canister {next.canister.letter} is in the queue." }
+  "Canister {next.canister.letter} reaches you in {ticks(next.tick - game.now)}."
+}

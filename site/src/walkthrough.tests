@@ -1,0 +1,48 @@
+// The page tests all play office 1, and most follow this game. Their figures were worked out by
+// hand from its fifty turns.
+import test_tabs { BrowserTab, becomes_true, css, open_tab }
+
+// Each is what you keep, and the lane that you send the rest down.
+const moves: List<(Text, Text)> = [
+  ("letter", "short"),         // A at tick 0
+  ("letter", "return_loop"),   // D at tick 4
+  ("letter", "long"),          // C at tick 5
+  ("tea tin", "return_loop"),  // E at tick 11
+  ("letter", "middle"),        // D at tick 13
+  ("letter", "middle"),        // A at tick 19
+  ("letter", "middle"),        // C at tick 20
+  ("tea tin", "middle"),       // E at tick 20
+  ("tea tin", "middle"),       // B at tick 27
+]
+
+pub fn open_office() -> BrowserTab {
+  tab = open_tab("/?office=1")
+  tab.set_frame_rate(4)
+  tab
+}
+
+pub fn send(tab: BrowserTab, keep: Str, lane: Str) {
+  tab.click("Keep a {keep}")
+  tab.click(css(".mouth.lane-{lane}"))
+}
+
+pub fn wait_for_turn(tab: BrowserTab) {
+  expect becomes_true(60s, () => tab.count(css(".tray.open, .results")) > 0)
+}
+
+// Makes the moves from `from` up to `to`, and waits for the next turn or for the end.
+pub fn play(tab: BrowserTab, from: Int, to: Int) {
+  for (keep, lane) in moves[from..to] {
+    send(tab, keep, lane)
+    wait_for_turn(tab)
+  }
+}
+
+pub fn after_moves(count: Int) -> BrowserTab {
+  tab = open_office()
+  play(tab, 0, count)
+  tab
+}
+
+// The text of everything that matches, with a bar between one and the next.
+pub fn shown(tab: BrowserTab, selector: Str) -> Text { tab.texts(css(selector)).join(" | ") }
