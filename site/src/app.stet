@@ -1,5 +1,6 @@
 import widgets/toasts
 import widgets/tooltips
+import ./views/shelf { Shelf }
 import ./session
 import ./views/office_map { OfficeMap }
 import ./views/tray { Tray }
@@ -23,6 +24,6 @@ view Playing() {
       on.aim={session.aim(value)}
       on.send={session.send(value)}
     />
-    <div class="beside"><Tray/></div>
+    <div class="beside"><Tray/><Shelf/></div>
   </div>
 }
