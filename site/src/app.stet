@@ -1,5 +1,8 @@
 import widgets/toasts
 import widgets/tooltips
+import ./views/notes { Notes }
+import ./views/chips
+import ./rules/network { Clerk }
 import ./views/shelf { Shelf }
 import ./session
 import ./views/office_map { OfficeMap }
@@ -20,10 +23,12 @@ view Playing() {
       game={session.draft}
       plan={session.plan}
       progress={session.progress}
+      ledges={Clerk.all.map(clerk => chips.inferred(clerk, session.notes))}
       route={session.aimed_route}
       on.aim={session.aim(value)}
       on.send={session.send(value)}
     />
     <div class="beside"><Tray/><Shelf/></div>
+    <Notes/>
   </div>
 }

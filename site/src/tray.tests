@@ -10,7 +10,7 @@ test "the first canister shows its parcels, their worth and where each tube goes
   expect shown(tab, ".mouth strong")
     == "Pip · 1 tick | Mabel · 3 ticks | Wren · 4 ticks | Loop · 9 ticks"
   expect shown(tab, ".mouth small")
-    == "Back in 7 at best | Back in 8 at best | Back in 7 at best | Back untouched, 2 left"
+    == "Back in 7 at best | Back in 8 at best | Back in 7 at best | Untouched · 2 left"
 }
 
 test "nothing is sent until you pick a parcel, and the clock waits" {

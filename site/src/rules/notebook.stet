@@ -28,8 +28,10 @@ pub fn Notebook.new(owner: Clerk, game: Game) -> Notebook {
 
 pub fn Notebook.collection(self) -> List<Card> { @turns.map(turn => turn.kept) }
 
-pub fn Notebook.last_turn_with(self, canister: Canister) -> read Turn? {
-  @turns.last_where(turn => turn.canister() == canister)
+// What was in a canister when the owner last saw it, or none if they never have.
+pub fn Notebook.last_seen_in(self, canister: Canister) -> List<Card>? {
+  if @open is some(opening) and opening.arrival.canister == canister { return opening.cards }
+  @turns.last_where(turn => turn.canister() == canister)?.leftovers()
 }
 
 fn Notebook.openings(self) -> List<Opening> {

@@ -5,13 +5,16 @@ import ../map/grid
 import ../rules/game { Game }
 import ../rules/network { Clerk, Lane, Tube }
 import ../rules/turns { Canister }
+import ./chips { Chip, Chips }
 import ./portrait { Face }
 
-// `route` is lit up. Pointing at one of your own pipes calls `on.aim`, and a click calls `on.send`.
+// `ledges` has each clerk's chips, and `route` is lit up. Pointing at one of your own pipes calls
+// `on.aim`, and a click calls `on.send`.
 pub view OfficeMap(
   game: Game,
   plan: FloorPlan,
   progress: F64,
+  ledges: [List<Chip>],
   route: [Tube] = [],
   on.aim: Lane?,
   on.send: Lane,
@@ -38,6 +41,7 @@ pub view OfficeMap(
     for clerk in Clerk.all {
       <Desk
         clerk={clerk}
+        ledge={ledges[Int(clerk)]}
         spot={spot_of(plan.desk(clerk))}
         parcels={game.cards_at(:held_by(clerk)).size}
         is_busy={game.waiting()?.clerk == clerk}
@@ -73,10 +77,11 @@ view PipeRun(pipe: Pipe, ...g) {
   </g>
 }
 
-view Desk(clerk: Clerk, spot: Spot, parcels: Int, is_busy: Bool) {
+view Desk(clerk: Clerk, ledge: [Chip], spot: Spot, parcels: Int, is_busy: Bool) {
   <g class="desk clerk-{clerk.name}" class.busy={is_busy} transform="translate({spot.x} {spot.y})">
     <rect class="top" x="-74" y="-48" width="148" height="96" rx="12"/>
     <rect class="ledge" x="-67" y="11" width="134" height="30" rx="7"/>
+    <g transform="translate(0 26)"><Chips chips={ledge}/></g>
     <g transform="translate(-43 -18)"><Face clerk={clerk}/></g>
     <text class="name" x="-12" y="-20">{clerk.title}</text>
     <text class="held" x="-12" y="-1">{parcels.with_noun("parcel", "parcels")}</text>

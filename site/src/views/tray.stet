@@ -89,7 +89,7 @@ view Mouth(tube: Tube) {
     <span>
       <strong>"{if @is_loop { "Loop" } else { tube.to.title }} · {words.ticks(tube.ticks)}"</strong>
       <small>
-        if @is_loop { "Back untouched, {@loops} left" } else { "Back in {@soonest} at best" }
+        if @is_loop { "Untouched · {@loops} left" } else { "Back in {@soonest} at best" }
       </small>
     </span>
   </button>

@@ -62,3 +62,9 @@ pub fn forecast(game: Game) -> Text {
   if next.tick == game.now { return "Canister {next.canister.letter} is in the queue." }
   "Canister {next.canister.letter} reaches you in {ticks(next.tick - game.now)}."
 }
+
+pub fn whereabouts(canister: Canister, game: Game) -> Text {
+  stop = game.next_stop(canister) else return "Empty"
+  if stop.tick == game.now { return "With {as_object(stop.clerk)}" }
+  "{stop.clerk.title} in {stop.tick - game.now}"
+}

@@ -1,0 +1,45 @@
+import test_tabs { BrowserTab, css }
+import ./walkthrough { after_moves, open_office, play, shown }
+
+with test_tabs
+
+fn tokens(tab: BrowserTab, row: Str) -> Text? { tab.attribute(css("{row} .tokens"), "aria-label") }
+
+test "the notebook tracks each canister, and shows only what you last saw in it" {
+  tab = after_moves(4)
+  expect shown(tab, ".whereabouts strong")
+    == "Wren in 2 | Otto in 3 | Pip in 1 | With you | You in 7"
+  expect shown(tab, ".whereabouts small")
+    == "It holds 7 of: | It holds 7 unseen. | It holds 7 of: | It holds: | It holds:"
+
+  // Pip has taken both clocks by now, but you can't know that.
+  expect tokens(tab, ".whereabouts:first-child") == "2 letters, 2 tea tins, 3 books and 2 clocks"
+  expect tokens(tab, ".whereabouts:last-child") == "1 tea tin, 2 plants and 3 gems"
+}
+
+test "the rivals' parcels stay hidden until a canister comes back from them" {
+  tab = after_moves(4)
+  expect tab.count(css(".desk:not(.clerk-you) .chip-on-desk")) == 0
+  expect shown(tab, ".desk.clerk-you .chip-on-desk") == "3 | 1"
+  play(tab, 4, 5)
+
+  // Pip signed twice and Wren once for two clocks and a book, so Pip must have a clock.
+  expect shown(tab, ".desk.clerk-pip .kind-clock, .desk.clerk-wren .kind-clock") == "1 | ?"
+  tab.click("Rivals")
+  expect tab.texts(css(".verdict")) == [
+    "Has at least 1 clock. May have books.",
+    "Nothing to go on yet.",
+    "May have clocks.",
+    "Nothing to go on yet.",
+  ]
+}
+
+test "the clues are listed with the newest first" {
+  tab = open_office()
+  tab.click("Clues")
+  expect tab.has_text(css(".under"), "When a canister comes back")
+  play(tab, 0, 6)
+  expect shown(tab, ".finding")
+    == "By tick 20, Pip, Wren and Otto took | By tick 19, Pip (×2) and Wren took"
+  expect tokens(tab, ".clues li:first-child") == "2 plants and 1 gem"
+}
