@@ -5,13 +5,15 @@ import ./views/chips
 import ./rules/network { Clerk }
 import ./views/shelf { Shelf }
 import ./session
+import ./rules/standings { standings }
+import ./views/results { Results }
 import ./views/office_map { OfficeMap }
 import ./views/tray { Tray }
 
 view Page() {
   <main class="dark">
     <header><h1>"Draft " <em>"by"</em> " Pneumatic Tube"</h1></header>
-    <Playing/>
+    if session.draft.is_over() { <Ending/> } else { <Playing/> }
     <toasts.ToastList/>
     <tooltips.Tooltips/>
   </main>
@@ -30,5 +32,17 @@ view Playing() {
     />
     <div class="beside"><Tray/><Shelf/></div>
     <Notes/>
+  </div>
+}
+
+view Ending() {
+  <div class="office">
+    <OfficeMap
+      game={session.draft}
+      plan={session.plan}
+      progress={0.0}
+      ledges={Clerk.all.map(clerk => chips.revealed(session.draft.cards_at(:held_by(clerk))))}
+    />
+    <div class="beside"><Results standings={standings(session.draft)}/></div>
   </div>
 }
