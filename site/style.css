@@ -13,6 +13,8 @@
   --card: #152a27;
   --popover: #152a27;
   --muted: #1d3733;
+  --secondary: #25443f;
+  --input: #6f8f86;
   --accent: #25443f;
   --muted-foreground: #b0c2b8;
   --border: #2f4c46;

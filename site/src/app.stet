@@ -5,8 +5,8 @@ import ./views/chips
 import ./rules/network { Clerk }
 import ./views/shelf { Shelf }
 import ./session
-import ./rules/standings { standings }
-import ./views/results { Results }
+import ./pace
+import ./views/ending { Ending }
 import ./views/office_map { OfficeMap }
 import ./views/tray { Tray }
 
@@ -24,7 +24,7 @@ view Playing() {
     <OfficeMap
       game={session.draft}
       plan={session.plan}
-      progress={session.progress}
+      progress={pace.progress}
       ledges={Clerk.all.map(clerk => chips.inferred(clerk, session.notes))}
       route={session.aimed_route}
       on.aim={session.aim(value)}
@@ -32,17 +32,5 @@ view Playing() {
     />
     <div class="beside"><Tray/><Shelf/></div>
     <Notes/>
-  </div>
-}
-
-view Ending() {
-  <div class="office">
-    <OfficeMap
-      game={session.draft}
-      plan={session.plan}
-      progress={0.0}
-      ledges={Clerk.all.map(clerk => chips.revealed(session.draft.cards_at(:held_by(clerk))))}
-    />
-    <div class="beside"><Results standings={standings(session.draft)}/></div>
   </div>
 }

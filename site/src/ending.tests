@@ -1,4 +1,5 @@
-import test_tabs { css }
+import test_tabs { css, wait }
+import ./rules/network { Clerk }
 import ./walkthrough { after_moves, shown }
 
 with test_tabs
@@ -13,4 +14,51 @@ test "the game ends with everyone's score, best first" {
     "4. Pip | 28 | 5 | 0 | 33",
     "5. Wren | 26 | 5 | 0 | 31",
   ]
+}
+
+test "the chart has every parcel in its taker's row, and stars the seals" {
+  set_time_limit(120s)
+  tab = after_moves(9)
+  expect Clerk.all.map(clerk => tab.count(css(".pick.clerk-{clerk.name}"))) == [9, 9, 13, 8, 11]
+  expect tab.count(css(".pick.clerk-mabel.kind-gem")) == 5
+  expect tab.count(css(".star")) == 6 and tab.count(css(".pick.clerk-wren.kind-book .star")) == 1
+  expect tab.texts(css(".tick"))[..5] == ["0", "1", "3", "4", "5"]
+
+  // Pip's third clock was the eighth turn, from canister E, which Otto had opened on the fifth.
+  tab.click(css(".pick.clerk-pip:has(.star)"))
+  expect shown(tab, ".caption h3, .caption p")
+    == "Turn 8 of 50 | Pip kept a clock from E, and sent the rest to Mabel."
+  expect tab.attribute(css(".pick.current"), "transform") == "translate(237 48)"
+  expect tab.attribute(css(".followed"), "points")?.starts_with("168,132 237,48 306,76") == true
+}
+
+test "the replay can be stepped and scrubbed, and shows the desks as they were" {
+  tab = after_moves(9)
+  expect shown(tab, ".desk.clerk-mabel .chip-on-desk") == "4 | 3 | 1 | 5"
+  expect tab.is_disabled("Next turn") and tab.count(css(".capsule")) == 0
+  tab.type("Turn", "6")
+  expect shown(tab, ".wall-clock, .desk.clerk-pip .kind-clock") == "Tick 1 | 2"
+  expect tab.attribute(css(".caption .tokens"), "aria-label")
+    == "2 letters, 2 tea tins, 3 books and 1 clock"
+  tab.click("Previous turn")
+  expect shown(tab, ".wall-clock, .desk.clerk-pip .kind-clock") == "Tick 0 | 1"
+  tab.type("Turn", "0")
+  expect tab.is_disabled("Previous turn")
+  expect shown(tab, ".results h2") == "Mabel wins with 42 points"
+}
+
+test "the replay plays from the start, stops for a pause or a scrub, and runs to the end" {
+  tab = after_moves(9)
+  tab.click("Watch")
+  wait(2500ms)
+  tab.click("Pause")
+  wait(10s)
+  expect shown(tab, ".caption h3") == "Turn 3 of 50"
+  tab.click("Watch")
+  tab.type("Turn", "45")
+  wait(10s)
+  expect shown(tab, ".caption h3") == "Turn 45 of 50"
+  tab.click("Watch")
+  wait(30s)
+  expect shown(tab, ".play, .caption p") == "Watch | Wren kept a book from D, which emptied it."
 }

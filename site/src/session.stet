@@ -1,6 +1,7 @@
 // The game that's being played, and the clock that runs it.
 import widgets/toasts
 import ./map/floor_plan { FloorPlan }
+import ./pace
 import ./rules/game { Game }
 import ./rules/network { Lane, Tube }
 import ./rules/notebook { Notebook }
@@ -8,14 +9,10 @@ import ./rules/office
 import ./rules/parcels { Kind, count_of, kind_of }
 import ./rules/turns { Move }
 
-const tick_time = 600ms
 const thinking_time = 300ms
 
 pub var seed = 1
 pub var draft = Game(1)
-
-// How much of the next tick has gone by, from 0 to 1.
-pub var progress = 0.0
 
 // The kind that you've picked up but not yet kept, and the tube that you're pointing at.
 pub var chosen: Kind? = none
@@ -35,18 +32,8 @@ task run_office {
   restart on @seed
 
   while not office.is_your_turn(@draft) and not @draft.is_over() {
-    if @draft.waiting() is none { await glide() } else { await sleep(thinking_time) }
+    if @draft.waiting() is none { await pace.glide() } else { await sleep(thinking_time) }
     office.advance(edit @draft)
-    @progress = 0.0
-  }
-}
-
-fn glide() {
-  var last_frame = await Window.next_frame()
-  while @progress < 1.0 {
-    now = await Window.next_frame()
-    @progress = min(@progress + (now - last_frame) / F64(tick_time.ms()), 1.0)
-    last_frame = now
   }
 }
 

@@ -1,7 +1,7 @@
 // The record of play: what each clerk found, kept and sent on.
 import json { Json }
 import ./network { Clerk, Lane, Tube }
-import ./parcels { Card, Kind }
+import ./parcels { Card, Kind, kind_of }
 
 // Canisters that arrive on the same tick are opened in this order.
 pub table Canister | letter: Str {
@@ -32,6 +32,8 @@ pub fn Turn.clerk(self) -> Clerk { @opening.arrival.clerk }
 pub fn Turn.canister(self) -> Canister { @opening.arrival.canister }
 
 pub fn Turn.tick(self) -> Int { @opening.arrival.tick }
+
+pub fn Turn.move(self) -> Move { Move { keep: kind_of(@kept), lane: @tube?.lane } }
 
 pub fn Turn.leftovers(self) -> List<Card> { @opening.cards.filter(card => card != @kept) }
 

@@ -1,0 +1,19 @@
+// Plays a recorded game again, by the same rules as the first time.
+import ./game { Game }
+import ./turns { Turn }
+
+// Makes the next of the recorded moves, or ticks if nobody is waiting.
+pub fn follow(edit draft: Game, record: [Turn]) {
+  if draft.waiting() is none { return draft.tick() }
+  draft.play(record[draft.turns.size].move()) catch _ { panic("the record is of another game") }
+}
+
+// The game as it stood just after the first `count` turns.
+pub fn after_turns(count: Int, seed: Int, record: [Turn]) -> Game {
+  require count <= record.size
+
+  var draft = Game(seed)
+  while draft.turns.size < count { follow(edit draft, record) }
+
+  draft
+}

@@ -1,0 +1,11 @@
+.replay { display: grid; grid-template-columns: minmax(0, 1fr); align-content: start; gap: 8px; }
+.controls { display: flex; align-items: center; gap: 6px; }
+.controls input { flex: 1; min-width: 0; }
+.play { min-width: 96px; }
+.caption { display: grid; align-content: start; gap: 3px; min-height: 70px; }
+.caption p { margin: 0; }
+
+@media (min-width: 861px) {
+  .office.ended { grid-template-areas: "map beside" "under under"; }
+  .beside { align-self: stretch; grid-template-rows: auto 1fr; }
+}

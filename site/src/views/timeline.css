@@ -1,0 +1,18 @@
+header { display: flex; flex-wrap: wrap; align-items: baseline; justify-content: space-between; gap: 0 16px; }
+.scroller { overflow-x: auto; }
+.timeline { display: block; width: 100%; min-width: 980px; }
+
+.lane text { fill: var(--clerk); font: 700 16px var(--font-heading); }
+.lane path { stroke: var(--clerk); stroke-width: 24; opacity: 0.07; }
+.axis { fill: var(--muted-foreground); font-size: 12px; }
+.tick { text-anchor: middle; }
+
+.thread { fill: none; stroke: var(--paper); stroke-linejoin: round; opacity: 0.13; }
+.thread.followed { stroke: var(--brass); stroke-width: 3; opacity: 1; }
+
+.pick { color: white; cursor: pointer; transition: opacity 0.2s; }
+.pick rect { fill: var(--kind); }
+.pick.ahead { opacity: 0.35; }
+.pick.on-thread rect { stroke: var(--brass); stroke-width: 2; }
+.pick:hover rect, .pick.current rect { stroke: var(--paper); stroke-width: 2.5; }
+.star { fill: #ffd866; stroke: var(--ink); stroke-width: 2; paint-order: stroke; font-size: 16px; }
