@@ -1,3 +1,4 @@
+import widgets/dialog
 import widgets/toasts
 import widgets/tooltips
 import ./views/notes { Notes }
@@ -8,12 +9,14 @@ import ./session
 import ./pace
 import ./views/ending { Ending }
 import ./views/office_map { OfficeMap }
+import ./views/toolbar { Toolbar }
 import ./views/tray { Tray }
 
 view Page() {
   <main class="dark">
-    <header><h1>"Draft " <em>"by"</em> " Pneumatic Tube"</h1></header>
-    if session.draft.is_over() { <Ending/> } else { <Playing/> }
+    <header><h1>"Draft " <em>"by"</em> " Pneumatic Tube"</h1><Toolbar/></header>
+    if session.draft.is_over() { <Ending key={session.games_opened}/> } else { <Playing/> }
+    <dialog.ConfirmDialog/>
     <toasts.ToastList/>
     <tooltips.Tooltips/>
   </main>

@@ -55,12 +55,13 @@ pub view OfficeMap(
   </svg>
 }
 
+// A click on a pipe is only a shortcut, since the tray has a button for each of yours.
 view PipeRun(pipe: Pipe, ...g) {
   live tube = pipe.tube
   live outline = geometry.outline(pipe)
   live label = spot_of(pipe.label)
 
-  <g class="pipe clerk-{@tube.from.name} lane-{@tube.lane.name}" ...>
+  <g class="pipe clerk-{@tube.from.name} lane-{@tube.lane.name}" role="presentation" ...>
     <title>"{@tube.from.title} → {@tube.to.title}: {@tube.ticks.with_noun("tick", "ticks")}"</title>
     <path class="shadow" d={@outline}/>
     <path class="wall" d={@outline}/>

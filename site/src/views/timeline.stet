@@ -78,10 +78,11 @@ pub view Timeline(record: [Turn], position: Int, on.seek: Int) {
   </section>
 }
 
+// A click on a parcel is only a shortcut, since the replay's slider reaches every turn.
 view Pick(turn: Turn, won_seal: Bool, ...g) {
   live kind = kind_of(turn.kept)
 
-  <g class="pick kind-{@kind.name} clerk-{turn.clerk().name}" ...>
+  <g class="pick kind-{@kind.name} clerk-{turn.clerk().name}" role="presentation" ...>
     <title>{words.report(turn)}</title>
     <rect x="-10.5" y="-10.5" width="21" height="21" rx="5"/>
     <svg x="-7.5" y="-7.5" width="15" height="15">

@@ -31,7 +31,7 @@ pub fn headline(game: Game) -> Text {
 // What has happened to the canister that's open, or else what you did with the last one.
 pub fn news(notes: Notebook) -> Text {
   if notes.open is some(opening) { return history(opening, notes) }
-  notes.turns.last().map(turn => report(turn)) else ""
+  if notes.turns.last() is some(turn) { report(turn) } else { "" }
 }
 
 fn history(opening: Opening, notes: Notebook) -> Text {

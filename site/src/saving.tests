@@ -1,0 +1,68 @@
+import test_tabs { css, wait }
+import ./walkthrough { after_moves, open_office, play, send, shown }
+
+with test_tabs
+
+const fresh_desks = "0 parcels | 0 parcels | 0 parcels | 0 parcels | 0 parcels"
+
+test "a reload while the canisters are moving resumes at your next turn" {
+  tab = after_moves(2)
+  send(tab, "letter", "long")
+  tab.reload()
+  expect shown(tab, ".wall-clock, .total") == "Tick 11 | 11 points"
+  tab.visit("/")
+  expect shown(tab, ".share, .total") == "No. 1 | 11 points"
+}
+
+test "a finished game is kept, and its deal can be tried again" {
+  tab = after_moves(9)
+  tab.reload()
+  tab.click("Watch")
+  wait(6s)
+  tab.click("Same deal again")
+  wait(5s)
+  expect shown(tab, ".desk .held") == fresh_desks
+  expect shown(tab, ".parcel .count") == "3 letters | 2 tea tins | 3 books | 2 clocks"
+}
+
+test "a new game asks first, and then nothing of the old one carries on" {
+  tab = after_moves(1)
+  send(tab, "letter", "short")
+  tab.click("New game")
+  tab.click("Keep playing")
+  expect shown(tab, ".total") == "3 points"
+  tab.click("New game")
+  tab.click("Leave it")
+  number = shown(tab, ".share")
+  wait(5s)
+  expect number != "No. 1" and shown(tab, ".desk .held") == fresh_desks
+  tab.reload()
+  expect shown(tab, ".share") == number
+}
+
+test "looking at a friend's office doesn't lose your game, and a bad link is ignored" {
+  tab = after_moves(1)
+  tab.visit("/?office=77")
+  tab.click("No. 77")
+  expect tab.copied()?.ends_with("/?office=77") == true
+  for address in ["/?office=0", "/?office=tea", "/?office=100000"] {
+    tab.visit(address)
+    expect shown(tab, ".share, .total") == "No. 1 | 1 point"
+  }
+}
+
+test "two tabs on one office play the same game" {
+  (first, second) = (open_office(), open_office())
+  second.click("Keep a clock")
+  play(first, 0, 2)
+  play(second, 2, 3)
+  expect shown(first, ".wall-clock, .total") == "Tick 11 | 11 points"
+}
+
+test "a saved game with an impossible move resumes before it" {
+  tab = open_office()
+  moves = `[{"keep":"letter","lane":"short"},{"keep":"clock","lane":"short"}]`
+  tab.store(:local, "game", `{"office":1,"moves":` + moves + "}")
+  tab.reload()
+  expect shown(tab, ".wall-clock, .total") == "Tick 4 | 1 point"
+}

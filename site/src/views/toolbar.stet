@@ -1,0 +1,46 @@
+import browser
+import icons { Icon }
+import widgets/dialog
+import widgets/toasts
+import ../session
+
+action copy_link() {
+  skip if running
+
+  link = "{window.origin}/?office={session.office_number}"
+  if await Clipboard.write(link) {
+    toasts.show("Link copied. It gives a friend the same tubes and the same deal.")
+  } else {
+    toasts.show("Here's the link to this office: {link}", duration: 0s)
+  }
+}
+
+action ask_for_new_office() {
+  skip if running
+
+  if session.is_under_way {
+    if not await dialog.confirm(
+      "Leave this game unfinished?",
+      accept: "Leave it",
+      decline: "Keep playing",
+    ) {
+      return
+    }
+  }
+
+  session.move_office()
+}
+
+pub view Toolbar() {
+  <div class="toolbar">
+    <button class="ghost share" data-tip="Copy a link to this office" on.click={copy_link()}>
+      <Icon name={icons.link}/>"No. {session.office_number}"
+    </button>
+    if session.draft.is_over() {
+      <button on.click={session.start_over()}>"Same deal again"</button>
+    }
+    <button class.primary={session.draft.is_over()} on.click={ask_for_new_office()}>
+      "New game"
+    </button>
+  </div>
+}
