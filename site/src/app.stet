@@ -6,6 +6,7 @@ import ./views/chips
 import ./rules/network { Clerk }
 import ./views/shelf { Shelf }
 import ./session
+import ./keys
 import ./pace
 import ./views/ending { Ending }
 import ./views/office_map { OfficeMap }
@@ -13,7 +14,7 @@ import ./views/toolbar { Toolbar }
 import ./views/tray { Tray }
 
 view Page() {
-  <main class="dark">
+  <main class="dark" on.keydown={keys.press(event)}>
     <header><h1>"Draft " <em>"by"</em> " Pneumatic Tube"</h1><Toolbar/></header>
     if session.draft.is_over() { <Ending key={session.games_opened}/> } else { <Playing/> }
     <dialog.ConfirmDialog/>

@@ -1,4 +1,5 @@
 import test_tabs { css, open_tab }
+import ./walkthrough { open_office, shown }
 import ./rules/game
 
 with test_tabs
@@ -11,4 +12,21 @@ test "the map shows every desk and canister, and each tube's time" {
     expect tab.texts(css(".pipe.clerk-{tube.from.name}.lane-{tube.lane.name} text"))
       == ["{tube.ticks}"]
   }
+}
+
+test "a turn can be played by keys, which ignore a kind that isn't there" {
+  tab = open_office()
+  for key in ["b", "g", "3"] { tab.press(key) }
+  expect shown(tab, ".news") == "You kept a book from A, and sent the rest to Wren."
+}
+
+test "keys don't play behind the rules, and your pick is still there afterward" {
+  tab = open_office()
+  tab.click("Keep a clock")
+  tab.click("Rules")
+  expect tab.is_visible("7 gems, from 3")
+  tab.press("1")
+  tab.press("escape")
+  expect not tab.is_visible("7 gems, from 3")
+  expect shown(tab, ".parcel[aria-pressed=true] .count") == "2 clocks"
 }

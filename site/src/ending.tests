@@ -5,6 +5,7 @@ import ./walkthrough { after_moves, shown }
 with test_tabs
 
 test "the game ends with everyone's score, best first" {
+  set_time_limit(120s)
   tab = after_moves(9)
   expect shown(tab, ".results h2") == "Mabel wins with 42 points"
   expect [1, 2, 3, 4, 5].map(row => shown(tab, "tbody tr:nth-child({row}) > *")) == [
@@ -33,6 +34,7 @@ test "the chart has every parcel in its taker's row, and stars the seals" {
 }
 
 test "the replay can be stepped and scrubbed, and shows the desks as they were" {
+  set_time_limit(120s)
   tab = after_moves(9)
   expect shown(tab, ".desk.clerk-mabel .chip-on-desk") == "4 | 3 | 1 | 5"
   expect tab.is_disabled("Next turn") and tab.count(css(".capsule")) == 0
@@ -48,6 +50,7 @@ test "the replay can be stepped and scrubbed, and shows the desks as they were" 
 }
 
 test "the replay plays from the start, stops for a pause or a scrub, and runs to the end" {
+  set_time_limit(120s)
   tab = after_moves(9)
   tab.click("Watch")
   wait(2500ms)

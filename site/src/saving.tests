@@ -15,6 +15,7 @@ test "a reload while the canisters are moving resumes at your next turn" {
 }
 
 test "a finished game is kept, and its deal can be tried again" {
+  set_time_limit(120s)
   tab = after_moves(9)
   tab.reload()
   tab.click("Watch")

@@ -2,6 +2,7 @@ import browser
 import icons { Icon }
 import widgets/dialog
 import widgets/toasts
+import ./help { Help }
 import ../session
 
 action copy_link() {
@@ -32,10 +33,14 @@ action ask_for_new_office() {
 }
 
 pub view Toolbar() {
+  var shows_help = false
+
+  if @shows_help { <Help on.close={@shows_help = false}/> }
   <div class="toolbar">
     <button class="ghost share" data-tip="Copy a link to this office" on.click={copy_link()}>
       <Icon name={icons.link}/>"No. {session.office_number}"
     </button>
+    <button class="ghost" on.click={@shows_help = true}>"Rules"</button>
     if session.draft.is_over() {
       <button on.click={session.start_over()}>"Same deal again"</button>
     }

@@ -35,7 +35,10 @@ pub fn news(notes: Notebook) -> Text {
 }
 
 fn history(opening: Opening, notes: Notebook) -> Text {
-  if opening.slip.is_empty() { return "You're the first to open it." }
+  if opening.slip.is_empty() {
+    return "Collect sets of parcels to outscore four rivals. Choose your tubes well, and what you leave may come back to you."
+  }
+
   if opening.slip.last() == :you { return "It's back from your loop, untouched." }
   if opening.slip.has(:you) and notes.clues().last() is some(clue) {
     return "Since you sent it, {signers(clue.signers)} took {describe(clue.missing)}."

@@ -1,0 +1,47 @@
+import widgets/dialog
+import widgets/shortcuts
+import ../keys
+import ../rules/parcels { Kind }
+import ../rules/scoring { seal_points, seal_size, stray_penalty, top_worth }
+import ../rules/turns { loops_each }
+import ./parcel { Token }
+
+pub view Help(on.close) {
+  <dialog.Dialog class="help" aria-label="How to play" on.close={on.close()}>
+    <h2 tabindex="-1" autofocus>"How to play"</h2>
+    <p>
+      "Five clerks share five canisters of ten parcels. When one reaches you, "
+      <strong>"keep one parcel and send the rest down a tube."</strong>
+      " When they're all empty, the best collection wins."
+    </p>
+    <h3>"Tubes"</h3>
+    <p>
+      "A tube runs one way, has its sender's color, and takes just as many ticks as its number. "
+      "Canisters that arrive on the same tick are opened from A to E. Your loop is slow, but brings "
+      "a canister back untouched. Each clerk may use theirs {loops_each} times."
+    </p>
+    <h3>"Scoring"</h3>
+    <p>
+      "Each parcel in a set is worth one more than the last, up to {top_worth}. Your best three "
+      "sets score, and any other parcel is a stray that costs {stray_penalty}. The first clerk to "
+      "hold {seal_size} of a kind wins its seal, for {seal_points} more, so a slow tube can cost a "
+      "rival the race."
+    </p>
+    <ul class="kinds">
+      for kind in Kind.all {
+        <li><Token kind={kind}/>"{kind.counted(kind.copies)}, from {kind.first_worth}"</li>
+      }
+    </ul>
+    <h3>"Secrets"</h3>
+    <p>
+      "Collections are hidden, but everyone signs each canister that they open. When one comes "
+      "back, your notebook works out who took what. On a rival's desk, a number means that they "
+      "have at least that many, and a question mark is a guess. They're reading you the same way."
+    </p>
+    <details class="wide-only">
+      <summary>"Keyboard shortcuts"</summary>
+      <shortcuts.Sheet commands={keys.commands()}/>
+    </details>
+    <button class="primary" on.click={on.close()}>"Back to the office"</button>
+  </dialog.Dialog>
+}
