@@ -1,5 +1,5 @@
-import test_tabs { css, open_tab }
-import ./walkthrough { open_office, shown }
+import test_tabs { css, open_tab, wait }
+import ./walkthrough { open_office, send, shown }
 import ./rules/game
 
 with test_tabs
@@ -29,4 +29,17 @@ test "keys don't play behind the rules, and your pick is still there afterward" 
   tab.press("escape")
   expect not tab.is_visible("7 gems, from 3")
   expect shown(tab, ".parcel[aria-pressed=true] .count") == "2 clocks"
+}
+
+test "triple speed hurries the same game along, and the settings are remembered" {
+  tab = open_tab("/?office=1")
+  tab.click("Triple speed")
+  tab.click("Sound")
+  tab.reload()
+  expect tab.count(css(".toolbar [aria-pressed=true]")) == 2
+
+  // Seven rivals' turns and four ticks would usually take four and a half seconds.
+  send(tab, "letter", "short")
+  wait(2s)
+  expect shown(tab, ".wall-clock, .tray h2") == "Tick 4 | Canister D is at your desk"
 }

@@ -2,6 +2,7 @@
 import router
 import storage
 import widgets/toasts
+import ./sound
 import ./map/floor_plan { FloorPlan }
 import ./pace
 import ./rules/game { Game }
@@ -43,8 +44,9 @@ task run_office {
   restart on @games_opened
 
   while not office.is_your_turn(@draft) and not @draft.is_over() {
-    if @draft.waiting() is none { await pace.glide() } else { await sleep(thinking_time) }
+    if @draft.waiting() is none { await pace.glide() } else { await pace.linger(thinking_time) }
     office.advance(edit @draft)
+    if office.is_your_turn(@draft) { sound.ring() }
   }
 }
 
@@ -70,6 +72,7 @@ fn play(move: Move) {
   @chosen = none
   @aimed = none
   save()
+  if move.lane is not none { sound.whistle() }
 }
 
 fn save() {

@@ -31,7 +31,7 @@ pub view Ending() {
       }
 
       replay.follow(edit @shown, @record)
-      if not @shown.is_over() { await sleep(reading_time) }
+      if not @shown.is_over() { await pace.linger(reading_time) }
     }
 
     @is_playing = false

@@ -3,7 +3,9 @@ import icons { Icon }
 import widgets/dialog
 import widgets/toasts
 import ./help { Help }
+import ../pace
 import ../session
+import ../sound
 
 action copy_link() {
   skip if running
@@ -40,6 +42,18 @@ pub view Toolbar() {
     <button class="ghost share" data-tip="Copy a link to this office" on.click={copy_link()}>
       <Icon name={icons.link}/>"No. {session.office_number}"
     </button>
+    <Toggle
+      label="Triple speed"
+      icon={icons.fast_forward}
+      is_on={pace.is_fast}
+      on.click={pace.toggle_speed()}
+    />
+    <Toggle
+      label="Sound"
+      icon={if sound.is_on { icons.volume_2 } else { icons.volume_x }}
+      is_on={sound.is_on}
+      on.click={sound.toggle()}
+    />
     <button class="ghost" on.click={@shows_help = true}>"Rules"</button>
     if session.draft.is_over() {
       <button on.click={session.start_over()}>"Same deal again"</button>
@@ -48,4 +62,10 @@ pub view Toolbar() {
       "New game"
     </button>
   </div>
+}
+
+view Toggle(label: Str, icon: icons.Drawing, is_on: Bool, ...button) {
+  <button class="ghost icon" aria-label={label} data-tip={label} aria-pressed={is_on} ...>
+    <Icon name={icon}/>
+  </button>
 }
