@@ -1,5 +1,5 @@
 import test_tabs { css, open_tab, wait }
-import ./walkthrough { open_office, send, shown }
+import ./walkthrough { open_office, send, shown, wait_for_turn }
 import ./rules/game
 
 with test_tabs
@@ -32,6 +32,7 @@ test "keys don't play behind the rules, and your pick is still there afterward" 
 }
 
 test "triple speed hurries the same game along, and the settings are remembered" {
+  set_time_limit(120s)
   tab = open_tab("/?office=1")
   tab.click("Triple speed")
   tab.click("Sound")
@@ -42,4 +43,27 @@ test "triple speed hurries the same game along, and the settings are remembered"
   send(tab, "letter", "short")
   wait(2s)
   expect shown(tab, ".wall-clock, .tray h2") == "Tick 4 | Canister D is at your desk"
+}
+
+test "a canister is drawn at the mouth of its pipe, and later at the far end" {
+  tab = open_office()
+  send(tab, "letter", "short")
+  expect tab.attribute(css(".clerk-you.lane-short .bore"), "d")?.starts_with("M432 456 L432 420")
+    == true
+  expect tab.attribute(css(".canister-a"), "transform") == "translate(432 434)"
+  wait_for_turn(tab)
+  expect tab.attribute(css(".clerk-wren.lane-middle .bore"), "d")?.ends_with("L552 480") == true
+  expect tab.attribute(css(".canister-d"), "transform") == "translate(574 480)"
+}
+
+test "a hand of all six kinds fits a phone" {
+  set_time_limit(120s)
+  tab = open_tab("/?office=6")
+  tab.resize(360, 740)
+  expect tab.count(css(".parcel")) == 6 and not tab.overflows_horizontally(css("html"))
+}
+
+test "clicking and reloading at random breaks nothing" {
+  set_time_limit(120s)
+  open_office().run_random_steps(60)
 }

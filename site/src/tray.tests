@@ -1,5 +1,5 @@
 import test_tabs { css, wait }
-import ./walkthrough { after_moves, open_office, play, send, shown }
+import ./walkthrough { after_moves, open_office, play, send, shown, wait_for_turn }
 
 with test_tabs
 
@@ -71,4 +71,20 @@ test "two canisters that reach you together are opened in order, each with a fre
   wait(1s)
   expect shown(tab, ".wall-clock, .tray h2") == "Tick 20 | Canister E is at your desk"
   expect tab.count(css(".parcel[aria-pressed=false]")) == 3
+}
+
+test "the last parcel in a canister is kept without choosing a tube" {
+  set_time_limit(120s)
+  tab = open_office()
+  for _ in 0..8 {
+    tab.click(css(".parcel:first-child"))
+    tab.click(css(".mouth.lane-middle"))
+    wait_for_turn(tab)
+  }
+
+  expect tab.count(css(".mouth")) == 0
+  emptied = tab.count(css(".emptied"))
+  tab.click("Keep it")
+  expect shown(tab, ".clerk-you .held") == "9 parcels"
+  expect tab.count(css(".emptied")) == emptied + 1
 }
