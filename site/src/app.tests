@@ -24,10 +24,10 @@ test "keys don't play behind the rules, and your pick is still there afterward" 
   tab = open_office()
   tab.click("Keep a clock")
   tab.click("Rules")
-  expect tab.is_visible("7 gems, from 3")
+  expect tab.is_visible("7 gems, from +3")
   tab.press("1")
   tab.press("escape")
-  expect not tab.is_visible("7 gems, from 3")
+  expect not tab.is_visible("7 gems, from +3")
   expect shown(tab, ".parcel[aria-pressed=true] .count") == "2 clocks"
 }
 

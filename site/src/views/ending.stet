@@ -57,7 +57,9 @@ pub view Ending() {
       route={@latest.filter_map(turn => turn.tube)}
     />
     <div class="beside">
-      <Results standings={standings(session.draft)}/>
+      <Results standings={standings(session.draft)}>
+        <button class="small" on.click={session.start_over()}>"Same deal again"</button>
+      </Results>
       <section class="panel replay" aria-label="Replay">
         <h2>"Replay"</h2>
         <div class="controls">

@@ -29,7 +29,7 @@ pub view Help(on.close) {
     </p>
     <ul class="kinds">
       for kind in Kind.all {
-        <li><Token kind={kind}/>"{kind.counted(kind.copies)}, from {kind.first_worth}"</li>
+        <li><Token kind={kind}/>"{kind.counted(kind.copies)}, from +{kind.first_worth}"</li>
       }
     </ul>
     <h3>"Secrets"</h3>

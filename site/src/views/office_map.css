@@ -45,3 +45,11 @@
 .wall-clock circle { fill: var(--paper); stroke: var(--brass); stroke-width: 3; }
 .wall-clock path { stroke: var(--wax); stroke-width: 3; stroke-linecap: round; }
 .wall-clock text { fill: var(--paper); font-size: 23px; font-weight: 700; }
+
+/* The map shrinks on a phone, so its figures take all the room that they can. */
+@media (max-width: 600px) {
+  .pipe circle { r: 14px; }
+  .pipe text, .capsule text { font-size: 22px; }
+  .desk .name { font-size: 24px; }
+  .desk .held { font-size: 17px; }
+}

@@ -43,7 +43,10 @@ pub view Results(standings: [Standing], children: view()) {
   live table = data_table.table(standings.map(row_of), row => row.name, @columns)
 
   <section class="panel results" aria-label="Results">
-    <h2 tabindex="-1" autofocus>{verdict(standings)}</h2>
+    <header>
+      <h2 tabindex="-1" autofocus>{verdict(standings)}</h2>
+      children()
+    </header>
     <data_table.Table table={@table} label="Final scores" cards={false}>
       view cell(row, field) {
         match field {
@@ -56,7 +59,6 @@ pub view Results(standings: [Standing], children: view()) {
         }
       }
     </data_table.Table>
-    children()
   </section>
 }
 

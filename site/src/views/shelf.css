@@ -26,3 +26,8 @@ p { margin: 0; font-size: 13px; line-height: 1.35; }
 .seal { justify-self: center; }
 .seal-won { outline: 2px solid var(--brass); font-size: 12px; font-weight: 700; }
 .seal-gone { background: none; box-shadow: none; color: #86a096; font-size: 11px; }
+
+@media (max-height: 770px) {
+  ul { gap: 3px; margin-block: 4px; }
+  .slot { line-height: 24px; }
+}

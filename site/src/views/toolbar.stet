@@ -55,9 +55,7 @@ pub view Toolbar() {
       on.click={sound.toggle()}
     />
     <button class="ghost" on.click={@shows_help = true}>"Rules"</button>
-    if session.draft.is_over() {
-      <button on.click={session.start_over()}>"Same deal again"</button>
-    }
+
     <button class.primary={session.draft.is_over()} on.click={ask_for_new_office()}>
       "New game"
     </button>

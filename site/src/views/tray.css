@@ -106,6 +106,13 @@
 @keyframes whoosh { from { left: -20%; } to { left: 120%; } }
 @keyframes deal { from { opacity: 0; transform: translateX(-30px) rotate(-8deg); } }
 
+@media (max-width: 430px), (860px < width < 1180px) {
+  .hand { gap: 7px; }
+  .count { font-size: 10px; letter-spacing: -0.02em; }
+  .mouth { --portrait: 30px; gap: 6px; padding: 8px 4px; font-size: 13px; }
+  .mouth small { font-size: 12px; }
+}
+
 @media (prefers-reduced-motion: reduce) {
   .parcel, .whoosh::after { animation: none; }
 }
