@@ -83,9 +83,7 @@ pub proof fn is_in_one_place(game: Game, card: Card, first: Place, second: Place
 pub fn Game.next_stop(self, canister: Canister) -> Arrival? { @stops[Int(canister)] }
 
 pub fn Game.is_over(self) -> Bool {
-  claim if result {
-    every place in @places { place is :held_by(_) }
-  }
+  claim result == every place in @places { place is :held_by(_) }
 
   @stops.all(stop => stop is none)
 }
@@ -105,6 +103,9 @@ pub fn Game.waiting(self) -> Arrival? {
 }
 
 pub fn Game.opening(self) -> Opening? {
+  claim result?.arrival == @waiting()
+  claim if result is some(seen) { seen.cards == @cards_at(:inside(seen.arrival.canister)) }
+
   arrival = try @waiting()
   Opening {
     arrival,
@@ -117,6 +118,7 @@ pub fn Game.opening(self) -> Opening? {
 pub fn Game.tick(edit self) {
   claim @now == old @now + if old (@waiting() is none and not @is_over()) { 1 } else { 0 }
   claim identical(@stops, old @stops) and identical(@places, old @places)
+  claim @turns == old @turns and @network == old @network
 
   if @waiting() is none and not @is_over() { @now += 1 }
 }
@@ -133,7 +135,12 @@ spec fn Game.allows(self, move: Move) -> Bool {
 pub fn Game.play(edit self, move: Move) {
   claim succeeds == old @allows(move)
   claim if fails { identical(self, old self) }
-  claim @now == old @now
+  claim @now == old @now and @network == old @network
+
+  // The record gains one turn, which has just what its clerk saw.
+  claim if succeeds {
+    @turns.last() is some(turn) and @turns == old @turns + [turn] and old @opening() == turn.opening
+  }
 
   // One card of the chosen kind goes from the open canister to its clerk, and no other card moves.
   claim if succeeds {
