@@ -14,11 +14,14 @@
   --popover: #152a27;
   --muted: #1d3733;
   --secondary: #25443f;
-  --input: #6f8f86;
+  --input: #69897f;
   --accent: #25443f;
   --muted-foreground: #b0c2b8;
   --border: #2f4c46;
   --primary: #e9b949;
+  --primary-text: #e9b949;
+  --sidebar: #152a27;
+  --sidebar-foreground: #f4ead2;
   --primary-foreground: #251a10;
 
   --wall: #173430;

@@ -5,13 +5,7 @@ import ./parcels { Card, Kind, count_of, kind_of }
 import ./scoring { Score, gain, score, seal_points, seal_size }
 import ./turns { Turn }
 
-pub data Standing {
-  key clerk: Clerk,
-  place: Int,
-  cards: List<Card>,
-  seals: List<Kind>,
-  score: Score,
-}
+pub data Standing { key clerk: Clerk, place: Int, score: Score }
 
 // The turn on which a kind's seal was won, if it has been.
 pub fn sealing_turn(kind: Kind, turns: [Turn]) -> read Turn? {
@@ -50,8 +44,6 @@ pub fn standings(game: Game) -> List<Standing> {
   rows = Clerk.all.map(clerk => Standing {
     clerk,
     place: 1 + scores.count(other => other.total() > scores[Int(clerk)].total()),
-    cards: game.cards_at(:held_by(clerk)),
-    seals: seals_of(clerk, game.turns),
     score: scores[Int(clerk)],
   })
 

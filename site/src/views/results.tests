@@ -1,13 +1,7 @@
 import ../rules/scoring { Score }
 
 fn placed(clerk: Clerk, place: Int) -> Standing {
-  Standing {
-    clerk,
-    place,
-    cards: [],
-    seals: [],
-    score: Score { sets: 31 - place, seals: 5, strays: -1 },
-  }
+  Standing { clerk, place, score: Score { sets: 31 - place, seals: 5, strays: -1 } }
 }
 
 expect verdict([placed(:you, 1), placed(:pip, 2)]) == "You win with 34 points!"
