@@ -52,8 +52,9 @@ test "a canister is drawn at the mouth of its pipe, and later at the far end" {
     == true
   expect tab.attribute(css(".canister-a"), "transform") == "translate(432 434)"
   wait_for_turn(tab)
-  expect tab.attribute(css(".clerk-wren.lane-middle .bore"), "d")?.ends_with("L552 480") == true
-  expect tab.attribute(css(".canister-d"), "transform") == "translate(574 480)"
+  expect tab.attribute(css(".clerk-wren.lane-middle .bore"), "d")?.ends_with("480 132 L480 456")
+    == true
+  expect tab.attribute(css(".canister-d"), "transform") == "translate(480 434)"
 }
 
 test "a hand of all six kinds fits a phone" {

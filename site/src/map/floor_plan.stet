@@ -14,9 +14,17 @@ pub data Pipe { key tube: Tube, cells: List<Cell>, label: Cell }
 
 pub type FloorPlan { desks: List<Cell>, pub readonly pipes: List<Pipe> }
 
+// About one arrangement in 200 leaves some pipe no way through, and then the desks are moved.
 pub fn FloorPlan.new(network: Network, seed: Int) -> FloorPlan {
-  var rng = random.new(seed), room = Grid()
-  desks = Clerk.all.map(clerk => place_desk(clerk, edit rng))
+  var rng = random.new(seed)
+  loop {
+    desks = Clerk.all.map(clerk => place_desk(clerk, edit rng))
+    return connect(desks, network) catch _ { continue }
+  }
+}
+
+fn connect(desks: List<Cell>, network: Network) -> FloorPlan {
+  var room = Grid()
   for desk in desks { reserve(desk, edit room) }
 
   room.block(Cell { x: clock.x - 3, y: 1 }, Cell { x: clock.x + 3, y: clock.y })

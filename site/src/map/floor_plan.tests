@@ -21,7 +21,7 @@ test "each pipe runs unbroken from its sender to its receiver, and under no desk
   }
 }
 
-test "no pipe hides a stretch of another" (seed: u32) {
+fn has_hidden_stretch(seed: Int) -> Bool {
   var stretches = List<(Int, Int)>()
   for pipe in plan_for(seed).pipes {
     cells = pipe.cells
@@ -32,5 +32,11 @@ test "no pipe hides a stretch of another" (seed: u32) {
     }
   }
 
-  expect Set.of(stretches).size == stretches.size
+  Set.of(stretches).size < stretches.size
+}
+
+test "no pipe hides a stretch of another" (seed: u32) { expect not has_hidden_stretch(seed) }
+
+test "an office whose first arrangement is too crowded gets another" {
+  expect not has_hidden_stretch(each(135, 249, 550))
 }

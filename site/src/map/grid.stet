@@ -3,12 +3,12 @@
 pub const columns = 38
 pub const rows = 26
 
-// A pipe pays 1 for each step, and these on top. An overlap is dear but not forbidden, so there's
-// always some route.
+// A pipe pays 1 for each step, and these on top.
 const bend_cost = 4
 const crossing_cost = 3
 const crowding_cost = 6
-const overlap_cost = 1000
+
+pub data NoRoute {}
 
 pub data Cell { x: Int, y: Int }
 
@@ -33,13 +33,15 @@ pub data Socket { cell: Cell, heading: Heading }
 // `arms` has the sides by which pipes already leave this cell.
 data Ground { is_blocked: Bool = false, is_by_desk: Bool = false, arms: List<Heading> = [] }
 
-fn Ground.cost(self, entering: Heading, leaving: Heading) -> Int {
+// Returns none if the pipe would run into another, instead of crossing it.
+fn Ground.cost(self, entering: Heading, leaving: Heading) -> Int? {
   var cost = 1
   is_bend = entering != leaving
   if is_bend { cost += bend_cost }
   if @is_by_desk { cost += crowding_cost }
   if not @arms.is_empty() {
-    cost += if is_bend or @arms.has(leaving) { overlap_cost } else { crossing_cost }
+    if is_bend or @arms.has(leaving) { return none }
+    cost += crossing_cost
   }
 
   cost
@@ -84,11 +86,11 @@ fn is_cheaper(a: Step, b: Step) -> Bool { a.cost < b.cost }
 
 // This is Dijkstra's search, over each cell and the heading by which it's entered.
 fn Grid.cheapest_route(self, starts: [Socket], ends: [Socket]) -> List<Step> {
-  first_steps = starts.map(start => @step(start.cell, start.heading, start.heading))
+  first_steps = starts.filter_map(start => @step(start.cell, start.heading, start.heading))
   var frontier = Heap.of(first_steps, is_cheaper)
   var settled = List<Step>(), is_settled = List.filled(columns * rows, [false; 4])
   loop {
-    here = frontier.pop(is_cheaper) else panic("a desk is walled in")
+    here = frontier.pop(is_cheaper) else fail NoRoute {}
     if is_settled[here.cell.index()][Int(here.heading)] { continue }
     is_settled[here.cell.index()][Int(here.heading)] = true
     settled.push(here)
@@ -102,7 +104,7 @@ fn Grid.cheapest_route(self, starts: [Socket], ends: [Socket]) -> List<Step> {
         continue
       }
 
-      next = @step(here.cell, here.heading, heading)
+      next = @step(here.cell, here.heading, heading) else continue
       frontier.push(
         Step { ..next, cost: here.cost + next.cost, previous: settled.size - 1 },
         is_cheaper,
@@ -111,8 +113,8 @@ fn Grid.cheapest_route(self, starts: [Socket], ends: [Socket]) -> List<Step> {
   }
 }
 
-fn Grid.step(self, from: Cell, entering: Heading, leaving: Heading) -> Step {
-  cost = @ground[from.index()].cost(entering, leaving)
+fn Grid.step(self, from: Cell, entering: Heading, leaving: Heading) -> Step? {
+  cost = try @ground[from.index()].cost(entering, leaving)
   Step { cell: from.toward(leaving), heading: leaving, cost, previous: none }
 }
 
