@@ -1,5 +1,5 @@
 import test_tabs { css, open_tab, wait }
-import ./walkthrough { open_office, send, shown, wait_for_turn }
+import ./walkthrough { after_moves, open_office, send, shown, wait_for_turn }
 import ./rules/game
 
 with test_tabs
@@ -67,4 +67,18 @@ test "a hand of all six kinds fits a phone" {
 test "clicking and reloading at random breaks nothing" {
   set_time_limit(120s)
   open_office().run_random_steps(60)
+}
+
+test "the desk at the head of the queue is lit" {
+  tab = open_office()
+  expect shown(tab, ".desk.busy .name") == "You"
+  send(tab, "letter", "short")
+  expect shown(tab, ".desk.busy .name") == "Pip"
+}
+
+test "later in a game, a journey and a forecast both count from the present tick" {
+  tab = after_moves(1)
+  send(tab, "letter", "short")
+  expect tab.attribute(css(".canister-d"), "transform") == "translate(432 434)"
+  expect shown(tab, ".wall-clock, .forecast") == "Tick 4 | Canister C reaches you in 1 tick."
 }

@@ -41,7 +41,6 @@ pub live aimed_route = if @notes.open is not none and @aimed is some(lane) {
 
 task run_office {
   run while not office.is_your_turn(@draft) and not @draft.is_over()
-  restart on @games_opened
 
   while not office.is_your_turn(@draft) and not @draft.is_over() {
     if @draft.waiting() is none { await pace.glide() } else { await pace.linger(thinking_time) }
