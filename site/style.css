@@ -7,21 +7,20 @@
   color-scheme: dark;
   --font-heading: "Iowan Old Style", "Palatino Linotype", Palatino, Georgia, serif;
   --radius: 8px;
+}
 
+:root:has(.dark) {
   --background: #0d1d1b;
   --foreground: #f4ead2;
   --card: #152a27;
   --popover: #152a27;
   --muted: #1d3733;
   --secondary: #25443f;
-  --input: #69897f;
+  --input: #7b9b92;
   --accent: #25443f;
   --muted-foreground: #b0c2b8;
   --border: #2f4c46;
   --primary: #e9b949;
-  --primary-text: #e9b949;
-  --sidebar: #152a27;
-  --sidebar-foreground: #f4ead2;
   --primary-foreground: #251a10;
 
   --wall: #173430;

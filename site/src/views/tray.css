@@ -84,6 +84,7 @@
 /* A length of glass tube, with a canister rushing through it. */
 .whoosh {
   position: relative;
+  container-type: inline-size;
   height: 48px;
   overflow: hidden;
   border-block: 4px solid #9c7c34;
@@ -103,7 +104,7 @@
   animation: whoosh 1.4s linear infinite;
 }
 
-@keyframes whoosh { from { left: -20%; } to { left: 120%; } }
+@keyframes whoosh { from { transform: translateX(-75cqw); } to { transform: translateX(75cqw); } }
 @keyframes deal { from { opacity: 0; transform: translateX(-30px) rotate(-8deg); } }
 
 @media (max-width: 430px), (860px < width < 1180px) {
