@@ -15,8 +15,8 @@ const moves: List<(Text, Text)> = [
   ("tea tin", "middle"),       // B at tick 27
 ]
 
-pub fn open_office() -> BrowserTab {
-  tab = open_tab("/?office=1")
+pub fn open_office(number: Int = 1) -> BrowserTab {
+  tab = open_tab("/?office={number}")
   tab.set_frame_rate(4)
   tab
 }

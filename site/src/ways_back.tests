@@ -1,0 +1,92 @@
+// What the tubes say and light when a canister may run out of parcels on its way back.
+import test_tabs { BrowserTab, becomes_true, css }
+import ./rules/network { Clerk, Lane }
+import ./walkthrough { open_office, shown, wait_for_turn }
+
+with test_tabs
+
+fn send_to(tab: BrowserTab, keep: Str, to: Str) {
+  tab.click("Keep a {keep}")
+  tab.click(css(".mouth", showing: to))
+}
+
+// Each move is what you keep, and who gets the rest.
+fn office_after(number: Int, moves: [(Str, Str)]) -> BrowserTab {
+  tab = open_office(number)
+  for (keep, to) in moves {
+    send_to(tab, keep, to)
+    wait_for_turn(tab)
+  }
+
+  tab
+}
+
+// The pipes that are lit, in the order of their senders' desks.
+fn lit(tab: BrowserTab) -> Text {
+  Clerk.all
+    .flat_map(clerk => Lane.all.map(lane => css(".pipe.lit.clerk-{clerk.name}.lane-{lane.name}")))
+    .filter(pipe => tab.count(pipe) > 0)
+    .map(pipe => tab.name_of(pipe))
+    .join(" | ")
+}
+
+test "a single parcel won't come back from a rival, but can still be sent" {
+  tab = office_after(3, [("tea tin", "Pip")] + [("letter", "Pip"); 4] + [("tea tin", "Pip")])
+  expect shown(tab, ".wall-clock, .tray h2") == "Tick 19 | Canister E is at your desk"
+  expect shown(tab, ".parcel .count") == "1 tea tin | 1 plant"
+  expect shown(tab, ".mouth small")
+    == "Won't come back | Won't come back | Won't come back | Untouched · 2 left"
+  tab.hover(css(".mouth", showing: "Pip"))
+  expect lit(tab) == "You → Pip: 1 tick"
+  tab.hover(css(".mouth", showing: "Loop"))
+  expect lit(tab) == "You → You: 9 ticks"
+
+  send_to(tab, "tea tin", "Pip")
+  expect becomes_true(10s, () => shown(tab, ".whereabouts:last-child strong") == "With Pip")
+  expect becomes_true(10s, () => shown(tab, ".emptied .tag") == "E")
+  expect shown(tab, ".wall-clock") == "Tick 20"
+}
+
+test "three parcels outlast two rivals, but two need a way past one" {
+  tab = office_after(1, [("letter", "Pip"); 3] + [("tea tin", "Pip"); 2])
+  expect shown(tab, ".wall-clock, .tray h2") == "Tick 24 | Canister C is at your desk"
+  expect tab.is_visible("Send the other 3 down a tube")
+  expect shown(tab, ".mouth small")
+    == "Back in 7 at best | Back in 8 at best | Back in 7 at best | Untouched · 2 left"
+
+  send_to(tab, "tea tin", "Pip")
+  wait_for_turn(tab)
+
+  // With D's last parcel there's nothing to send, so the map shows no way back either.
+  tab.hover(css(".pipe.clerk-you.lane-middle text"))
+  expect lit(tab) == "You → Mabel: 3 ticks"
+  tab.click("Keep it")
+  wait_for_turn(tab)
+
+  expect shown(tab, ".wall-clock, .tray h2") == "Tick 30 | Canister E is at your desk"
+  expect tab.is_visible("Send the other 2 down a tube")
+  expect shown(tab, ".mouth small")
+    == "Won't come back | Back in 8 at best | Back in 8 at best | Untouched · 2 left"
+  tab.hover(css(".mouth", showing: "Wren"))
+  expect lit(tab) == "You → Wren: 4 ticks | Wren → You: 4 ticks"
+}
+
+test "the tray, the map and the keyboard's focus all light a slower way past fewer rivals" {
+  tab = office_after(14, [
+    ("gem", "Loop"), ("gem", "Pip"), ("gem", "Mabel"), ("plant", "Loop"), ("gem", "Mabel"),
+  ])
+  expect shown(tab, ".wall-clock, .tray h2") == "Tick 18 | Canister E is at your desk"
+  expect tab.is_visible("Send the other 3 down a tube")
+  expect shown(tab, ".mouth small")
+    == "Back in 6 at best | Back in 6 at best | Back in 10 at best | Untouched · 0 left"
+
+  way = "You → Mabel: 5 ticks | Mabel → Otto: 4 ticks | Otto → You: 1 tick"
+  tab.hover(css(".mouth", showing: "Mabel"))
+  expect lit(tab) == way
+  tab.hover(css(".pipe.clerk-you.lane-long text"))
+  expect lit(tab) == way
+  tab.hover(css("h1"))
+  expect lit(tab) == ""
+  tab.focus(css(".mouth", showing: "Mabel"))
+  expect lit(tab) == way
+}
