@@ -34,7 +34,7 @@ pub live notes = Notebook(:you, @draft)
 pub live is_under_way = not @notes.turns.is_empty() and not @draft.is_over()
 
 pub live aimed_route = if @notes.open is not none and @aimed is some(lane) {
-  @draft.network.quickest_return(@draft.network.tube(:you, lane))
+  @draft.way_back(lane) else [@draft.network.tube(:you, lane)]
 } else {
   List<Tube>()
 }

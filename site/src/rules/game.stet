@@ -1,6 +1,6 @@
 // The state of a draft, and the two things that change it: a tick of the clock, and a clerk's move.
 import random
-import ./network { Clerk, Lane, Network, Tube }
+import ./network { Clerk, Lane, Network, Tube, beats }
 import ./parcels { Card, deck_size, kind_of }
 import ./turns { Arrival, Canister, Move, Opening, Turn, loops_left }
 
@@ -112,6 +112,25 @@ pub fn Game.opening(self) -> Opening? {
     cards: @cards_at(:inside(arrival.canister)),
     slip: @turns.filter(turn => turn.canister() == arrival.canister).map(turn => turn.clerk()),
   }
+}
+
+// The best way for the open canister's leftovers to come back, if they're sent down `lane`. It's
+// none if they can't.
+pub fn Game.way_back(self, lane: Lane) -> List<Tube>? {
+  claim if @opening() is some(seen) and result is some(best) {
+    @network.brings_back(best, @network.tube(seen.arrival.clerk, lane), seen.cards.size - 1)
+  }
+
+  claim if @opening() is some(seen) {
+    every way: List<Tube> {
+      if @network.brings_back(way, @network.tube(seen.arrival.clerk, lane), seen.cards.size - 1) {
+        result is some(best) and not beats(way, best)
+      }
+    }
+  }
+
+  opening = try @opening()
+  @network.quickest_return(@network.tube(opening.arrival.clerk, lane))
 }
 
 // The clock stands still while a canister waits to be opened.

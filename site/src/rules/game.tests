@@ -1,3 +1,4 @@
+import ./network { travel_time }
 import ./parcels { Kind }
 
 // Runs the clock to the next opening, and keeps its first card. Returns false if the game is over.
@@ -90,4 +91,43 @@ test "a move that breaks a rule is refused" {
 
 fn first_kind(game: Game) -> Kind {
   kind_of((game.opening() else panic("nothing is open")).cards[0])
+}
+
+// Sends the open canister down `lane`, and plays out every choice that the game then allows for it.
+// Returns the tick of its soonest arrival at `home` up to `deadline`, and how many rivals opened
+// it.
+fn soonest_in_play(take game: Game, lane: Lane, home: Clerk, deadline: Int) -> (Int, Int)? {
+  canister = (game.waiting() else panic("nothing is open")).canister
+  game.play(Move { keep: first_kind(game), lane }) catch _ { return none }
+  stop = game.next_stop(canister) else panic("it wasn't sent on")
+  if stop.tick > deadline { return none }
+  if stop.clerk == home { return (stop.tick, 0) }
+  while game.waiting() != stop {
+    if game.waiting() is none { game.tick() } else { _ = step(edit game, :long) }
+  }
+
+  (tick, rivals) =
+    try Lane.all.filter_map(next => soonest_in_play(game, next, home, deadline)).min()
+  (tick, rivals + 1)
+}
+
+test "at every turn, a way back is the soonest return that real moves can make" (
+  seed: u32,
+  lanes: List<Lane>,
+) {
+  var game = Game(seed)
+  while not game.is_over() {
+    here = game.waiting() else {
+      game.tick()
+      continue
+    }
+
+    for lane in [Lane.short, :middle, :long] {
+      promised = game.way_back(lane).map(way => (game.now + travel_time(way), way.size - 1))
+      deadline = promised?.0 else Int.max_value()
+      expect soonest_in_play(game, lane, here.clerk, deadline) == promised
+    }
+
+    _ = step(edit game, lanes.get(game.turns.size) else :short)
+  }
 }

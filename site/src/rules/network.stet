@@ -80,6 +80,21 @@ fn runs_to_others(from: Clerk, skipped: Clerk, edit rng: Rng) -> List<Run> {
   runs.sorted_by(run => run.ticks)
 }
 
+// Whether `way` begins with `first`, follows the tubes back to its sender, and gets there with at
+// least one of the `parcels` that were sent. A parcel is kept between each tube and the next.
+pub spec fn Network.brings_back(self, way: [Tube], first: Tube, parcels: Int) -> Bool {
+  way.first() == first
+    and way.last()?.to == first.from
+    and parcels - (way.size - 1) >= 1
+    and every at in 1..way.size { way[at] == @tube(way[at - 1].to, way[at].lane) }
+}
+
+// Whether `way` is quicker than `other`, or as quick and past fewer rivals.
+pub spec fn beats(way: [Tube], other: [Tube]) -> Bool {
+  travel_time(way) < travel_time(other)
+    or (travel_time(way) == travel_time(other) and way.size < other.size)
+}
+
 // The quickest way that a canister sent down `first` could return to its sender, starting with that
 // tube. It comes that way only if the clerks along it choose to send it so.
 pub fn Network.quickest_return(self, first: Tube) -> List<Tube> {

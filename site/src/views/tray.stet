@@ -74,7 +74,7 @@ view Stack(card: Card, count: Int) {
 view Mouth(tube: Tube) {
   live is_loop = tube.lane == :return_loop
   live loops = loops_left(:you, session.notes.turns)
-  live soonest = travel_time(session.draft.network.quickest_return(tube))
+  live way_back = session.draft.way_back(tube.lane)
 
   <button
     class="plain mouth lane-{tube.lane.name}"
@@ -89,7 +89,13 @@ view Mouth(tube: Tube) {
     <span>
       <strong>"{if @is_loop { "Loop" } else { tube.to.title }} · {words.ticks(tube.ticks)}"</strong>
       <small>
-        if @is_loop { "Untouched · {@loops} left" } else { "Back in {@soonest} at best" }
+        if @is_loop {
+          "Untouched · {@loops} left"
+        } else if @way_back is some(way) {
+          "Back in {travel_time(way)} at best"
+        } else {
+          "Won't come back"
+        }
       </small>
     </span>
   </button>
