@@ -1,4 +1,4 @@
-// The page tests all play office 1, and most follow this game. Their figures were worked out by
+// Most of the page tests play office 1, and follow this game. Their figures were worked out by
 // hand from its fifty turns.
 import test_tabs { BrowserTab, becomes_true, css, open_tab }
 

@@ -42,7 +42,11 @@ test "a single parcel won't come back from a rival, but can still be sent" {
   expect lit(tab) == "You → You: 9 ticks"
 
   send_to(tab, "tea tin", "Pip")
-  expect becomes_true(10s, () => shown(tab, ".whereabouts:last-child strong") == "With Pip")
+  wait_for_turn(tab)
+  expect shown(tab, ".whereabouts:last-child strong") == "With Pip"
+
+  // A has reached you on the same tick, and is ahead of E in the queue.
+  send_to(tab, "tea tin", "Pip")
   expect becomes_true(10s, () => shown(tab, ".emptied .tag") == "E")
   expect shown(tab, ".wall-clock") == "Tick 20"
 }
@@ -89,4 +93,12 @@ test "the tray, the map and the keyboard's focus all light a slower way past few
   expect lit(tab) == ""
   tab.focus(css(".mouth", showing: "Mabel"))
   expect lit(tab) == way
+}
+
+test "of two equally quick ways, the one past fewer rivals is lit" {
+  // The way by Otto, Wren and Mabel also takes 2 + 1 + 1 + 3 ticks.
+  tab = open_office(232)
+  expect shown(tab, ".mouth.lane-short small") == "Back in 7 at best"
+  tab.hover(css(".mouth.lane-short"))
+  expect lit(tab) == "You → Otto: 2 ticks | Pip → You: 2 ticks | Otto → Pip: 3 ticks"
 }

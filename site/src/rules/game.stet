@@ -130,7 +130,7 @@ pub fn Game.way_back(self, lane: Lane) -> List<Tube>? {
   }
 
   opening = try @opening()
-  @network.quickest_return(@network.tube(opening.arrival.clerk, lane))
+  @network.quickest_return(@network.tube(opening.arrival.clerk, lane), opening.cards.size - 1)
 }
 
 // The clock stands still while a canister waits to be opened.

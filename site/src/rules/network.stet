@@ -80,13 +80,17 @@ fn runs_to_others(from: Clerk, skipped: Clerk, edit rng: Rng) -> List<Run> {
   runs.sorted_by(run => run.ticks)
 }
 
-// Whether `way` begins with `first`, follows the tubes back to its sender, and gets there with at
-// least one of the `parcels` that were sent. A parcel is kept between each tube and the next.
+// Whether `route` begins with `first`, and each later tube leaves the desk that the last one
+// reached.
+spec fn Network.is_route(self, route: [Tube], first: Tube) -> Bool {
+  route.first() == first
+    and every at in 1..route.size { route[at] == @tube(route[at - 1].to, route[at].lane) }
+}
+
+// Whether `way` leads back to the sender, and gets there with at least one of the `parcels` that
+// were sent. A parcel is kept between each tube and the next.
 pub spec fn Network.brings_back(self, way: [Tube], first: Tube, parcels: Int) -> Bool {
-  way.first() == first
-    and way.last()?.to == first.from
-    and parcels - (way.size - 1) >= 1
-    and every at in 1..way.size { way[at] == @tube(way[at - 1].to, way[at].lane) }
+  @is_route(way, first) and way.last()?.to == first.from and parcels - (way.size - 1) >= 1
 }
 
 // Whether `way` is quicker than `other`, or as quick and past fewer rivals.
@@ -95,19 +99,68 @@ pub spec fn beats(way: [Tube], other: [Tube]) -> Bool {
     or (travel_time(way) == travel_time(other) and way.size < other.size)
 }
 
-// The quickest way that a canister sent down `first` could return to its sender, starting with that
-// tube. It comes that way only if the clerks along it choose to send it so.
-pub fn Network.quickest_return(self, first: Tube) -> List<Tube> {
+// The quickest way that a canister sent down `first` with `parcels` inside could return to its
+// sender, starting with that tube. It comes that way only if the clerks along it choose to send it
+// so.
+pub fn Network.quickest_return(self, first: Tube, parcels: Int) -> List<Tube>? {
+  claim if result is some(best) { @brings_back(best, first, parcels) }
+  claim every way: List<Tube> {
+    if @brings_back(way, first, parcels) { result is some(best) and not beats(way, best) }
+  }
+
   var routes: List<List<Tube>> = [[first]]
   loop {
-    quickest = routes.find_min_by(route => travel_time(route)) else panic("a desk is cut off")
+    invariant every route in routes { @is_route(route, first) }
+
+    // Every way back begins with a route that's still to be tried.
+    invariant every way: List<Tube> {
+      if @brings_back(way, first, parcels) {
+        any start in routes { begins_with(way, start) }
+      }
+    }
+
+    quickest = try routes.find_min_by(route => (travel_time(route), route.size))
+    prove every way: List<Tube> {
+      every start in routes {
+        if begins_with(way, start) { not beats(way, start) }
+      }
+    } by {
+      never_beats_its_start(way, start)
+    }
+
+    prove every start in routes { not beats(start, routes[quickest]) }
     route = routes.remove(quickest)
+    prove every way: List<Tube> {
+      if @brings_back(way, first, parcels) { not beats(way, route) }
+    }
+
+    prove every way: List<Tube> {
+      if @brings_back(way, first, parcels) {
+        begins_with(way, route) or any start in routes { begins_with(way, start) }
+      }
+    }
+
+    // Each tube needs a parcel for the clerk at its end.
+    if route.size > parcels { continue }
     reached = route[route.size - 1].to
     if reached == first.from { return route }
-    for tube in @tubes_from(reached) {
-      if not route.any(earlier => earlier.to == tube.to) { routes.push(route + [tube]) }
+    onward = @tubes_from(reached).map(tube => route + [tube])
+    prove every way: List<Tube> {
+      if @brings_back(way, first, parcels) and begins_with(way, route) {
+        route.size < way.size and begins_with(way, onward[Int(way[route.size].lane)])
+      }
     }
+
+    routes += onward
   }
+}
+
+spec fn begins_with(way: [Tube], start: [Tube]) -> Bool {
+  start.size <= way.size and way[..start.size] == start
+}
+
+proof fn never_beats_its_start(way: [Tube], start: [Tube]) {
+  claim if begins_with(way, start) { not beats(way, start) }
 }
 
 pub fn travel_time(route: [Tube]) -> Int { route.sum(tube => tube.ticks) }

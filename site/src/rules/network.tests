@@ -17,27 +17,36 @@ test "a desk's lanes run from quickest to slowest" (seed: u32, clerk: Clerk) {
   expect times[0] < times[1] < times[2] < times[3]
 }
 
-// Tries every walk of up to `hops` tubes.
-fn soonest(network: Network, from: Clerk, home: Clerk, hops: Int) -> Int? {
-  if from == home { return 0 }
-  if hops == 0 { return none }
+// Tries every walk of a canister that reaches `from` with `parcels` inside. Returns the fewest
+// ticks to `home`, and then the fewest rivals.
+fn soonest(network: Network, from: Clerk, home: Clerk, parcels: Int) -> (Int, Int)? {
+  if parcels == 0 { return none }
+  if from == home { return (0, 0) }
   network.tubes_from(from)
-    .filter_map(tube => soonest(network, tube.to, home, hops - 1).map(rest => rest + tube.ticks))
+    .filter_map(tube => {
+      (ticks, rivals) = try soonest(network, tube.to, home, parcels - 1)
+      (ticks + tube.ticks, rivals + 1)
+    })
     .min()
 }
+
+type Leftovers = Int where 0 <= it <= 9
 
 test "the quickest return is a real route, and none is quicker" (
   seed: u32,
   clerk: Clerk,
   lane: Lane,
+  parcels: Leftovers,
 ) {
   network = generated(seed)
   first = network.tube(clerk, lane)
-  route = network.quickest_return(first)
+  found = network.quickest_return(first, parcels)
+  expect soonest(network, first.to, clerk, parcels)
+    == found.map(route => (travel_time(route) - first.ticks, route.size - 1))
+
+  route = found else return
   expect route[0] == first and route.last()?.to == clerk
   for at in 1..route.size {
     expect route[at] == network.tube(route[at - 1].to, route[at].lane)
   }
-
-  expect soonest(network, first.to, clerk, 4) == travel_time(route) - first.ticks
 }
