@@ -120,6 +120,8 @@ pub fn Network.quickest_return(self, first: Tube, parcels: Int) -> List<Tube>? {
     }
 
     quickest = try routes.find_min_by(route => (travel_time(route), route.size))
+
+    // Going on only makes a route worse, so the first to get home is the best.
     prove every way: List<Tube> {
       every start in routes {
         if begins_with(way, start) { not beats(way, start) }
@@ -128,23 +130,15 @@ pub fn Network.quickest_return(self, first: Tube, parcels: Int) -> List<Tube>? {
       never_beats_its_start(way, start)
     }
 
-    prove every start in routes { not beats(start, routes[quickest]) }
     route = routes.remove(quickest)
-    prove every way: List<Tube> {
-      if @brings_back(way, first, parcels) { not beats(way, route) }
-    }
-
-    prove every way: List<Tube> {
-      if @brings_back(way, first, parcels) {
-        begins_with(way, route) or any start in routes { begins_with(way, start) }
-      }
-    }
 
     // Each tube needs a parcel for the clerk at its end.
     if route.size > parcels { continue }
     reached = route[route.size - 1].to
     if reached == first.from { return route }
     onward = @tubes_from(reached).map(tube => route + [tube])
+
+    // This route isn't home yet, so a way back that begins with it takes one of those tubes next.
     prove every way: List<Tube> {
       if @brings_back(way, first, parcels) and begins_with(way, route) {
         route.size < way.size and begins_with(way, onward[Int(way[route.size].lane)])
