@@ -30,8 +30,34 @@ type Run { to: Clerk, ticks: Ticks }
 // `runs` has each desk's tubes, in the order of the lanes.
 pub type Network { runs: List<List<Run>> }
   where runs.size == Clerk.all.size and every desk in runs { desk.size == Lane.all.size }
+  claim every from: Clerk { is_fair_desk(from, @runs[Int(from)]) }
+  // Every desk is fed by three others, and by its own loop.
+  claim every to: Clerk { @runs.count(desk => desk.any(run => run.to == to)) == 4 }
+
+// Three tubes of 1 to 5 ticks lead to three other clerks, from the quickest to the slowest, and a
+// loop of 7 to 9 ticks comes back.
+spec fn is_fair_desk(from: Clerk, runs: [Run]) -> Bool {
+  [short, middle, long, return_loop] = runs else return false
+  1 <= short.ticks < middle.ticks < long.ticks <= 5
+    and from != short.to
+    and from != middle.to
+    and from != long.to
+    and short.to != middle.to
+    and middle.to != long.to
+    and long.to != short.to
+    and return_loop.to == from
+    and 7 <= return_loop.ticks <= 9
+}
 
 pub fn Network.tube(self, from: Clerk, lane: Lane) -> Tube {
+  claim result.from == from and result.lane == lane
+  claim Run { to: result.to, ticks: result.ticks } == @runs[Int(from)][Int(lane)]
+  claim if lane == :return_loop {
+    result.to == from and 7 <= result.ticks <= 9
+  } else {
+    result.to != from and 1 <= result.ticks <= 5
+  }
+
   run = @runs[Int(from)][Int(lane)]
   Tube { from, lane, to: run.to, ticks: run.ticks }
 }
@@ -48,7 +74,12 @@ pub fn Network.generate(edit rng: Rng) -> Network {
   skipped = pair_off(edit rng)
   loop_ticks = rng.between(7, 9)
   var runs = List<List<Run>>()
-  for from in Clerk.all {
+  for at, from in Clerk.all {
+    // Each desk so far feeds everyone but the clerk that it skips.
+    invariant every to: Clerk {
+      runs.count(desk => desk.any(run => run.to == to)) == skipped[..at].count(other => other != to)
+    }
+
     var outgoing = runs_to_others(from, skipped[Int(from)], edit rng)
     outgoing.push(Run { to: from, ticks: loop_ticks })
     runs.push(outgoing)
@@ -59,6 +90,10 @@ pub fn Network.generate(edit rng: Rng) -> Network {
 
 // Shuffles the clerks until none is in their own position.
 fn pair_off(edit rng: Rng) -> List<Clerk> {
+  claim is_permutation(result, Clerk.all)
+  claim every clerk: Clerk { result.count(other => other != clerk) == 4 }
+  claim every clerk: Clerk { result[Int(clerk)] != clerk }
+
   var clerks = Clerk.all.list()
   while Clerk.all.any(clerk => clerks[Int(clerk)] == clerk) { rng.shuffle(edit clerks) }
 
@@ -68,6 +103,19 @@ fn pair_off(edit rng: Rng) -> List<Clerk> {
 // A tube across the room tends to be slower than one to the next desk, and a desk's tubes all take
 // different times.
 fn runs_to_others(from: Clerk, skipped: Clerk, edit rng: Rng) -> List<Run> {
+  proved require skipped != from
+  claim result.size == 3
+  claim every run in result { run.to != from and run.to != skipped and 1 <= run.ticks <= 5 }
+  claim every to: Clerk {
+    result.any(run => run.to == to) == (to != from and to != skipped)
+  }
+
+  claim every later in 0..result.size {
+    every earlier in 0..later {
+      result[earlier].ticks < result[later].ticks and result[earlier].to != result[later].to
+    }
+  }
+
   var runs = List<Run>()
   for to in Clerk.all {
     if to == from or to == skipped { continue }
@@ -95,9 +143,12 @@ pub spec fn Network.brings_back(self, way: [Tube], first: Tube, parcels: Int) ->
 
 // Whether `way` is quicker than `other`, or as quick and past fewer rivals.
 pub spec fn beats(way: [Tube], other: [Tube]) -> Bool {
-  travel_time(way) < travel_time(other)
-    or (travel_time(way) == travel_time(other) and way.size < other.size)
+  ticks_along(way) < ticks_along(other)
+    or (ticks_along(way) == ticks_along(other) and way.size < other.size)
 }
+
+// Opening a canister takes no time, so a journey is as long as its tubes.
+spec fn ticks_along(way: [Tube]) -> Int { way.sum(tube => tube.ticks) }
 
 // The quickest way that a canister sent down `first` with `parcels` inside could return to its
 // sender, starting with that tube. It comes that way only if the clerks along it choose to send it
@@ -157,4 +208,8 @@ proof fn never_beats_its_start(way: [Tube], start: [Tube]) {
   claim if begins_with(way, start) { not beats(way, start) }
 }
 
-pub fn travel_time(route: [Tube]) -> Int { route.sum(tube => tube.ticks) }
+pub fn travel_time(route: [Tube]) -> Int {
+  claim result == ticks_along(route)
+
+  route.sum(tube => tube.ticks)
+}

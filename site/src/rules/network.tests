@@ -17,6 +17,17 @@ test "a desk's lanes run from quickest to slowest" (seed: u32, clerk: Clerk) {
   expect times[0] < times[1] < times[2] < times[3]
 }
 
+test "a tube takes 1 to 5 ticks, and a loop 7 to 9" (seed: u32) {
+  for tube in generated(seed).tubes() {
+    if tube.to == tube.from { expect 7 <= tube.ticks <= 9 } else { expect 1 <= tube.ticks <= 5 }
+  }
+}
+
+test "each of those times turns up in some office" {
+  tubes = List.filled_by(30, seed => generated(u32(seed))).flat_map(network => network.tubes())
+  expect Set.of(tubes.map(tube => Int(tube.ticks))) == Set.of([1, 2, 3, 4, 5, 7, 8, 9])
+}
+
 // Tries every walk of a canister that reaches `from` with `parcels` inside. Returns the fewest
 // ticks to `home`, and then the fewest rivals.
 fn soonest(network: Network, from: Clerk, home: Clerk, parcels: Int) -> (Int, Int)? {
