@@ -2,7 +2,7 @@
 import random
 import ./network { Clerk, Lane, Network, Tube, beats }
 import ./parcels { Card, deck_size, kind_of }
-import ./turns { Arrival, Canister, Move, Opening, Turn, loops_left }
+import ./turns { Arrival, Canister, Move, Opening, Turn, loops_left, loops_used }
 
 pub type Place = inside(Canister) | held_by(Clerk)
 
@@ -47,6 +47,14 @@ pub type Game {
   }
   // Whoever kept a card still has it.
   claim every turn in @turns { @places[turn.kept] == :held_by(turn.clerk()) }
+  // A clerk only ever uses their own desk's tubes.
+  claim every turn in @turns {
+    if turn.tube is some(tube) { tube == @network.tube(turn.opening.arrival.clerk, tube.lane) }
+  }
+  // Nobody sends a canister straight back to their own desk more than twice.
+  claim every clerk: Clerk {
+    @turns.count(turn => turn.opening.arrival.clerk == clerk and turn.tube?.to == clerk) <= 2
+  }
 
 // The same seed always gives the same tubes and the same deal. Each clerk starts with a canister.
 pub fn Game.new(seed: Int) -> Game {
@@ -147,7 +155,7 @@ spec fn Game.allows(self, move: Move) -> Bool {
   cards = @cards_at(:inside(here.canister))
   cards.any(card => kind_of(card) == move.keep)
     and (move.lane is none) == (cards.size == 1)
-    and (move.lane != :return_loop or loops_left(here.clerk, @turns) > 0)
+    and (move.lane != :return_loop or loops_used(here.clerk, @turns) < 2)
 }
 
 // Makes a move for whichever clerk is at the head of the queue.
@@ -159,6 +167,13 @@ pub fn Game.play(edit self, move: Move) {
   // The record gains one turn, which has just what its clerk saw.
   claim if succeeds {
     @turns.last() is some(turn) and @turns == old @turns + [turn] and old @opening() == turn.opening
+  }
+
+  // That turn has the tube that was chosen, so the move can be read back from the record.
+  claim if succeeds and old @waiting() is some(here) {
+    @turns.last() is some(turn)
+      and turn.tube == move.lane.map(lane => @network.tube(here.clerk, lane))
+      and turn.move() == move
   }
 
   // One card of the chosen kind goes from the open canister to its clerk, and no other card moves.

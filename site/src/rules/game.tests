@@ -65,6 +65,13 @@ test "simultaneous arrivals are opened in the order of their letters" (
   expect played(seed, lanes).turns.is_sorted_by(turn => (turn.tick(), turn.canister().letter))
 }
 
+test "a clerk who asks for the loop every time gets it just twice" (seed: u32) {
+  tubes = played(seed, [Lane.return_loop; 50]).turns.filter_map(turn => turn.tube)
+  for clerk in Clerk.all {
+    expect tubes.count(tube => tube.from == clerk and tube.to == clerk) == 2
+  }
+}
+
 test "the clock waits for an open canister" {
   var game = Game(1)
   game.tick()

@@ -16,6 +16,8 @@ pub table Canister | letter: Str {
 pub data Arrival { canister: Canister, clerk: Clerk, tick: Int }
 
 pub fn Arrival.is_before(self, other: Arrival) -> Bool {
+  claim result == ((@tick, @canister.letter) < (other.tick, other.canister.letter))
+
   @tick < other.tick or (@tick == other.tick and Int(@canister) < Int(other.canister))
 }
 
@@ -40,6 +42,12 @@ pub fn Turn.leftovers(self) -> List<Card> { @opening.cards.filter(card => card !
 // Without a limit, a clerk could loop one canister until they had all of it.
 pub const loops_each = 2
 
+pub spec fn loops_used(clerk: Clerk, turns: [Turn]) -> Int {
+  turns.count(turn => turn.opening.arrival.clerk == clerk and turn.tube?.lane == :return_loop)
+}
+
 pub fn loops_left(clerk: Clerk, turns: [Turn]) -> Int {
+  claim result == 2 - loops_used(clerk, turns)
+
   loops_each - turns.count(turn => turn.clerk() == clerk and turn.tube?.lane == :return_loop)
 }
