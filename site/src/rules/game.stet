@@ -110,9 +110,19 @@ pub fn Game.waiting(self) -> Arrival? {
   none
 }
 
+// The turns on which a canister was opened.
+pub spec fn Game.journey(self, canister: Canister) -> [Turn] {
+  @turns.filter(turn => turn.opening.arrival.canister == canister)
+}
+
 pub fn Game.opening(self) -> Opening? {
   claim result?.arrival == @waiting()
   claim if result is some(seen) { seen.cards == @cards_at(:inside(seen.arrival.canister)) }
+
+  // The slip has a signature for each time that this canister was opened, in order, and no others.
+  claim if result is some(seen) {
+    seen.slip == @journey(seen.arrival.canister).map(turn => turn.opening.arrival.clerk)
+  }
 
   arrival = try @waiting()
   Opening {

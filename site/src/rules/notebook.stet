@@ -18,6 +18,7 @@ pub type Notebook {
 pub fn Notebook.new(owner: Clerk, game: Game) -> Notebook {
   claim result.owner == owner
   claim result.turns == game.turns.filter(turn => turn.opening.arrival.clerk == owner)
+  claim result.open == if game.waiting()?.clerk == owner { game.opening() } else { none }
 
   Notebook {
     owner,

@@ -10,10 +10,16 @@ pub fn move_of(clerk: Clerk, game: Game) -> Move? {
   rivals.choose(Notebook(clerk, game), game.network)
 }
 
-// Two games may differ in every other canister and collection. If a rival has opened the same
-// canisters in both, they make the same move.
+// Two games may differ in every other canister and collection, and in what each earlier signer of
+// the open canister took. If a rival has seen and done the same in both, they make the same move.
 pub proof fn rivals_never_peek(clerk: Clerk, game: Game, other: Game) {
-  require game.network == other.network and game.opening() == other.opening()
+  require game.network == other.network and game.waiting() == other.waiting()
+  require if game.waiting() is some(here) and here.clerk == clerk {
+    game.cards_at(:inside(here.canister)) == other.cards_at(:inside(here.canister))
+      and game.journey(here.canister).map(turn => turn.opening.arrival.clerk)
+        == other.journey(here.canister).map(turn => turn.opening.arrival.clerk)
+  }
+
   require game.turns.filter(turn => turn.opening.arrival.clerk == clerk)
     == other.turns.filter(turn => turn.opening.arrival.clerk == clerk)
   claim move_of(clerk, game) == move_of(clerk, other)
@@ -23,6 +29,20 @@ pub fn is_your_turn(game: Game) -> Bool { game.waiting()?.clerk == :you }
 
 // Makes the move of the clerk at the head of the queue, or ticks if nobody is waiting.
 pub fn advance(edit game: Game) {
+  // The one turn that's added is the move that `rivals_never_peek` is about.
+  claim if old game.waiting() is some(here) {
+    game.turns.last() is some(turn)
+      and game.turns == old game.turns + [turn]
+      and turn.opening == old game.opening()
+      and turn.move() == move_of(here.clerk, old game)
+      and game.now == old game.now
+  }
+
+  claim if old game.waiting() is none {
+    game.turns == old game.turns
+      and game.now == old game.now + if old game.is_over() { 0 } else { 1 }
+  }
+
   arrival = game.waiting() else return game.tick()
   move = move_of(arrival.clerk, game) else panic("a rival found no move")
   game.play(move) catch _ { panic("a rival broke the rules") }
