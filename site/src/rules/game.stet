@@ -47,6 +47,13 @@ pub type Game {
   }
   // Whoever kept a card still has it.
   claim every turn in @turns { @places[turn.kept] == :held_by(turn.clerk()) }
+  // Each turn takes one card out of the canisters, so a game has fifty turns.
+  claim @turns.size == @places.count(place => place is :held_by(_))
+  // No turn adds more than the slowest tube to the length of a game.
+  claim 0 <= @now <= 9 * @turns.size
+  claim every stop in @stops {
+    if stop is some(arrival) { arrival.tick <= 9 * @turns.size }
+  }
   // A clerk only ever uses their own desk's tubes.
   claim every turn in @turns {
     if turn.tube is some(tube) { tube == @network.tube(turn.opening.arrival.clerk, tube.lane) }
@@ -92,6 +99,7 @@ pub fn Game.next_stop(self, canister: Canister) -> Arrival? { @stops[Int(caniste
 
 pub fn Game.is_over(self) -> Bool {
   claim result == every place in @places { place is :held_by(_) }
+  claim result == (@turns.size == 50)
 
   @stops.all(stop => stop is none)
 }
@@ -160,7 +168,7 @@ pub fn Game.tick(edit self) {
   if @waiting() is none and not @is_over() { @now += 1 }
 }
 
-spec fn Game.allows(self, move: Move) -> Bool {
+pub spec fn Game.allows(self, move: Move) -> Bool {
   here = @waiting() else return false
   cards = @cards_at(:inside(here.canister))
   cards.any(card => kind_of(card) == move.keep)

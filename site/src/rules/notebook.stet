@@ -2,7 +2,7 @@
 // the page come from a Notebook too, so you and your rivals reason from the same kind of evidence.
 import ./game { Game }
 import ./network { Clerk }
-import ./parcels { Card, Kind, count_of }
+import ./parcels { Card, Kind, count_of, deck_size }
 import ./turns { Canister, Opening, Turn }
 
 // `open` is the canister on the owner's desk, which they haven't yet chosen from.
@@ -53,6 +53,7 @@ pub fn Notebook.known_turns(self, clerk: Clerk) -> Int {
 
 // A canister came back without these cards. Each new signature on its slip took one of them.
 pub data Clue { canister: Canister, tick: Int, missing: List<Card>, signers: List<Clerk> }
+  where missing.size <= deck_size
 
 // The oldest comes first.
 pub fn Notebook.clues(self) -> List<Clue> {
@@ -74,8 +75,12 @@ pub fn Notebook.clues(self) -> List<Clue> {
 pub data Hunch { key kind: Kind, certain: Int = 0, expected: F64 = 0.0 }
 
 pub fn hunch(clues: [Clue], clerk: Clerk, kind: Kind) -> Hunch {
+  claim never panics
+
   var found = Hunch { kind }
-  for clue in clues {
+  for at, clue in clues {
+    invariant 0 <= found.certain <= deck_size * at
+
     taken = count_of(kind, clue.missing)
     theirs = clue.signers.count(signer => signer == clerk)
     others = clue.signers.size - theirs

@@ -7,6 +7,10 @@ import ./turns { Move }
 
 // The move that `clerk` would make now, or none if it isn't their turn.
 pub fn move_of(clerk: Clerk, game: Game) -> Move? {
+  claim (result is not none) == (game.waiting()?.clerk == clerk)
+  claim if result is some(move) { game.allows(move) }
+  claim never panics
+
   rivals.choose(Notebook(clerk, game), game.network)
 }
 
@@ -29,6 +33,9 @@ pub fn is_your_turn(game: Game) -> Bool { game.waiting()?.clerk == :you }
 
 // Makes the move of the clerk at the head of the queue, or ticks if nobody is waiting.
 pub fn advance(edit game: Game) {
+  claim never panics
+  claim terminates
+
   // The one turn that's added is the move that `rivals_never_peek` is about.
   claim if old game.waiting() is some(here) {
     game.turns.last() is some(turn)

@@ -4,7 +4,7 @@ import ./network { Clerk, Lane, Network, Tube }
 import ./notebook { Clue, Notebook, hunch }
 import ./parcels { Card, Kind, count_of, kind_of }
 import ./scoring { gain, seal_points, seal_size, top_worth }
-import ./turns { Move, loops_left }
+import ./turns { Move, loops_left, loops_used }
 
 // Each weight is in points of score.
 data Habits {
@@ -33,6 +33,18 @@ const envy = 1.2
 
 // Returns none unless the notebook's owner has a canister open.
 pub fn choose(notes: Notebook, network: Network) -> Move? {
+  // With a parcel in front of them, a rival keeps one, and sends any others down a tube they may
+  // use.
+  claim if notes.open is some(seen) and not seen.cards.is_empty() { result is not none }
+  claim if result is some(move) {
+    notes.open is some(seen)
+      and seen.cards.any(card => kind_of(card) == move.keep)
+      and (move.lane is none) == (every card in seen.cards { card == seen.cards[0] })
+      and (move.lane != :return_loop or loops_used(notes.owner, notes.turns) < 2)
+  }
+
+  claim never panics
+
   opening = try notes.open
   clues = notes.clues()
   mine = notes.collection()

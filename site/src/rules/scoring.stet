@@ -12,7 +12,7 @@ pub const seal_size = 3
 pub const seal_points = 5
 
 // All of one kind that a clerk holds.
-pub data Pile { key kind: Kind, count: Int }
+pub data Pile { key kind: Kind, count: Size }
 
 pub data Score { sets: Int, seals: Int, strays: Int }
 
@@ -21,20 +21,31 @@ pub fn Score.total(self) -> Int { @sets + @seals + @strays }
 // Each parcel in a set is worth one more than the parcel before it, up to `top_worth`.
 pub fn worth(kind: Kind, held_before: Int) -> Int { min(kind.first_worth + held_before, top_worth) }
 
-pub fn Pile.points(self) -> Int { List.filled_by(@count, held => worth(@kind, held)).sum() }
+pub fn Pile.points(self) -> Int {
+  claim @count <= result <= top_worth * @count
+  claim never panics
+
+  List.filled_by(@count, held => worth(@kind, held)).sum()
+}
 
 // A pile that scores also escapes the penalty for strays, so both decide which piles are best.
 fn best_first(cards: [Card]) -> List<Pile> {
+  claim result.size == Kind.all.size
+
   piles = Kind.all.map(kind => Pile { kind, count: count_of(kind, cards) })
   piles.sorted_by(pile => -(pile.points() + pile.count * stray_penalty))
 }
 
 // The piles that don't score.
 pub fn strays(cards: [Card]) -> List<Pile> {
+  claim result.size <= Kind.all.size - sets_that_score
+
   best_first(cards)[sets_that_score..].filter(pile => pile.count > 0)
 }
 
-pub fn score(cards: [Card], seal_count: Int) -> Score {
+pub fn score(cards: [Card], seal_count: Size) -> Score {
+  claim never panics
+
   Score {
     sets: best_first(cards)[..sets_that_score].sum(pile => pile.points()),
     seals: seal_count * seal_points,
@@ -44,5 +55,7 @@ pub fn score(cards: [Card], seal_count: Int) -> Score {
 
 // How much keeping `card` would change the score, apart from any seal.
 pub fn gain(cards: [Card], card: Card) -> Int {
+  claim never panics
+
   score(cards.list() + [card], 0).total() - score(cards, 0).total()
 }

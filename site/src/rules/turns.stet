@@ -1,7 +1,7 @@
 // The record of play: what each clerk found, kept and sent on.
 import json { Json }
 import ./network { Clerk, Lane, Tube }
-import ./parcels { Card, Kind, kind_of }
+import ./parcels { Card, Kind, deck_size, kind_of }
 
 // Canisters that arrive on the same tick are opened in this order.
 pub table Canister | letter: Str {
@@ -23,6 +23,7 @@ pub fn Arrival.is_before(self, other: Arrival) -> Bool {
 
 // What a clerk sees on opening a canister. Everyone who has opened it before has signed its `slip`.
 pub data Opening { arrival: Arrival, cards: List<Card>, slip: List<Clerk> }
+  where cards.size <= deck_size
 
 // A clerk's choice. There's no lane when the card that's kept is the canister's last.
 pub data Move is Json { keep: Kind, lane: Lane? }
