@@ -47,6 +47,17 @@ pub type Game {
   }
   // Whoever kept a card still has it.
   claim every turn in @turns { @places[turn.kept] == :held_by(turn.clerk()) }
+  // Nobody has a card that they didn't keep.
+  claim every card, place in @places {
+    if place is :held_by(_) {
+      any turn in @turns { turn.kept == card }
+    }
+  }
+  // Every arrival, past or to come, is just where and when the canister's last tube brings it.
+  claim every at, turn in @turns { is_on_time(turn.opening.arrival, @turns[..at]) }
+  claim every stop in @stops {
+    if stop is some(arrival) { is_on_time(arrival, @turns) }
+  }
   // Each turn takes one card out of the canisters, so a game has fifty turns.
   claim @turns.size == @places.count(place => place is :held_by(_))
   // No turn adds more than the slowest tube to the length of a game.
@@ -62,6 +73,15 @@ pub type Game {
   claim every clerk: Clerk {
     @turns.count(turn => turn.opening.arrival.clerk == clerk and turn.tube?.to == clerk) <= 2
   }
+
+// A canister that hasn't yet been sent anywhere is due at tick 0, with the clerk who was dealt it.
+spec fn is_on_time(arrival: Arrival, earlier: [Turn]) -> Bool {
+  sent = earlier.filter(turn => turn.opening.arrival.canister == arrival.canister).last()
+    else return arrival.tick == 0 and Int(arrival.clerk) == Int(arrival.canister)
+  sent.tube is some(tube)
+    and arrival.clerk == tube.to
+    and arrival.tick == sent.opening.arrival.tick + tube.ticks
+}
 
 // The same seed always gives the same tubes and the same deal. Each clerk starts with a canister.
 pub fn Game.new(seed: Int) -> Game {
