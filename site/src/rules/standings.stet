@@ -7,10 +7,35 @@ import ./turns { Turn }
 
 pub data Standing { key clerk: Clerk, place: Int, score: Score }
 
+// How many of a kind a clerk kept on these turns.
+spec fn kept_by(clerk: Clerk, kind: Kind, turns: [Turn]) -> Int {
+  turns.count(turn => turn.opening.arrival.clerk == clerk and kind_of(turn.kept) == kind)
+}
+
+spec fn nobody_has_three(kind: Kind, turns: [Turn]) -> Bool {
+  every clerk: Clerk { kept_by(clerk, kind, turns) < 3 }
+}
+
 // The turn on which a kind's seal was won, if it has been.
 pub fn sealing_turn(kind: Kind, turns: [Turn]) -> read Turn? {
+  claim (result is none) == nobody_has_three(kind, turns)
+
+  // It's the first turn after which anyone has three.
+  claim if result is some(won) {
+    any at, turn in turns {
+      turn == won
+        and nobody_has_three(kind, turns[..at])
+        and kept_by(won.opening.arrival.clerk, kind, turns[..at + 1]) == 3
+    }
+  }
+
   var held = Map<Clerk, Int>()
-  for turn in turns {
+  for at, turn in turns {
+    invariant nobody_has_three(kind, turns[..at])
+    invariant every clerk: Clerk {
+      (held.get(clerk) else 0) == kept_by(clerk, kind, turns[..at])
+    }
+
     if kind_of(turn.kept) != kind { continue }
     held.get_or_insert(turn.clerk(), 0) += 1
     if held.get(turn.clerk()) == seal_size { return turn }
@@ -20,10 +45,17 @@ pub fn sealing_turn(kind: Kind, turns: [Turn]) -> read Turn? {
 }
 
 pub fn seals_of(clerk: Clerk, turns: [Turn]) -> List<Kind> {
+  claim every kind: Kind {
+    result.has(kind) == (sealing_turn(kind, turns)?.opening.arrival.clerk == clerk)
+  }
+
   Kind.all.filter(kind => sealing_turn(kind, turns)?.clerk() == clerk)
 }
 
 pub fn score_of(clerk: Clerk, game: Game) -> Score {
+  claim result.seals
+    == 5 * Kind.all.count(kind => sealing_turn(kind, game.turns)?.opening.arrival.clerk == clerk)
+
   score(game.cards_at(:held_by(clerk)), seals_of(clerk, game.turns).size)
 }
 
@@ -40,12 +72,31 @@ pub fn gain_for(clerk: Clerk, card: Card, game: Game) -> Int {
 
 // The best comes first, and clerks with equal scores share a place.
 pub fn standings(game: Game) -> List<Standing> {
+  claim every clerk: Clerk { result.count(row => row.clerk == clerk) == 1 }
+  claim every row in result { row.score == score_of(row.clerk, game) }
+  claim every row in result {
+    row.place == 1 + result.count(other => other.score.total() > row.score.total())
+  }
+
+  claim every at in 1..result.size { result[at - 1].score.total() >= result[at].score.total() }
+
   scores = Clerk.all.map(clerk => score_of(clerk, game))
   rows = Clerk.all.map(clerk => Standing {
     clerk,
     place: 1 + scores.count(other => other.total() > scores[Int(clerk)].total()),
     score: scores[Int(clerk)],
   })
+
+  prove rows.map(row => row.score) == scores
+  prove every row in rows {
+    row.place == 1 + rows.count(other => other.score.total() > row.score.total())
+  }
+
+  prove every row in rows {
+    every other in rows {
+      if other.score.total() > row.score.total() { other.place < row.place }
+    }
+  }
 
   rows.sorted_by(row => row.place)
 }
