@@ -1,5 +1,9 @@
+import json
 import test_tabs { css, wait }
-import ./walkthrough { after_moves, open_office, play, send, shown }
+import ./rules/saved { SavedGame, drawn_game }
+import ./walkthrough {
+  after_moves, make_move, open_office, open_saved, play, send, shown, wait_for_turn,
+}
 
 with test_tabs
 
@@ -12,6 +16,25 @@ test "a reload while the canisters are moving resumes at your next turn" {
   expect shown(tab, ".wall-clock, .total") == "Tick 11 | 11 points"
   tab.visit("/")
   expect shown(tab, ".share, .total") == "No. 1 | 11 points"
+}
+
+test "in drawn games, a move is saved at once, and a reload shows what the page had played out" {
+  set_time_limit(120s)
+  seed = each(0..10)
+  SavedGame { office, moves } = drawn_game(seed)
+
+  // These run from a game's first move to its last.
+  at = (moves.size - 1) * seed / 9
+  tab = open_saved(SavedGame { office, moves: moves[..at].list() })
+  make_move(tab, moves[at])
+  saved = SavedGame { office, moves: moves[..at + 1].list() }
+  expect tab.stored(:local, "game") == json.encode(saved)
+
+  wait_for_turn(tab)
+  expect shown(tab, ".wall-clock") == "Tick {saved.restore().now}"
+  played_out = (tab.screen(), shown(tab, "svg text"))
+  tab.reload()
+  expect (tab.screen(), shown(tab, "svg text")) == played_out
 }
 
 test "a finished game is kept, and its deal can be tried again" {
@@ -58,6 +81,20 @@ test "two tabs on one office play the same game" {
   play(first, 0, 2)
   play(second, 2, 3)
   expect shown(first, ".wall-clock, .total") == "Tick 11 | 11 points"
+}
+
+test "a tab that's still playing out the rivals doesn't move for you when another gets ahead" {
+  (first, second) = (open_office(), open_office())
+  send(first, "letter", "short")
+
+  // The first tab is waiting for Pip, for a later rival, or for a tick.
+  wait(each(100ms, 700ms, 1500ms))
+  send(second, "letter", "return_loop")
+  wait(20s)
+  for tab in [first, second] {
+    expect shown(tab, ".wall-clock, .clerk-you .held, .tray h2")
+      == "Tick 5 | 2 parcels | Canister C is at your desk"
+  }
 }
 
 test "a saved game with an impossible move resumes before it" {

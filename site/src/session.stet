@@ -74,12 +74,7 @@ fn play(move: Move) {
   if move.lane is not none { sound.whistle() }
 }
 
-fn save() {
-  @saved_game.set(SavedGame {
-    office: @office_number,
-    moves: @notes.turns.map(turn => turn.move()),
-  })
-}
+fn save() { @saved_game.set(SavedGame.of(@office_number, @draft)) }
 
 // A link to another office leaves your saved game alone until you make a move there.
 fn first_game(stored: SavedGame?) -> SavedGame {

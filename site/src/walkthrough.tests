@@ -1,6 +1,9 @@
 // Most of the page tests play office 1, and follow this game. Their figures were worked out by
 // hand from its fifty turns.
-import test_tabs { BrowserTab, becomes_true, css, open_tab }
+import json
+import test_tabs { BrowserTab, becomes_true, css, open_blank_tab, open_tab }
+import ./rules/saved { SavedGame }
+import ./rules/turns { Move }
 
 // Each is what you keep, and the lane that you send the rest down.
 const moves: List<(Text, Text)> = [
@@ -24,6 +27,18 @@ pub fn open_office(number: Int = 1) -> BrowserTab {
 pub fn send(tab: BrowserTab, keep: Str, lane: Str) {
   tab.click("Keep a {keep}")
   tab.click(css(".mouth.lane-{lane}"))
+}
+
+pub fn open_saved(game: SavedGame) -> BrowserTab {
+  tab = open_blank_tab()
+  tab.store(:local, "game", json.encode(game))
+  tab.visit("/")
+  tab.set_frame_rate(4)
+  tab
+}
+
+pub fn make_move(tab: BrowserTab, move: Move) {
+  if move.lane is some(lane) { send(tab, move.keep.one, lane.name) } else { tab.click("Keep it") }
 }
 
 pub fn wait_for_turn(tab: BrowserTab) {

@@ -85,6 +85,8 @@ spec fn is_on_time(arrival: Arrival, earlier: [Turn]) -> Bool {
 
 // The same seed always gives the same tubes and the same deal. Each clerk starts with a canister.
 pub fn Game.new(seed: Int) -> Game {
+  claim result.turns.is_empty() and result.waiting() == Arrival { canister: :a, clerk: :you, tick: 0 }
+
   var rng = random.new(seed)
   network = Network.generate(edit rng)
   var places =

@@ -1,0 +1,55 @@
+import random
+import ./network { Lane }
+import ./parcels { kind_of }
+import ./turns { loops_left }
+
+// A way to choose a move that suits any canister.
+data Choice { position: u8, lane: Lane }
+
+// Once the choices run out, you keep the first card and use the short tube.
+fn chosen_move(draft: Game, choices: [Choice]) -> Move {
+  cards = (draft.opening() else panic("nothing is open")).cards
+  made = draft.turns.count(turn => turn.clerk() == :you)
+  Choice { position, lane } = (choices.get(made) else Choice { position: 0, lane: :short })
+  keep = kind_of(cards[Int(position) % cards.size])
+  if cards.size == 1 { return Move { keep, lane: none } }
+  Move {
+    keep,
+    lane: if lane == :return_loop and loops_left(:you, draft.turns) == 0 { :long } else { lane },
+  }
+}
+
+// A whole game, in an office and with moves that are drawn from `seed`. The page tests take a few
+// of these, since they're too slow for hundreds of generated inputs.
+pub fn drawn_game(seed: Int) -> SavedGame {
+  var rng = random.new(seed)
+  office: OfficeNumber = rng.between(1, office_count)
+  choices = List.filled_by(deck_size, _ => Choice {
+    position: u8(rng.below(256)),
+    lane: Lane.all[rng.below(Lane.all.size)],
+  })
+
+  var draft = Game(office)
+  while not draft.is_over() {
+    if is_your_turn(draft) { draft.play(chosen_move(draft, choices)) } else { advance(edit draft) }
+  }
+
+  SavedGame.of(office, draft)
+}
+
+fn reloaded(saved: SavedGame) -> Game { json.decode<SavedGame>(json.encode(saved)).restore() }
+
+test "a game that's saved after any move comes back as it stands at your next turn" (
+  office: OfficeNumber,
+  choices: List<Choice>,
+) {
+  var draft = Game(office)
+  expect reloaded(SavedGame.of(office, draft)) == draft
+  while not draft.is_over() {
+    draft.play(chosen_move(draft, choices))
+    saved = SavedGame.of(office, draft)
+    while not is_your_turn(draft) and not draft.is_over() { advance(edit draft) }
+
+    expect reloaded(saved) == draft
+  }
+}
