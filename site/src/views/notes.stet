@@ -14,7 +14,7 @@ table Section | title: Str {
   rivals      | "Rivals"
 }
 
-table habit(clerk: Clerk) -> Str {
+pub table habit(clerk: Clerk) -> Str {
   :you   => ""
   :pip   => "Favors his quickest tube."
   :mabel => "Favors her slowest tube."
@@ -98,7 +98,7 @@ view Rival(clerk: Clerk) {
   </li>
 }
 
-fn verdict(hunches: [Hunch]) -> Text {
+pub fn verdict(hunches: [Hunch]) -> Text {
   known = hunches.filter(it => it.certain > 0).map(it => it.kind.counted(it.certain))
   guessed = hunches.filter(it => it.certain == 0).map(it => "{it.kind.many}")
   var sentences = List<Text>()

@@ -1,0 +1,237 @@
+// Until a game ends, all that the page shows has to follow from what you're allowed to know. So
+// these tests work out the whole page from just that, at every step of a game.
+import test_tabs { BrowserTab, becomes_true, css }
+import ./rules/game { Game }
+import ./rules/network { Clerk, Lane, Network, travel_time }
+import ./rules/notebook { Notebook, leanings }
+import ./rules/office { advance, is_your_turn }
+import ./rules/parcels { Card, Kind, count_of, kind_of }
+import ./rules/saved { SavedGame, drawn_game }
+import ./rules/scoring { Pile, gain, score, strays }
+import ./rules/standings { sealing_turn, seals_of }
+import ./rules/turns { Arrival, Canister, loops_left }
+import ./views/notes
+import ./views/words { signed }
+import ./walkthrough { make_move, open_saved, shown }
+
+with test_tabs
+
+// Your notebook, and what anyone can see by watching the office.
+data Known {
+  notes: Notebook,
+  network: Network,
+  now: Int,
+  stops: List<Arrival?>,
+  parcels_inside: List<Int>,
+  parcels_held: List<Int>,
+  your_seals: List<Kind>,
+  open_seals: List<Kind>,
+}
+
+fn known_of(draft: Game) -> Known {
+  Known {
+    notes: Notebook(:you, draft),
+    network: draft.network,
+    now: draft.now,
+    stops: Canister.all.map(canister => draft.next_stop(canister)),
+    parcels_inside: Canister.all.map(canister => draft.cards_at(:inside(canister)).size),
+    parcels_held: Clerk.all.map(clerk => draft.cards_at(:held_by(clerk)).size),
+    your_seals: seals_of(:you, draft.turns),
+    open_seals: Kind.all.filter(kind => sealing_turn(kind, draft.turns) is none),
+  }
+}
+
+fn without_spaces(text: Str) -> Text { text.words().list().join("") }
+
+fn expect_texts(tab: BrowserTab, selector: Str, expected: [Text]) {
+  expect tab.texts(css(selector)).map(text => without_spaces(text))
+    == expected.map(text => without_spaces(text))
+}
+
+// The kinds on a clerk's ledge, and the mark on each.
+fn ledge(clerk: Clerk, known: Known) -> List<(Kind, Text)> {
+  if clerk == :you {
+    yours = known.notes.collection()
+    return Kind.all
+      .filter(kind => count_of(kind, yours) > 0)
+      .map(kind => (kind, "{count_of(kind, yours)}"))
+  }
+
+  leanings(known.notes.clues(), clerk)
+    .map(it => (it.kind, if it.certain > 0 { "{it.certain}" } else { "?" }))
+}
+
+fn desk(clerk: Clerk, known: Known) -> Text {
+  marks = ledge(clerk, known).map(((_, mark)) => mark).join(" ")
+  "{marks} {clerk.title} {known.parcels_held[Int(clerk)].with_noun("parcel", "parcels")}"
+}
+
+fn tray(known: Known) -> Text {
+  news = words.news(known.notes)
+  opening = known.notes.open else return "The tubes are humming {news} {forecast(known)}"
+  (cards, yours) = (opening.cards, known.notes.collection())
+  var text = "Canister {opening.arrival.canister.letter} is at your desk {news} Keep one parcel"
+  for kind in Kind.all {
+    card = cards.first_where(it => kind_of(it) == kind) else continue
+    wins_seal = count_of(kind, yours) == 2 and known.open_seals.has(kind)
+    text.add(
+      if wins_seal { "{signed(gain(yours, card) + 5)} ★" } else { signed(gain(yours, card)) }
+    )
+    text.add(kind.counted(count_of(kind, cards)))
+  }
+
+  if cards.size == 1 { return "{text} It's the last one, so it's yours Keep it" }
+  text.add("Send the other {cards.size - 1} down a tube")
+  for tube in known.network.tubes_from(:you) {
+    text.add("{if tube.to == :you { "Loop" } else { tube.to.title }} · {words.ticks(tube.ticks)}")
+    text.add(match known.network.quickest_return(tube, cards.size - 1) {
+      _ if tube.to == :you => "Untouched · {loops_left(:you, known.notes.turns)} left"
+      some(way) => "Back in {travel_time(way)} at best"
+      none => "Won't come back"
+    })
+  }
+
+  text
+}
+
+fn forecast(known: Known) -> Text {
+  coming = known.stops.filter_map(stop => stop).filter(stop => stop.clerk == :you)
+  next = coming.sorted_by(stop => stop.tick).first() else return "Nothing is on its way to you yet."
+  if next.tick == known.now { return "Canister {next.canister.letter} is in the queue." }
+  "Canister {next.canister.letter} reaches you in {words.ticks(next.tick - known.now)}."
+}
+
+fn shelf_row(kind: Kind, known: Known) -> Text {
+  yours = known.notes.collection()
+  pile = Pile { kind, count: count_of(kind, yours) }
+  slots = List.filled_by(kind.copies, held => "{min(kind.first_worth + held, 5)}").join(" ")
+  seal = if known.open_seals.has(kind) {
+    "★"
+  } else if known.your_seals.has(kind) {
+    "+5"
+  } else {
+    "gone"
+  }
+
+  points = if strays(yours).has(pile) { signed(-pile.count) } else { "{pile.points()}" }
+  "{kind.many} {slots} {seal} {points}"
+}
+
+// What you last saw in a canister that still has something in it.
+fn remembered(canister: Canister, known: Known) -> List<Card>? {
+  if known.parcels_inside[Int(canister)] == 0 { return none }
+  if known.notes.open is some(opening) and opening.arrival.canister == canister {
+    return opening.cards
+  }
+
+  turn = try known.notes.turns.filter(it => it.canister() == canister).last()
+  turn.opening.cards.filter(card => card != turn.kept)
+}
+
+fn whereabouts(canister: Canister, known: Known) -> Text {
+  stop = known.stops[Int(canister)] else return "{canister.letter} Empty"
+  place = if stop.tick == known.now {
+    "With {words.as_object(stop.clerk)}"
+  } else {
+    "{stop.clerk.title} in {stop.tick - known.now}"
+  }
+
+  inside = known.parcels_inside[Int(canister)]
+  holds = match remembered(canister, known) {
+    none => "It holds {inside} unseen."
+    some(cards) if cards.size == inside => "It holds:"
+    some(_) => "It holds {inside} of:"
+  }
+
+  "{canister.letter} {place} {holds}"
+}
+
+type Section = canisters | clues | rivals
+
+// Checks a page of the notebook, and returns each row of parcels that it should picture.
+fn check_notebook(tab: BrowserTab, section: Section, known: Known) -> List<List<Card>> {
+  clues = known.notes.clues().reversed()
+  match section {
+    :canisters => {
+      expect_texts(tab, ".page", [Canister.all.map(it => whereabouts(it, known)).join(" ")])
+      Canister.all.filter_map(canister => remembered(canister, known))
+    }
+    :clues => {
+      lines = clues.map(
+        clue => "{clue.canister.letter} By tick {clue.tick}, {words.signers(clue.signers)} took"
+      )
+      advice = "When a canister comes back to you, you'll see what's missing and who signed for it."
+      expect_texts(tab, ".page", [if lines.is_empty() { advice } else { lines.join(" ") }])
+      clues.map(clue => clue.missing)
+    }
+    :rivals => {
+      rivals = Clerk.all.filter(clerk => clerk != :you)
+      expect_texts(tab, ".page", [
+        rivals
+          .map(
+            clerk => "{clerk.title} {notes.habit(clerk)} {notes.verdict(leanings(known.notes.clues(), clerk))}"
+          )
+          .join(" "),
+      ])
+      []
+    }
+  }
+}
+
+fn check_page(tab: BrowserTab, section: Section, known: Known) {
+  total = score(known.notes.collection(), known.your_seals.size).total()
+  expect_texts(tab, ".desk", Clerk.all.map(clerk => desk(clerk, known)))
+  expect_texts(tab, ".capsule", known.stops.filter_map(stop => "{(try stop).canister.letter}"))
+  expect_texts(tab, ".tray", [tray(known)])
+  expect_texts(tab, ".shelf .total", [total.with_noun("point", "points")])
+  expect_texts(tab, ".shelf li", Kind.all.map(kind => shelf_row(kind, known)))
+  rows = check_notebook(tab, section, known)
+
+  // Each kind is pictured once on the shelf, and otherwise only where you've seen or inferred it.
+  for kind in Kind.all {
+    chips = Clerk.all.count(clerk => ledge(clerk, known).any(((it, _)) => it == kind))
+    in_hand = known.notes.open is some(opening) and count_of(kind, opening.cards) > 0
+    in_notebook = rows.sum(cards => count_of(kind, cards))
+    expect tab.count(css(".kind-{kind.name}")) == 2 + chips + Int(in_hand) + in_notebook
+  }
+}
+
+// How much text the page has apart from the parts that are checked above, and the clock.
+fn other_text(tab: BrowserTab) -> Int {
+  checked = tab.texts(css(".desk, .capsule, .wall-clock, .tray, .total, .shelf li, .page"))
+  without_spaces(shown(tab, "main")).size - without_spaces(checked.join("")).size
+}
+
+fn wait_until_shown(tab: BrowserTab, known: Known) {
+  held = known.parcels_held.map(count => count.with_noun("parcel", "parcels")).join(" | ")
+  expect becomes_true(
+    2s,
+    () => shown(tab, ".wall-clock, .desk .held") == "Tick {known.now} | {held}",
+  )
+}
+
+test "at every step of drawn games, the page shows just what you may know" {
+  set_time_limit(5m)
+  SavedGame { office, moves } = drawn_game(each(0..4))
+  tab = open_saved(SavedGame { office })
+  unchanging = other_text(tab)
+  var draft = Game(office), step = 0
+  while not draft.is_over() {
+    known = known_of(draft)
+    wait_until_shown(tab, known)
+    section = Section.all[step % Section.all.size]
+    tab.click(css("[role=tab]:nth-child({Int(section) + 1})"))
+    check_page(tab, section, known)
+    expect other_text(tab) == unchanging
+
+    if is_your_turn(draft) {
+      move = moves[known.notes.turns.size]
+      make_move(tab, move)
+      draft.play(move)
+    } else {
+      advance(edit draft)
+    }
+
+    step += 1
+  }
+}
