@@ -1,6 +1,7 @@
 import random
-import ./network { Lane }
-import ./parcels { kind_of }
+import ./network { Lane, Network }
+import ./notebook { Clue, leanings }
+import ./parcels { Card, kind_of }
 import ./standings { score_of, standings }
 import ./game { step }
 
@@ -52,6 +53,72 @@ test "Pip mostly uses the short tube, and Mabel the long one" {
     sent = tubes.filter(tube => tube.from == clerk and tube.lane != :return_loop)
     expect sent.count(tube => tube.lane == lane) * 2 > sent.size
   }
+}
+
+// A canister that a clerk sent to someone else, and what they had to go on.
+data Sending { network: Network, clues: List<Clue>, from: Clerk, to: Clerk, cards: List<Card> }
+
+fn sample_sendings() -> List<Sending> {
+  var sendings = List<Sending>()
+  for seed in 0..40 {
+    var game = Game(seed)
+    while not game.is_over() {
+      from = game.waiting()?.clerk else {
+        game.tick()
+        continue
+      }
+
+      clues = Notebook(from, game).clues()
+      advance(edit game)
+      turn = game.turns[game.turns.size - 1]
+      if turn.tube is some(tube) and tube.to != from {
+        sendings.push(Sending {
+          network: game.network,
+          clues,
+          from,
+          to: tube.to,
+          cards: turn.leftovers(),
+        })
+      }
+    }
+  }
+
+  sendings
+}
+
+// For each clerk, the percentage of their canisters that went to someone who `fits`. It only counts
+// the turns on which some of their three tubes led to such a clerk, and some didn't.
+fn habit_shares(fits: fn(Sending, Clerk) -> Bool) -> List<Int> {
+  choices = sample_sendings().filter(sent => {
+    tubes = sent.network.tubes_from(sent.from)
+    tubes.count(tube => tube.to != sent.from and fits(sent, tube.to)) is 1 | 2
+  })
+
+  Clerk.all.map(clerk => {
+    theirs = choices.filter(sent => sent.from == clerk)
+    100 * theirs.count(sent => fits(sent, sent.to)) / theirs.size
+  })
+}
+
+// Choosing blindly would give about 67%. A single parcel can't come back.
+test "Wren nearly always sends to a clerk with a tube back to her, and more often than anyone" {
+  shares = habit_shares((sent, to) => {
+    sent.cards.size > 1 and sent.network.tubes_from(to).any(tube => tube.to == sent.from)
+  })
+
+  expect shares[Int(Clerk.wren)] >= 90
+  expect shares.count(share => share >= shares[Int(Clerk.wren)]) == 1
+}
+
+// Choosing blindly would give about 50%.
+test "Otto mostly sends to a clerk whose favorite kind isn't there, and more often than anyone" {
+  shares = habit_shares((sent, to) => {
+    favorite = leanings(sent.clues, to).first() else return false
+    not sent.cards.any(card => kind_of(card) == favorite.kind)
+  })
+
+  expect shares[Int(Clerk.otto)] >= 70
+  expect shares.count(share => share >= shares[Int(Clerk.otto)]) == 1
 }
 
 test "on average, every seat gets within one turn of its fair ten" {
