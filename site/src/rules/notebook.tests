@@ -1,6 +1,7 @@
 import ./game { played, step }
 import ./network { Lane }
 import ./scoring { cards_of }
+import ./turns { Arrival }
 
 test "a missing card is shared among the signatures, unless the others can't account for it" {
   clues = [
@@ -51,4 +52,44 @@ test "what a clerk is certain of is true" (seed: u32, lanes: List<Lane>, owner: 
       expect hunch(clues, clerk, kind).certain <= count_of(kind, game.cards_at(:held_by(clerk)))
     }
   }
+}
+
+// Collections only grow, so a notebook that was certain too soon would look right at the end.
+test "at every turn, the opener's notebook is true, and has each card that they could miss" (
+  seed: u32,
+  lanes: List<Lane>,
+) {
+  var game = Game(seed)
+  while not game.is_over() {
+    here = game.waiting() else {
+      game.tick()
+      continue
+    }
+
+    notes = Notebook(here.clerk, game)
+    clues = notes.clues()
+    expect clues.flat_map(clue => clue.missing).sorted() == taken_while_away(here, game.turns)
+    for clerk in Clerk.all {
+      held = game.cards_at(:held_by(clerk))
+      expect Kind.all.all(kind => hunch(clues, clerk, kind).certain <= count_of(kind, held))
+      on_their_way = Canister.all.count(canister => game.next_stop(canister)?.clerk == clerk)
+      expect notes.known_turns(clerk) <= held.size + on_their_way
+    }
+
+    _ = step(edit game, lanes.get(game.turns.size) else :short)
+  }
+}
+
+// The cards that others took from a canister between two of its visits to the clerk who is `here`.
+fn taken_while_away(here: Arrival, turns: [Turn]) -> List<Card> {
+  arrivals = turns.map(turn => turn.opening.arrival) + [here]
+  var taken = List<Card>()
+  for at, turn in turns {
+    visits = arrivals.map(it => it.canister == turn.canister() and it.clerk == here.clerk)
+    if not visits[at] and visits[..at].has(true) and visits[at..].has(true) {
+      taken.push(turn.kept)
+    }
+  }
+
+  taken.sorted()
 }
