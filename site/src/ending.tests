@@ -1,6 +1,9 @@
 import test_tabs { css, wait }
 import ./rules/network { Clerk }
-import ./walkthrough { after_moves, shown }
+import ./rules/parcels { Kind, kind_of }
+import ./rules/saved { drawn_game }
+import ./rules/standings { plain_score }
+import ./walkthrough { after_moves, open_saved, shown }
 
 with test_tabs
 
@@ -64,4 +67,36 @@ test "the replay plays from the start, stops for a pause or a scrub, and runs to
   tab.click("Watch")
   wait(30s)
   expect shown(tab, ".play, .caption p") == "Watch | Wren kept a book from D, which emptied it."
+}
+
+test "the scores, the chart and the replay of drawn games all match the record" {
+  set_time_limit(120s)
+  seed = each(0..4)
+  saved = drawn_game(seed)
+  record = saved.restore().turns
+  tab = open_saved(saved)
+  totals = Clerk.all.map(clerk => plain_score(clerk, record))
+  for at, clerk in Clerk.all.sorted_by(clerk => -totals[Int(clerk)]) {
+    total = totals[Int(clerk)]
+    place = 1 + totals.count(other => other > total)
+    row = "tbody tr:nth-child({at + 1})"
+    expect shown(tab, "{row} > :first-child, {row} > :last-child")
+      == "{place}. {clerk.title} | {total}"
+  }
+
+  for at, turn in record {
+    // Each turn has a column of the chart, and each clerk a row.
+    spot = "translate({76 + at * 23} {20 + Int(turn.clerk()) * 28})"
+    expect tab.count(css(".pick.kind-{kind_of(turn.kept).name}[transform='{spot}']")) == 1
+  }
+
+  count = 7 + 13 * seed
+  tab.type("Turn", "{count}")
+  for clerk in Clerk.all {
+    for kind in Kind.all {
+      held = record[..count].count(turn => turn.clerk() == clerk and kind_of(turn.kept) == kind)
+      expect shown(tab, ".desk.clerk-{clerk.name} .kind-{kind.name}")
+        == if held == 0 { "" } else { "{held}" }
+    }
+  }
 }

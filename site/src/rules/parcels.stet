@@ -28,3 +28,4 @@ pub fn Kind.counted(self, count: Int) -> Text { count.with_noun(@one, @many) }
 
 expect deck.size == deck_size
 expect kind_of(9) == :letter and kind_of(10) == :tea and kind_of(49) == :gem
+expect Kind.all.map(kind => deck.count(it => it == kind)) == [10, 10, 8, 8, 7, 7]
