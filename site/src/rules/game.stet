@@ -85,13 +85,19 @@ spec fn is_on_time(arrival: Arrival, earlier: [Turn]) -> Bool {
 
 // The same seed always gives the same tubes and the same deal. Each clerk starts with a canister.
 pub fn Game.new(seed: Int) -> Game {
-  claim result.turns.is_empty() and result.waiting() == Arrival { canister: :a, clerk: :you, tick: 0 }
+  claim result.turns.is_empty()
+    and result.waiting() == Arrival { canister: :a, clerk: :you, tick: 0 }
 
   var rng = random.new(seed)
   network = Network.generate(edit rng)
   var places =
     List.filled_by(deck_size, card => Place.inside(Canister.all[card % Canister.all.size]))
+
+  // The first five cards go to the five canisters, so none starts out empty.
+  prove every canister: Canister { places[Int(canister)] == :inside(canister) }
+  prove every canister: Canister { places.has(:inside(canister)) }
   rng.shuffle(edit places)
+  prove every canister: Canister { places.has(:inside(canister)) }
   Game { network, places, stops: Canister.all.map(canister => some(first_stop(canister))) }
 }
 
@@ -117,7 +123,12 @@ pub proof fn is_in_one_place(game: Game, card: Card, first: Place, second: Place
   claim if game.cards_at(first).has(card) and game.cards_at(second).has(card) { first == second }
 }
 
-pub fn Game.next_stop(self, canister: Canister) -> Arrival? { @stops[Int(canister)] }
+pub fn Game.next_stop(self, canister: Canister) -> Arrival? {
+  claim (result is none) == not @places.has(:inside(canister))
+  claim if result is some(stop) { stop.canister == canister and is_on_time(stop, @turns) }
+
+  @stops[Int(canister)]
+}
 
 pub fn Game.is_over(self) -> Bool {
   claim result == every place in @places { place is :held_by(_) }

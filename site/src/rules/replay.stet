@@ -4,6 +4,14 @@ import ./turns { Turn }
 
 // Makes the next of the recorded moves, or ticks if nobody is waiting.
 pub fn follow(edit draft: Game, record: [Turn]) {
+  claim if old draft.waiting() is none {
+    draft.turns == old draft.turns
+  } else {
+    draft.turns.last() is some(turn)
+      and draft.turns == old draft.turns + [turn]
+      and turn.move() == record[old draft.turns.size].move()
+  }
+
   if draft.waiting() is none { return draft.tick() }
   draft.play(record[draft.turns.size].move()) catch _ { panic("the record is of another game") }
 }
