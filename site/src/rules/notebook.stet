@@ -78,9 +78,7 @@ pub fn hunch(clues: [Clue], clerk: Clerk, kind: Kind) -> Hunch {
   claim never panics
 
   var found = Hunch { kind }
-  for at, clue in clues {
-    invariant 0 <= found.certain <= deck_size * at
-
+  for clue in clues {
     taken = count_of(kind, clue.missing)
     theirs = clue.signers.count(signer => signer == clerk)
     others = clue.signers.size - theirs

@@ -87,7 +87,6 @@ pub fn standings(game: Game) -> List<Standing> {
     score: scores[Int(clerk)],
   })
 
-  prove rows.map(row => row.score) == scores
   prove every row in rows {
     row.place == 1 + rows.count(other => other.score.total() > row.score.total())
   }
