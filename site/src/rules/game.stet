@@ -257,6 +257,17 @@ pub fn Game.play(edit self, move: Move) {
   tube = @tube_for(opening, move.lane)
   Arrival { canister, clerk, tick } = opening.arrival
   @places[kept] = :held_by(clerk)
+
+  // A canister that's sent on had two cards, and one of them is still in it.
+  prove if tube is not none {
+    @places[opening.cards[if opening.cards[0] == kept { 1 } else { 0 }]] == :inside(canister)
+  }
+
+  // Any other keeps all that it had.
+  prove every other: Canister {
+    if other != canister and (old @places).has(:inside(other)) { @places.has(:inside(other)) }
+  }
+
   @stops[Int(canister)] = tube.map(it => Arrival { canister, clerk: it.to, tick: tick + it.ticks })
   @turns.push(Turn { opening, kept, tube })
 }
