@@ -19,7 +19,18 @@ pub type Card = Int where 0 <= it < deck_size
 
 const deck: List<Kind> = Kind.all.flat_map(kind => List.filled(kind.copies, kind))
 
-pub fn kind_of(card: Card) -> Kind { deck[card] }
+pub fn kind_of(card: Card) -> Kind {
+  claim result == match card {
+    0..=9 => Kind.letter
+    10..=19 => Kind.tea
+    20..=27 => Kind.book
+    28..=35 => Kind.plant
+    36..=42 => Kind.clock
+    else => Kind.gem
+  }
+
+  deck[card]
+}
 
 pub fn count_of(kind: Kind, cards: [Card]) -> Int { cards.count(card => kind_of(card) == kind) }
 

@@ -30,13 +30,21 @@ pub data Move is Json { keep: Kind, lane: Lane? }
 
 pub data Turn { opening: Opening, kept: Card, tube: Tube? }
 
-pub fn Turn.clerk(self) -> Clerk { @opening.arrival.clerk }
+pub fn Turn.clerk(self) -> Clerk {
+  claim result == @opening.arrival.clerk
+
+  @opening.arrival.clerk
+}
 
 pub fn Turn.canister(self) -> Canister { @opening.arrival.canister }
 
 pub fn Turn.tick(self) -> Int { @opening.arrival.tick }
 
-pub fn Turn.move(self) -> Move { Move { keep: kind_of(@kept), lane: @tube?.lane } }
+pub fn Turn.move(self) -> Move {
+  claim result.keep == kind_of(@kept) and result.lane == @tube?.lane
+
+  Move { keep: kind_of(@kept), lane: @tube?.lane }
+}
 
 pub fn Turn.leftovers(self) -> List<Card> { @opening.cards.filter(card => card != @kept) }
 
