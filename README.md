@@ -28,26 +28,36 @@ The rules are in site/src/rules, which has no vars or views. These are **proved*
 
 | Rule | What's proved | Where |
 |-|-|-|
-| Every card is in one canister or one collection. | Each card is listed in just one place. A move takes one card of the chosen kind from the open canister to its clerk, and moves no other. | game.stet |
-| Canisters arrive after exactly their tube's ticks. | A canister is due at the end of the chosen tube after just that many ticks, and nothing changes that on the way. It can only be opened on that tick, and the clock can't pass it. | game.stet |
-| Simultaneous arrivals queue in a fixed order. | Canisters are opened in order of their tick, and then from A to E. | game.stet |
-| Rivals infer only from canisters that they opened. | A notebook has only its owner's openings. If two games have the same tubes, and a rival has seen and done the same in both, they choose the same move. That they always find a move is only tested. | notebook.stet, office.stet |
-| The game ends when the canisters are empty. | It's over just when every card is in a collection. Nobody is sent an empty canister, every legal move is accepted, and an illegal one changes nothing. | game.stet |
+| Every card is in one canister or one collection. | Each card is listed in just one place. A move takes one card of the chosen kind from the open canister to its clerk, and moves no other. A clerk holds just the cards that the record says they kept. | game.stet |
+| Canisters arrive after exactly their tube's ticks. | The record has the tube that was chosen, which is one of that clerk's own. A canister is next opened at the end of its last tube, after just that many ticks, and the clock can't pass one that's due. | game.stet |
+| Simultaneous arrivals queue in a fixed order. | Canisters are opened in order of their tick, and then from A to E. | game.stet, turns.stet |
+| Rivals infer only from canisters that they opened. | A notebook has only its owner's openings. An opening has that canister's cards and its own signatures, in order, and no other's. If two games have the same tubes, and a rival has seen and done the same in both, they choose the same move, and that's the move that `advance` plays. | game.stet, notebook.stet, office.stet |
+| A rival never stops the game. | A rival with a canister open always finds a legal move, and `advance` can't panic or hang. | rivals.stet, office.stet |
+| The game ends when the canisters are empty. | It's over just when every card is in a collection, which is after fifty turns. Nobody is sent an empty canister, every legal move is accepted, and an illegal one changes nothing. | game.stet |
+| Each desk has three tubes and a loop. | The tubes go to three different clerks and take 1 to 5 ticks, from quickest to slowest. The loop comes back in 7 to 9. Each desk is fed by three others. | network.stet |
+| A clerk may use their loop twice. | Nobody sends a canister straight back to themselves a third time, and the first two are allowed. | game.stet, turns.stet |
 | A return that's shown could happen, and no quicker one could. | The way that's found begins with the chosen tube, follows the tubes to your desk, and leaves you a parcel once each rival on it has kept one. No other such way is quicker, or as quick and past fewer rivals. | game.stet, network.stet |
 | "Won't come back" means that it can't. | No way is found just when every way back would empty the canister first, even one that uses a rival's loop or passes a rival twice. | game.stet, network.stet |
+| The first clerk with three of a kind wins its seal. | A seal is won on the first turn after which anyone has three, by that clerk alone, and adds 5 to their score. | standings.stet |
+| Equal scores share a place. | Each clerk is listed once, best first, and their place is one more than the number who scored higher. | standings.stet |
+| A saved game has your moves. | A save has just the moves that you made. Restoring any save makes its moves in order, up to the first illegal one, and makes no other for you. It can't panic, and stops at your turn or at the end. | saved.stet |
 
-These are **only tested**:
+The proofs stop at the rules: none covers session.stet, the map or what a view draws. They also assume that memory doesn't run out. It's **checked at run time** that a replay's record belongs to its office, and the replay panics if not.
 
-- That a game takes fifty turns, and that a canister's signatures are right.
-- Scores, seals and places, and that a card changes your score by what it says.
-- That each desk is fed by three others.
-- That the search for a way back ends, that its ticks match the soonest return that legal moves can make, and that the page words and lights the way that was found.
-- That a clue names the right clerks, and that what a notebook is certain of is true.
-- The rivals' balance, and Pip's and Mabel's habits, on a few dozen games.
-- That a replay matches its game, that a saved game comes back, and that no pipe is drawn over another.
-- What the page shows and does. The page tests play office 1, and a few others for the ways back, and compare them with figures worked out by hand, so retuning the rivals means working those out again. It also changes how a saved game plays out, since only your own moves are saved.
+These are **only tested**, on drawn games unless it says otherwise:
 
-Nothing checks how the bell sounds, or how often Wren and Otto follow their habits.
+- That each canister is dealt ten parcels, and that generating an office ends.
+- What sets and strays score, and that a card changes your score by what it says.
+- That the search for a way back ends, and that its ticks match the soonest return that legal moves can make.
+- That the clues have every card that went missing between two visits, that they name the right clerks, and that what a notebook is certain of is true.
+- The rivals' balance and all four of their habits, on a few dozen fixed games. When they have the choice, Wren follows hers at least nine times in ten, and Otto his at least seven.
+- That a replay passes through the same states as its game, and that a save comes back from JSON as the very same game, rivals and all.
+- That no pipe is drawn over another.
+- That the page plays the rules' game, and hides what you haven't seen. At every step of four games, its text and the parcels that it pictures are compared with what follows from your notebook and from watching the office. That leaves out tooltips and labels for screen readers. Text that's added to the page and changes during a game has to be added to secrets.tests too.
+- That the page saves each move and shows the same after a reload, on ten games, and that its scores, chart and replay match the record, on four. These games, and the four above, are drawn from fixed seeds.
+- The rest of what the page shows and does, including how it words and lights a way back. Those tests play office 1, and a few others for the ways back, and compare them with figures worked out by hand, so retuning the rivals means working those out again. It also changes how a saved game plays out, since only your own moves are saved.
+
+Nothing checks how the bell sounds.
 
 ## The code
 
