@@ -47,7 +47,7 @@ The proofs stop at the rules: none covers session.stet, the map or what a view d
 These are **only tested**, on drawn games unless it says otherwise:
 
 - That each canister is dealt ten parcels, and that generating an office ends.
-- What sets and strays score, and that a card changes your score by what it says.
+- What sets and strays score, that a total adds those to the seals, and that a card changes your score by what it says.
 - That the search for a way back ends, and that its ticks match the soonest return that legal moves can make.
 - That the clues have every card that went missing between two visits, that they name the right clerks, and that what a notebook is certain of is true.
 - The rivals' balance and all four of their habits, on a few dozen fixed games. When they have the choice, Wren follows hers at least nine times in ten, and Otto his at least seven.

@@ -46,7 +46,7 @@ pub type Game {
     }
   }
   // Whoever kept a card still has it.
-  claim every turn in @turns { @places[turn.kept] == :held_by(turn.clerk()) }
+  claim every turn in @turns { @places[turn.kept] == :held_by(turn.opening.arrival.clerk) }
   // Nobody has a card that they didn't keep.
   claim every card, place in @places {
     if place is :held_by(_) {

@@ -47,6 +47,7 @@ pub fn SavedGame.restore(self) -> Game {
 
 fn run_to_your_turn(edit draft: Game) {
   claim terminates
+  claim is_your_turn(draft) or draft.is_over()
   claim your_moves(draft) == your_moves(old draft)
 
   while not is_your_turn(draft) and not draft.is_over() {

@@ -16,11 +16,7 @@ pub data Pile { key kind: Kind, count: Size }
 
 pub data Score { sets: Int, seals: Int, strays: Int }
 
-pub fn Score.total(self) -> Int {
-  claim result == @sets + @seals + @strays
-
-  @sets + @seals + @strays
-}
+pub fn Score.total(self) -> Int { @sets + @seals + @strays }
 
 // Each parcel in a set is worth one more than the parcel before it, up to `top_worth`.
 pub fn worth(kind: Kind, held_before: Int) -> Int { min(kind.first_worth + held_before, top_worth) }

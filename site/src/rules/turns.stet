@@ -30,11 +30,7 @@ pub data Move is Json { keep: Kind, lane: Lane? }
 
 pub data Turn { opening: Opening, kept: Card, tube: Tube? }
 
-pub fn Turn.clerk(self) -> Clerk {
-  claim result == @opening.arrival.clerk
-
-  @opening.arrival.clerk
-}
+pub fn Turn.clerk(self) -> Clerk { @opening.arrival.clerk }
 
 pub fn Turn.canister(self) -> Canister { @opening.arrival.canister }
 
