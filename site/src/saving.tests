@@ -75,6 +75,15 @@ test "looking at a friend's office doesn't lose your game, and a bad link is ign
   }
 }
 
+test "a new game from a friend's office asks before it replaces your saved game" {
+  tab = after_moves(1)
+  tab.visit("/?office=77")
+  tab.click("New game")
+  tab.press("escape")
+  tab.visit("/")
+  expect shown(tab, ".share, .total") == "No. 1 | 1 point"
+}
+
 test "two tabs on one office play the same game" {
   (first, second) = (open_office(), open_office())
   second.click("Keep a clock")
