@@ -20,7 +20,7 @@ When a canister reaches you, pick a parcel to keep, and then a tube for the rest
 - **Turns** go to whoever is sent a canister, so some clerks get more than others.
 - **Secrets.** Collections are hidden, but everyone signs each canister that they open. Your notebook works out what it can from the missing parcels, and so does each rival's. You're also told when a seal has gone, and can watch the canisters travel. The rivals use neither.
 
-Your game is saved in the browser after each move. The office's number copies a link to the same tubes and deal. There's one saved game, which a linked office replaces once you make a move in it.
+Your game is saved in the browser after each move. The office's number copies a link to the same tubes and deal. There's one saved game, and opening a link leaves it alone. If it's unfinished, you're asked before a move in another office or a new game replaces it, whichever tab that's in.
 
 ## The rules that it keeps
 
@@ -42,7 +42,9 @@ The rules are in site/src/rules, which has no vars or views. These are **proved*
 | Equal scores share a place. | Each clerk is listed once, best first, and their place is one more than the number who scored higher. | standings.stet |
 | A saved game has your moves. | A save has just the moves that you made. Restoring any save makes its moves in order, up to the first illegal one, and makes no other for you. It can't panic, and stops at your turn or at the end. | saved.stet |
 
-The proofs stop at the rules: none covers session.stet, the map or what a view draws. They also assume that memory doesn't run out. It's **checked at run time** that a replay's record belongs to its office, and the replay panics if not.
+It's also proved, in app.stet, that the page never saves without first checking whether that would replace an unfinished game. The check itself is only tested.
+
+Otherwise the proofs stop at the rules: none covers session.stet, the map or what a view draws. They also assume that memory doesn't run out. It's **checked at run time** that a replay's record belongs to its office, and the replay panics if not.
 
 These are **only tested**, on drawn games unless it says otherwise:
 
@@ -55,6 +57,7 @@ These are **only tested**, on drawn games unless it says otherwise:
 - That no pipe is drawn over another.
 - That the page plays the rules' game, and hides what you haven't seen. At every step of four games, its text and the parcels that it pictures are compared with what follows from your notebook and from watching the office. That leaves out tooltips and labels for screen readers. Text that's added to the page and changes during a game has to be added to secrets.tests too.
 - That the page saves each move and shows the same after a reload, on ten games, and that its scores, chart and replay match the record, on four. These games, and the four above, are drawn from fixed seeds.
+- That an unfinished saved game is replaced only if you agree. The page's buttons, pipes and keys are tried at four stages of one game.
 - The rest of what the page shows and does, including how it words and lights a way back. Those tests play office 1, and a few others for the ways back, and compare them with figures worked out by hand, so retuning the rivals means working those out again. It also changes how a saved game plays out, since only your own moves are saved.
 
 Nothing checks how the bell sounds.

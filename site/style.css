@@ -50,6 +50,9 @@ h1 { color: var(--brass); font-size: 27px; }
 h1 em { color: var(--foreground); font-weight: 400; }
 h2 { font-size: 21px; }
 
+/* The look tucks a question's detail up into the margin under its title. */
+[role="alertdialog"] h2 { margin: revert-layer; }
+
 h3 {
   margin: 0;
   color: var(--brass);

@@ -8,10 +8,15 @@ import ./views/shelf { Shelf }
 import ./session
 import ./keys
 import ./pace
+import ./sound
 import ./views/ending { Ending }
 import ./views/office_map { OfficeMap }
 import ./views/toolbar { Toolbar }
 import ./views/tray { Tray }
+
+// These cover every handler, so none that's added later can save a game without the check.
+claim before session.save() { session.may_save returned true }
+claim never uses Storage.set except [session.save, pace.toggle_speed, sound.toggle]
 
 view Page() {
   <main class="dark" on.keydown={keys.press(event)}>

@@ -1,9 +1,9 @@
 // There's one saved game, and it needn't be the one on the screen: a link may have opened another
 // office, or another tab may have saved since. An unfinished one is only replaced if you agree.
 import json
-import test_tabs { BrowserTab, css }
+import test_tabs { BrowserTab, css, wait }
 import ./rules/saved { SavedGame, drawn_game }
-import ./walkthrough { open_saved }
+import ./walkthrough { after_moves, make_move, open_saved, play, shown, wait_for_turn }
 
 with test_tabs
 
@@ -53,4 +53,84 @@ test "whatever is on the screen, no control replaces an unfinished game unless y
     tab.press("escape")
     expect_saved(tab, yours)
   }
+}
+
+test "a move in a linked office asks once, and is made only if you agree" {
+  (yours, linked) = (game_at(:under_way, 1), game_at(:unstarted, 2))
+  tab = open_saved(yours)
+  tab.visit("/?office={linked.office}")
+  tab.set_frame_rate(4)
+  moves = drawn_game(2).moves
+  make_move(tab, moves[0])
+  expect tab.is_visible("Replace your unfinished game in office {yours.office}?")
+  expect tab.has_text(css("dialog"), "/?office={yours.office}")
+  tab.click("Keep that game")
+  expect shown(tab, ".clerk-you .held") == "0 parcels"
+  expect_saved(tab, yours)
+
+  make_move(tab, moves[0])
+  tab.click("Replace it")
+  wait_for_turn(tab)
+  make_move(tab, moves[1])
+  expect_saved(tab, SavedGame { ..linked, moves: moves[..2].list() })
+}
+
+test "a finished game's buttons replace another tab's game if you agree" {
+  (button, is_same_office) = each(("Same deal again", true), ("New game", false))
+  finished = game_at(:finished, 2)
+  tab = open_with(finished, game_at(:under_way, 1))
+  tab.click(button)
+  tab.click("Replace it")
+  tab.reload()
+  expect shown(tab, ".clerk-you .held") == "0 parcels"
+  expect (shown(tab, ".share") == "No. {finished.office}") == is_same_office
+}
+
+test "leaving the game on the screen doesn't give up a different one that's saved" {
+  yours = game_at(:under_way, 1)
+  tab = open_with(game_at(:under_way, 2), yours)
+  tab.click("New game")
+  tab.click("Leave it")
+  tab.click("Keep that game")
+  expect_saved(tab, yours)
+}
+
+test "a saved game that's finished, or has no moves, is replaced without a question" {
+  showing = game_at(:unstarted, 2)
+  tab = open_with(showing, game_at(each(Stage.unstarted, Stage.finished), 1))
+  move = drawn_game(2).moves[0]
+  make_move(tab, move)
+  expect_saved(tab, SavedGame { ..showing, moves: [move] })
+}
+
+test "agreeing to replace one game doesn't replace another that's saved meanwhile" {
+  tab = open_with(game_at(:unstarted, 2), game_at(:under_way, 1))
+  make_move(tab, drawn_game(2).moves[0])
+
+  // It's in a third office, or in the one on the screen.
+  newer = game_at(:under_way, each(3, 2))
+  tab.store(:local, "game", json.encode(newer))
+  tab.click("Replace it")
+  tab.press("escape")
+  expect_saved(tab, newer)
+}
+
+test "a tab that missed some moves catches up, and doesn't save over them" {
+  tab = open_saved(game_at(:unstarted, 2))
+  ahead = game_at(:under_way, 2)
+  tab.store(:local, "game", json.encode(ahead), is_heard: false)
+  make_move(tab, drawn_game(2).moves[0])
+  expect_saved(tab, ahead)
+  expect shown(tab, ".clerk-you .held") == "3 parcels"
+}
+
+test "the game plays on while the storage is full, and is saved once there's room" {
+  tab = after_moves(1)
+  tab.set_storage_full(true)
+  play(tab, 1, 4)
+  expect shown(tab, ".clerk-you .held") == "4 parcels"
+  tab.set_storage_full(false)
+  play(tab, 4, 5)
+  tab.reload()
+  expect shown(tab, ".clerk-you .held") == "5 parcels"
 }

@@ -1,6 +1,8 @@
 // The game that's being played, and the clock that runs it.
+import browser
 import router
 import storage
+import widgets/dialog
 import widgets/toasts
 import ./sound
 import ./map/floor_plan { FloorPlan }
@@ -66,8 +68,13 @@ pub fn keep_last() {
   play(Move { keep: kind_of(opening.cards[0]), lane: none })
 }
 
-fn play(move: Move) {
-  @draft.play(move) catch refusal { return toasts.show(refusal.reason, duration: 3s) }
+action play(move: Move) {
+  skip if running
+
+  var next = @draft
+  next.play(move) catch refusal { return toasts.show(refusal.reason, duration: 3s) }
+  if not await may_save() { return }
+  @draft = next
   @chosen = none
   @aimed = none
   save()
@@ -76,7 +83,34 @@ fn play(move: Move) {
 
 fn save() { @saved_game.set(SavedGame.of(@office_number, @draft)) }
 
-// A link to another office leaves your saved game alone until you make a move there.
+// The saved game may not be the one on the screen, after a link or another tab's move. If it's
+// unfinished, this asks before it's replaced.
+fn may_save() -> Bool {
+  opened_before = @games_opened
+  var given_up: OfficeNumber? = none
+  loop {
+    // Another tab may have saved while this one was frozen, or was asking.
+    @saved_game.read_again()
+    if @games_opened != opened_before { return false }
+    stored = @saved_game.value else return true
+    if stored.office == given_up { return true }
+    if not stored.is_lost_by(SavedGame.of(@office_number, @draft)) { return true }
+    if not await dialog.confirm(
+      "Replace your unfinished game in office {stored.office}?",
+      detail: "Only one game can be saved. To go back to that one, open {link_to(stored.office)}",
+      accept: "Replace it",
+      decline: "Keep that game",
+    ) {
+      return false
+    }
+
+    given_up = stored.office
+  }
+}
+
+pub fn link_to(number: OfficeNumber) -> Text { "{window.origin}/?office={number}" }
+
+// Opening a link to another office leaves your saved game alone.
 fn first_game(stored: SavedGame?) -> SavedGame {
   if linked_office() is some(linked) and stored?.office != linked {
     return SavedGame { office: linked }
@@ -98,12 +132,18 @@ fn open(next: SavedGame) {
   pace.rewind()
 }
 
-pub fn start_over() {
+pub action start_over() {
+  skip if running
+
+  if not await may_save() { return }
   open(SavedGame { office: @office_number })
   save()
 }
 
-pub fn move_office() {
+pub action move_office() {
+  skip if running
+
+  if not await may_save() { return }
   open(SavedGame { office: random_office() })
   save()
 

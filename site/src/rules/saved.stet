@@ -45,6 +45,16 @@ pub fn SavedGame.restore(self) -> Game {
   draft
 }
 
+// Whether this game is unfinished, and has a move that `other` doesn't.
+pub fn SavedGame.is_lost_by(self, other: SavedGame) -> Bool {
+  draft = @restore()
+
+  // A move that the rules refuse was never made, so it can't be lost.
+  made = SavedGame.of(@office, draft).moves
+  if made.is_empty() or draft.is_over() { return false }
+  other.office != @office or other.moves.size < made.size or other.moves[..made.size] != made
+}
+
 fn run_to_your_turn(edit draft: Game) {
   claim terminates
   claim is_your_turn(draft) or draft.is_over()

@@ -53,3 +53,30 @@ test "a game that's saved after any move comes back as it stands at your next tu
     expect reloaded(saved) == draft
   }
 }
+
+test "an unfinished game is lost by any save but itself or a later one of the same game" (
+  seed: u32,
+) {
+  whole = drawn_game(seed)
+  (office, moves) = (whole.office, whole.moves)
+  saves = List.filled_by(moves.size + 1, made => SavedGame { office, moves: moves[..made].list() })
+  made = Int(seed) % saves.size
+  is_under_way = 0 < made < moves.size
+  for other_made, other in saves {
+    expect saves[made].is_lost_by(other) == (is_under_way and other_made < made)
+  }
+
+  expect saves[made].is_lost_by(SavedGame { office: office % office_count + 1, moves })
+    == is_under_way
+  expect saves[made].is_lost_by(SavedGame {
+    office,
+    moves: [Move { ..moves[0], lane: none }] + moves,
+  }) == is_under_way
+}
+
+test "a saved move that the rules refuse isn't one that can be lost" {
+  first = Move { keep: :letter, lane: :short }
+  damaged = SavedGame { office: 1, moves: [first, Move { keep: :clock, lane: :short }] }
+  expect not damaged.is_lost_by(SavedGame { office: 1, moves: [first] })
+  expect damaged.is_lost_by(SavedGame { office: 1 })
+}

@@ -1,4 +1,3 @@
-import browser
 import icons { Icon }
 import widgets/dialog
 import widgets/toasts
@@ -10,7 +9,7 @@ import ../sound
 action copy_link() {
   skip if running
 
-  link = "{window.origin}/?office={session.office_number}"
+  link = session.link_to(session.office_number)
   if await Clipboard.write(link) {
     toasts.show("Link copied. It gives a friend the same tubes and the same deal.")
   } else {
