@@ -9,6 +9,15 @@ It's a web page of HTML and SVG, written in Stet. Stet's pages are experimental,
     stet test           # runs the tests
     stet release        # writes the site to site/dist, to be served at the top of a site
 
+## Questions for the owner
+
+The spec doesn't settle these.
+
+- **Is one saved game enough?** Playing a friend's office means giving up your own unfinished game. Each office could have its own save, with a list to choose from.
+- **Should a saved game outlast a change to the rivals?** Only your own moves are saved. If the rivals are retuned, an old game plays out differently, and goes back without a word to the first of your moves that's no longer legal. Saving all fifty turns would prevent that.
+- **Should everyone get ten turns?** In 5,000 games of random moves, you got from 6 to 14, and 9 to 11 in five games out of six. Equal shares would need a new rule about where a canister may go.
+- **Should a screen reader be told the rivals' tubes?** The map is one picture, so it's told only your own tubes and how soon each could come back. They could be listed in the notebook.
+
 ## How to play
 
 When a canister reaches you, pick a parcel to keep, and then a tube for the rest. Point at a tube, or give it the keyboard's focus, to light its way back. The keys are L, T, B, P, C and G for the parcels, and 1 to 4 for the tubes.
@@ -24,23 +33,23 @@ Your game is saved in the browser after each move. The office's number copies a 
 
 ## The rules that it keeps
 
-The rules are in site/src/rules, which has no vars or views. These are **proved**, for every deal and any moves:
+The rules are in site/src/rules, which has no vars or views. These are **proved**, for every deal and any moves. The *record* is the list of turns that the replay shows.
 
 | Rule | What's proved | Where |
 |-|-|-|
 | Every card is in one canister or one collection. | Each card is listed in just one place. A move takes one card of the chosen kind from the open canister to its clerk, and moves no other. A clerk holds just the cards that the record says they kept. | game.stet |
 | Canisters arrive after exactly their tube's ticks. | The record has the tube that was chosen, which is one of that clerk's own. A canister is next opened at the end of its last tube, after just that many ticks, and the clock can't pass one that's due. | game.stet |
 | Simultaneous arrivals queue in a fixed order. | Canisters are opened in order of their tick, and then from A to E. | game.stet, turns.stet |
-| Rivals infer only from canisters that they opened. | A notebook has only its owner's openings. An opening has that canister's cards and its own signatures, in order, and no other's. If two games have the same tubes, and a rival has seen and done the same in both, they choose the same move, and that's the move that `advance` plays. | game.stet, notebook.stet, office.stet |
-| A rival never stops the game. | A rival with a canister open always finds a legal move, and `advance` can't panic or hang. | rivals.stet, office.stet |
+| Rivals infer only from canisters that they opened. | A clerk's notebook has only the canisters that they opened, with the cards and signatures that each had then. If two games have the same tubes, and a rival has seen and done the same in both, they make the same move. | game.stet, notebook.stet, office.stet |
+| A rival never stops the game. | A rival with a canister open always finds a legal move, and making it can't panic or hang. | rivals.stet, office.stet |
 | The game ends when the canisters are empty. | It's over just when every card is in a collection, which is after fifty turns. Nobody is sent an empty canister, every legal move is accepted, and an illegal one changes nothing. | game.stet |
 | Each desk has three tubes and a loop. | The tubes go to three different clerks and take 1 to 5 ticks, from quickest to slowest. The loop comes back in 7 to 9. Each desk is fed by three others. | network.stet |
 | A clerk may use their loop twice. | Nobody sends a canister straight back to themselves a third time, and the first two are allowed. | game.stet, turns.stet |
-| A return that's shown could happen, and no quicker one could. | The way that's found begins with the chosen tube, follows the tubes to your desk, and leaves you a parcel once each rival on it has kept one. No other such way is quicker, or as quick and past fewer rivals. | game.stet, network.stet |
+| The tubes allow the way back that's found, and no quicker one. | The way that's found begins with the chosen tube, follows the tubes to your desk, and leaves you a parcel once each rival on it has kept one. No other such way is quicker, or as quick and past fewer rivals. The rivals may never choose it. | game.stet, network.stet |
 | "Won't come back" means that it can't. | No way is found just when every way back would empty the canister first, even one that uses a rival's loop or passes a rival twice. | game.stet, network.stet |
-| The first clerk with three of a kind wins its seal. | A seal is won on the first turn after which anyone has three, by that clerk alone, and adds 5 to their score. | standings.stet |
+| The first clerk with three of a kind wins its seal. | A seal is won on the first turn after which anyone has three, by that clerk alone, and is worth 5. | standings.stet |
 | Equal scores share a place. | Each clerk is listed once, best first, and their place is one more than the number who scored higher. | standings.stet |
-| A saved game has your moves. | A save has just the moves that you made. Restoring any save makes its moves in order, up to the first illegal one, and makes no other for you. It can't panic, and stops at your turn or at the end. | saved.stet |
+| A saved game has your moves. | A save has just the moves that you made. Restoring any save makes its moves in order, up to the first illegal one, and makes no other for you. It can't panic, and stops at your turn or at the end. That the deal and the rivals' moves come back the same is only tested. | saved.stet |
 
 It's also proved, in app.stet, that the page never saves without first checking whether that would replace an unfinished game. The check itself is only tested.
 
@@ -58,7 +67,7 @@ These are **only tested**, on drawn games unless it says otherwise:
 - That the page plays the rules' game, and hides what you haven't seen. At every step of four games, its text and the parcels that it pictures are compared with what follows from your notebook and from watching the office. That leaves out tooltips and labels for screen readers. Text that's added to the page and changes during a game has to be added to secrets.tests too.
 - That the page saves each move and shows the same after a reload, on ten games, and that its scores, chart and replay match the record, on four. These games, and the four above, are drawn from fixed seeds.
 - That an unfinished saved game is replaced only if you agree. The page's buttons, pipes and keys are tried at four stages of one game.
-- The rest of what the page shows and does, including how it words and lights a way back. Those tests play office 1, and a few others for the ways back, and compare them with figures worked out by hand, so retuning the rivals means working those out again. It also changes how a saved game plays out, since only your own moves are saved.
+- The rest of what the page shows and does, including how it words and lights a way back. Those tests play office 1, and a few others for the ways back, and compare them with figures worked out by hand, so retuning the rivals means working those out again.
 
 Nothing checks how the bell sounds.
 
