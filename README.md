@@ -9,14 +9,14 @@ It's a web page of HTML and SVG, written in Stet. Stet's pages are experimental,
     stet test           # runs the tests
     stet release        # writes the site to site/dist, to be served at the top of a site
 
-## Questions for the owner
+## What the owner has decided
 
 The spec doesn't settle these.
 
-- **Is one saved game enough?** Playing a friend's office means giving up your own unfinished game. Each office could have its own save, with a list to choose from.
-- **Should a saved game outlast a change to the rivals?** Only your own moves are saved. If the rivals are retuned, an old game plays out differently, and goes back without a word to the first of your moves that's no longer legal. Saving all fifty turns would prevent that.
-- **Should everyone get ten turns?** In 5,000 games of random moves, you got from 6 to 14, and 9 to 11 in five games out of six. Equal shares would need a new rule about where a canister may go.
-- **Should a screen reader be told the rivals' tubes?** The map is one picture, so it's told only your own tubes and how soon each could come back. They could be listed in the notebook.
+- **One saved game is enough.** When you're asked whether to replace it, "Go to that game" opens the newest save where it was left, and drops the move or new game that raised the question. A reload stays there.
+- **A save needn't outlast a retuning of the rivals.** Only your own moves are saved. So if the rivals are retuned, an old game plays out differently, and goes back without a word to just before the first of your moves that's no longer legal.
+- **Turns stay unequal.** Steering them is the game.
+- **A screen reader is told the rivals' tubes.** The map is one picture to it, so the notebook stands in for the map, in text that everyone can see. Its Rivals page gives each rival's number of parcels, and then their tubes, quickest first and the loop last. No two of a desk's tubes take the same time, so that order is fixed. Its Canisters page says where each canister is due, and in how many ticks.
 
 ## How to play
 
