@@ -18,6 +18,23 @@ const moves: List<(Text, Text)> = [
   ("tea tin", "middle"),       // B at tick 27
 ]
 
+// A game in office 7. Your short tube there goes to Pip, and the eighth move is a last parcel.
+const nine_moves: List<Move> = [
+  Move { keep: :letter, lane: :short },
+  Move { keep: :tea, lane: :short },
+  Move { keep: :tea, lane: :short },
+  Move { keep: :letter, lane: :short },
+  Move { keep: :letter, lane: :short },
+  Move { keep: :letter, lane: :short },
+  Move { keep: :tea, lane: :short },
+  Move { keep: :tea, lane: none },
+  Move { keep: :plant, lane: :short },
+]
+
+pub fn office_seven_after(count: Int) -> SavedGame {
+  SavedGame { office: 7, moves: nine_moves[..count].list() }
+}
+
 pub fn open_office(number: Int = 1) -> BrowserTab {
   tab = open_tab("/?office={number}")
   tab.set_frame_rate(4)

@@ -1,0 +1,42 @@
+import test_tabs { css }
+import ./walkthrough { office_seven_after, open_saved, shown, wait_for_turn }
+
+with test_tabs
+
+test "a last parcel's own key keeps it, and no other key does" {
+  tab = open_saved(office_seven_after(7))
+  table_top = ".wall-clock, .tray h2, .parcel .count, .total"
+  expect shown(tab, table_top) == "Tick 25 | Canister B is at your desk | 1 tea tin | 21 points"
+  before = tab.screen()
+  tab.press("g")
+  expect tab.screen() == before
+  tab.press("1")
+  expect tab.is_visible("Pick a parcel to keep first.")
+  expect shown(tab, table_top) == "Tick 25 | Canister B is at your desk | 1 tea tin | 21 points"
+
+  tab.press("t")
+  wait_for_turn(tab)
+  for _ in 0..2 {
+    expect shown(tab, ".clerk-you .held, .tray h2, .parcel .count, .total")
+      == "8 parcels | Canister C is at your desk | 2 plants | 25 points"
+    expect shown(tab, ".whereabouts:nth-child(2) strong") == "Empty"
+    tab.reload()
+  }
+
+  // C has only one kind in it, but its plants aren't a last parcel.
+  tab.press("p")
+  expect shown(tab, ".clerk-you .held, .parcel[aria-pressed=true] .count") == "8 parcels | 2 plants"
+  tab.press("1")
+  wait_for_turn(tab)
+  expect shown(tab, ".results .who") == "1. Pip | 2. Otto | 3. Wren | 4. Mabel | 5. You"
+  expect shown(tab, ".results tbody strong") == "48 | 36 | 33 | 30 | 27"
+}
+
+test "a click on a last parcel only picks it, and the tubes' keys are still refused" {
+  tab = open_saved(office_seven_after(7))
+  tab.click("Keep a tea tin")
+  tab.press(each("1", "2", "3", "4"))
+  expect tab.is_visible("That's the last parcel, so there's nothing to send.")
+  expect shown(tab, ".clerk-you .held, .parcel[aria-pressed=true] .count")
+    == "7 parcels | 1 tea tin"
+}
