@@ -1,4 +1,7 @@
-import test_tabs { css }
+import json
+import test_tabs
+import ./rules/parcels { Kind }
+import ./rules/saved { SavedGame, drawn_game }
 import ./walkthrough { office_seven_after, open_saved, shown, wait_for_turn }
 
 with test_tabs
@@ -39,4 +42,26 @@ test "a click on a last parcel only picks it, and the tubes' keys are still refu
   expect tab.is_visible("That's the last parcel, so there's nothing to send.")
   expect shown(tab, ".clerk-you .held, .parcel[aria-pressed=true] .count")
     == "7 parcels | 1 tea tin"
+}
+
+test "drawn games can be played to the end by the keys, and only a move's last key makes it" {
+  set_time_limit(120s)
+  SavedGame { office, moves } = drawn_game(each(0..4))
+  tab = open_saved(SavedGame { office })
+  for at, move in moves {
+    // A kind's key is its initial. The other kinds are tried first, as by someone who's undecided.
+    kinds = Kind.all.filter(kind => kind != move.keep) + [move.keep]
+    var presses: List<Text> = kinds.map(kind => "{kind.name.first_bytes(1)}")
+    if move.lane is some(lane) { presses.push("{Int(lane) + 1}") }
+    for pressed, key in presses {
+      tab.press(key)
+      made = if pressed == presses.size - 1 { at + 1 } else { at }
+      expect tab.stored(:local, "game")
+        == json.encode(SavedGame { office, moves: moves[..made].list() })
+    }
+
+    wait_for_turn(tab)
+  }
+
+  expect tab.is_visible("Same deal again")
 }
