@@ -20,7 +20,7 @@ The spec doesn't settle these.
 
 ## How to play
 
-When a canister reaches you, pick a parcel to keep, and then a tube for the rest. Point at a tube, or give it the keyboard's focus, to light its way back. The keys are L, T, B, P, C and G for the parcels, and 1 to 4 for the tubes.
+When a canister reaches you, pick a parcel to keep, and then a tube for the rest. Point at a tube, or give it the keyboard's focus, to light its way back. The keys are L, T, B, P, C and G for the parcels, and 1 to 4 for the tubes. A canister's last parcel is kept at once by its own key.
 
 - **Tubes.** Each desk has three one-way tubes to other clerks, of 1 to 5 ticks. It also has a loop of 7 to 9 ticks, which brings a canister back untouched. A clerk may use their loop twice.
 - **Ways back.** Every rival who opens a canister keeps a parcel, so a way back counts only if at least one would be left for you. "Back in 7 at best" gives the ticks of the quickest way that counts, beginning with that tube. Late in a game that can be a slower way, past fewer rivals. Of two equally quick ways, it's the one past fewer rivals. The rivals may still send it elsewhere. If no way counts, the tube says "Won't come back" and lights only itself, and you can still use it. While you hold a canister's last parcel, each of your pipes lights only itself.

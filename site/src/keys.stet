@@ -35,7 +35,7 @@ var listener = shortcuts.Listener()
 
 pub fn press(event: KeyEvent) {
   match @listener.press(event, commands()) {
-    some(:pick(kind)) => session.choose(kind)
+    some(:pick(kind)) => session.choose_by_key(kind)
     some(:send(lane)) => session.send(lane)
     none => {}
   }

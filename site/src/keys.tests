@@ -1,5 +1,5 @@
 import json
-import test_tabs
+import test_tabs { css }
 import ./rules/parcels { Kind }
 import ./rules/saved { SavedGame, drawn_game }
 import ./walkthrough { office_seven_after, open_saved, shown, wait_for_turn }
@@ -42,6 +42,12 @@ test "a click on a last parcel only picks it, and the tubes' keys are still refu
   expect tab.is_visible("That's the last parcel, so there's nothing to send.")
   expect shown(tab, ".clerk-you .held, .parcel[aria-pressed=true] .count")
     == "7 parcels | 1 tea tin"
+}
+
+test "the rules say that a last parcel's key keeps it" {
+  tab = open_saved(office_seven_after(0))
+  tab.click("Rules")
+  expect tab.has_text(css(".help"), "last parcel needs no tube, so its own key keeps it at once.")
 }
 
 test "drawn games can be played to the end by the keys, and only a move's last key makes it" {

@@ -48,7 +48,7 @@ test "whatever is on the screen, no control replaces an unfinished game unless y
     expect_saved(tab, yours)
   }
 
-  for key in ["1", "2", "3", "4"] {
+  for key in ["l", "t", "b", "p", "c", "g", "1", "2", "3", "4"] {
     tab.press(key)
     tab.press("escape")
     expect_saved(tab, yours)

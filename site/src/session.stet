@@ -55,6 +55,12 @@ pub fn choose(kind: Kind) {
   if @notes.open is some(opening) and count_of(kind, opening.cards) > 0 { @chosen = kind }
 }
 
+// A last parcel has no tube to be chosen, so its key is the whole move.
+pub fn choose_by_key(kind: Kind) {
+  opening = @notes.open else return
+  if opening.cards is [last] and kind_of(last) == kind { keep_last() } else { choose(kind) }
+}
+
 pub fn aim(lane: Lane?) { @aimed = lane }
 
 pub fn send(lane: Lane) {

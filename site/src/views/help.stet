@@ -38,6 +38,11 @@ pub view Help(on.close) {
       "back, your notebook works out who took what. On a rival's desk, a number means that they "
       "have at least that many, and a question mark is a guess. They're reading you the same way."
     </p>
+    <h3>"Keys"</h3>
+    <p>
+      "A parcel's key picks it, and a tube's key sends the rest. A canister's last parcel needs no "
+      "tube, so its own key keeps it at once."
+    </p>
     <details class="wide-only">
       <summary>"Keyboard shortcuts"</summary>
       <shortcuts.Sheet commands={keys.commands()}/>
