@@ -1,5 +1,5 @@
 import json
-import test_tabs { css, wait }
+import test_tabs { css, open_tab, wait }
 import ./rules/saved { SavedGame, drawn_game }
 import ./walkthrough {
   after_moves, make_move, open_office, open_saved, play, send, shown, wait_for_turn,
@@ -112,4 +112,19 @@ test "a saved game with an impossible move resumes before it" {
   tab.store(:local, "game", `{"office":1,"moves":` + moves + "}")
   tab.reload()
   expect shown(tab, ".wall-clock, .total") == "Tick 4 | 1 point"
+}
+
+test "a first visit's office stays until you choose another" {
+  tab = open_tab("/")
+  deal = shown(tab, ".share, .parcel .count")
+  for _ in 0..2 {
+    tab.reload()
+    expect shown(tab, ".share, .parcel .count") == deal
+  }
+
+  tab.close()
+  later = open_tab("/")
+  expect shown(later, ".share, .parcel .count") == deal
+  later.click("New game")
+  expect later.count(css("dialog")) == 0 and shown(later, ".share, .parcel .count") != deal
 }
