@@ -1,8 +1,9 @@
 import json
-import test_tabs { css, open_tab, wait }
+import test_tabs { css, open_blank_tab, open_tab, wait }
 import ./rules/saved { SavedGame, drawn_game }
 import ./walkthrough {
-  after_moves, make_move, open_office, open_saved, play, send, shown, wait_for_turn,
+  after_moves, make_move, office_seven_after, open_office, open_saved, play, send, shown,
+  wait_for_turn,
 }
 
 with test_tabs
@@ -127,4 +128,31 @@ test "a first visit's office stays until you choose another" {
   expect shown(later, ".share, .parcel .count") == deal
   later.click("New game")
   expect later.count(css("dialog")) == 0 and shown(later, ".share, .parcel .count") != deal
+}
+
+type Stored = nothing | unreadable | unstarted | finished
+
+fn text_of(stored: Stored) -> Text? {
+  match stored {
+    :nothing => none
+    :unreadable => `{"office":"seven"}`
+    :unstarted => json.encode(office_seven_after(0))
+    :finished => json.encode(office_seven_after(9))
+  }
+}
+
+test "however you came to an office, a reload shows it again, and opening it replaces no save" {
+  set_time_limit(120s)
+  (stored, is_full) = (each(Stored.all), each(false, true))
+  tab = open_blank_tab()
+  tab.store(:local, "game", text_of(stored))
+  tab.set_storage_full(is_full)
+  tab.visit(each("/", "/?office=tea", "/?office=8"))
+  if stored != :nothing { expect tab.stored(:local, "game") == text_of(stored) }
+  for _ in 0..2 {
+    office = shown(tab, ".share, .wall-clock, .parcel .count")
+    tab.reload()
+    expect shown(tab, ".share, .wall-clock, .parcel .count") == office
+    tab.click("New game")
+  }
 }
