@@ -29,7 +29,7 @@ When a canister reaches you, pick a parcel to keep, and then a tube for the rest
 - **Turns** go to whoever is sent a canister, so some clerks get more than others.
 - **Secrets.** Collections are hidden, but everyone signs each canister that they open. Your notebook works out what it can from the missing parcels, and so does each rival's. You're also told when a seal has gone, and can watch the canisters travel. The rivals use neither.
 
-Your game is saved in the browser after each move. The office's number copies a link to the same tubes and deal. There's one saved game, and opening a link leaves it alone. If it's unfinished, you're asked before a move in another office or a new game replaces it, whichever tab that's in.
+Your game is saved in the browser after each move. A first visit's office is saved at once, so it stays until you choose another. If the storage is full, or holds a save that can't be read, the office is kept in the address instead. The office's number copies a link to the same tubes and deal. There's one saved game, and opening a link leaves it alone. If it's unfinished, you're asked before a move in another office or a new game replaces it, whichever tab that's in.
 
 ## The rules that it keeps
 

@@ -125,6 +125,15 @@ fn first_game(stored: SavedGame?) -> SavedGame {
   stored else SavedGame { office: random_office() }
 }
 
+// With no link and no save, the office was drawn at random, and a reload would draw another.
+task keep_first_office {
+  if linked_office() is not none or @saved_game.value is not none { return }
+
+  // A save that this version of the page can't read may still be someone's game.
+  if not @saved_game.is_unreadable and await may_save() { save() }
+  stay_after_reload()
+}
+
 fn linked_office() -> OfficeNumber? { OfficeNumber.of(try router.query("office")?.to_int()) }
 
 fn random_office() -> OfficeNumber { 1 + Random.below(office_count) }
@@ -152,9 +161,14 @@ pub action move_office() {
   if not await may_save() { return }
   open(SavedGame { office: random_office() })
   save()
+  stay_after_reload()
+}
 
-  // Otherwise a reload would go back to the office in the link.
-  router.replace("/")
+// A reload opens the office in the address, or else the saved one. So the address names this office
+// only if it couldn't be saved.
+fn stay_after_reload() {
+  is_saved = not @saved_game.has_failed and not @saved_game.is_unreadable
+  if is_saved { router.replace("/") } else { router.replace("/?office={@office_number}") }
 }
 
 fn follow_other_tab() {
