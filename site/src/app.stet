@@ -11,6 +11,7 @@ import ./pace
 import ./sound
 import ./views/ending { Ending }
 import ./views/office_map { OfficeMap }
+import ./views/question { Question }
 import ./views/toolbar { Toolbar }
 import ./views/tray { Tray }
 
@@ -23,6 +24,7 @@ view Page() {
     <header><h1>"Draft " <em>"by"</em> " Pneumatic Tube"</h1><Toolbar/></header>
     if session.draft.is_over() { <Ending key={session.games_opened}/> } else { <Playing/> }
     <dialog.ConfirmDialog/>
+    <Question/>
     <toasts.ToastList/>
     <tooltips.Tooltips/>
   </main>

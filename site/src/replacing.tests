@@ -3,7 +3,9 @@
 import json
 import test_tabs { BrowserTab, css, wait }
 import ./rules/saved { SavedGame, drawn_game }
-import ./walkthrough { after_moves, make_move, open_saved, play, shown, wait_for_turn }
+import ./walkthrough {
+  after_moves, make_move, office_seven_after, open_saved, play, send, shown, wait_for_turn,
+}
 
 with test_tabs
 
@@ -63,9 +65,12 @@ test "a move in a linked office asks once, and is made only if you agree" {
   moves = drawn_game(2).moves
   make_move(tab, moves[0])
   expect tab.is_visible("Replace your unfinished game in office {yours.office}?")
-  expect tab.has_text(css("dialog"), "/?office={yours.office}")
-  tab.click("Keep that game")
-  expect shown(tab, ".clerk-you .held") == "0 parcels"
+  expect shown(tab, "dialog p, dialog button")
+    == "Only one game can be saved. | Go to that game | Keep that game | Replace it"
+  expect tab.is_focused("Keep that game")
+  if each(true, false) { tab.click("Keep that game") } else { tab.press("escape") }
+  expect shown(tab, ".share, .clerk-you .held") == "No. {linked.office} | 0 parcels"
+  expect tab.count(css(".parcel[aria-pressed=true]")) == 1
   expect_saved(tab, yours)
 
   make_move(tab, moves[0])
@@ -113,6 +118,73 @@ test "agreeing to replace one game doesn't replace another that's saved meanwhil
   tab.click("Replace it")
   tab.press("escape")
   expect_saved(tab, newer)
+}
+
+test "a second question in a row has the focus on keeping that game" {
+  tab = open_with(game_at(:unstarted, 2), game_at(:under_way, 1))
+  tab.click("New game")
+  tab.store(:local, "game", json.encode(office_seven_after(2)))
+  tab.click("Replace it")
+  expect tab.name_of(css("dialog")) == "Replace your unfinished game in office 7?"
+  expect tab.is_focused("Keep that game")
+}
+
+test "going to the saved game drops the move or the new game that raised the question" {
+  yours = office_seven_after(2)
+  tab = open_saved(yours)
+  tab.visit("/?office=8")
+  tab.click("Keep a letter")
+  tab.click(each(css(".mouth", showing: "Pip"), "New game"))
+  tab.click("Go to that game")
+  for _ in 0..2 {
+    wait(5s)
+    expect shown(tab, ".share, .wall-clock, .clerk-you .held, .tray h2")
+      == "No. 7 | Tick 12 | 2 parcels | Canister C is at your desk"
+    expect tab.count(css("dialog, .parcel[aria-pressed=true], .pipe.lit")) == 0
+    expect_saved(tab, yours)
+    tab.reload()
+  }
+}
+
+test "whatever is on the screen, you go to the newest save, and play on with no more questions" {
+  set_time_limit(120s)
+  stage = each(Stage.all)
+  tab = open_with(game_at(stage, 2), game_at(:under_way, 1))
+  if stage == :finished {
+    tab.click("Same deal again")
+  } else {
+    make_move(tab, drawn_game(2).moves[game_at(stage, 2).moves.size])
+  }
+
+  // Another tab saves while this one is asking, and this one may not hear of it.
+  tab.store(:local, "game", json.encode(office_seven_after(2)), is_heard: each(true, false))
+  tab.click("Go to that game")
+  expect shown(tab, ".share, .wall-clock") == "No. 7 | Tick 12"
+  expect_saved(tab, office_seven_after(2))
+  send(tab, "tea tin", "short")
+  expect_saved(tab, office_seven_after(3))
+}
+
+test "going to the saved game while the rivals are moving leaves none of their turns to be made" {
+  tab = open_saved(game_at(:unstarted, 2))
+  make_move(tab, drawn_game(2).moves[0])
+  tab.store(:local, "game", json.encode(office_seven_after(2)))
+  tab.click("New game")
+  tab.click("Leave it")
+  expect tab.is_visible("The tubes are humming")
+  tab.click("Go to that game")
+  wait(10s)
+  expect shown(tab, ".share, .wall-clock, .clerk-you .held") == "No. 7 | Tick 12 | 2 parcels"
+}
+
+test "if the save has been erased meanwhile, going to it only drops the move" {
+  showing = game_at(:unstarted, 2)
+  tab = open_with(showing, game_at(:under_way, 1))
+  make_move(tab, drawn_game(2).moves[0])
+  tab.store(:local, "game", none)
+  tab.click("Go to that game")
+  expect shown(tab, ".share, .clerk-you .held") == "No. {showing.office} | 0 parcels"
+  expect tab.stored(:local, "game") is none
 }
 
 test "a tab that missed some moves catches up, and doesn't save over them" {

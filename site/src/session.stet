@@ -2,7 +2,6 @@
 import browser
 import router
 import storage
-import widgets/dialog
 import widgets/toasts
 import ./sound
 import ./map/floor_plan { FloorPlan }
@@ -14,6 +13,7 @@ import ./rules/office
 import ./rules/parcels { Kind, count_of, kind_of }
 import ./rules/saved { OfficeNumber, SavedGame, office_count }
 import ./rules/turns { Move }
+import ./views/question
 
 const thinking_time = 300ms
 
@@ -101,17 +101,22 @@ fn may_save() -> Bool {
     stored = @saved_game.value else return true
     if stored.office == given_up { return true }
     if not stored.is_lost_by(SavedGame.of(@office_number, @draft)) { return true }
-    if not await dialog.confirm(
-      "Replace your unfinished game in office {stored.office}?",
-      detail: "Only one game can be saved. To go back to that one, open {link_to(stored.office)}",
-      accept: "Replace it",
-      decline: "Keep that game",
-    ) {
-      return false
+    match await question.ask(stored.office) {
+      :replace => given_up = stored.office
+      :keep => return false
+      :go_there => {
+        go_to_saved_game()
+        return false
+      }
     }
-
-    given_up = stored.office
   }
+}
+
+fn go_to_saved_game() {
+  @saved_game.read_again()
+  newest = @saved_game.value else return
+  open(newest)
+  stay_after_reload()
 }
 
 pub fn link_to(number: OfficeNumber) -> Text { "{window.origin}/?office={number}" }
