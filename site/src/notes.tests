@@ -1,5 +1,6 @@
 import test_tabs { BrowserTab, css }
-import ./walkthrough { after_moves, open_office, play, shown }
+import ./rules/turns { Canister }
+import ./walkthrough { after_moves, office_seven_after, open_office, open_saved, play, shown }
 
 with test_tabs
 
@@ -8,13 +9,25 @@ fn tokens(tab: BrowserTab, row: Str) -> Text? { tab.attribute(css("{row} .tokens
 test "the notebook tracks each canister, and shows only what you last saw in it" {
   tab = after_moves(4)
   expect shown(tab, ".whereabouts strong")
-    == "Wren in 2 | Otto in 3 | Pip in 1 | With you | You in 7"
+    == "Wren in 2 ticks | Otto in 3 ticks | Pip in 1 tick | With you | You in 7 ticks"
   expect shown(tab, ".whereabouts small")
-    == "It holds 7 of: | It holds 7 unseen. | It holds 7 of: | It holds: | It holds:"
+    == "7 of these are left: | It holds 7 unseen. | 7 of these are left: | It holds: | It holds:"
 
   // Pip has taken both clocks by now, but you can't know that.
   expect tokens(tab, ".whereabouts:first-child") == "2 letters, 2 tea tins, 3 books and 2 clocks"
   expect tokens(tab, ".whereabouts:last-child") == "1 tea tin, 2 plants and 3 gems"
+}
+
+test "the Canisters page counts ticks and parcels in plain words" {
+  (moves, canister, expected) = each(
+    (2, Canister.a, "Pip in 5 ticks | 7 of these are left:"),
+    (2, Canister.c, "With you | It holds:"),
+    (2, Canister.e, "You in 1 tick | It holds 6 unseen."),
+    (7, Canister.e, "Wren in 3 ticks | 1 of these is left:"),
+  )
+  tab = open_saved(office_seven_after(moves))
+  row = ".whereabouts:nth-child({Int(canister) + 1})"
+  expect shown(tab, "{row} strong, {row} small") == expected
 }
 
 test "the rivals' parcels stay hidden until a canister comes back from them" {

@@ -133,14 +133,15 @@ fn whereabouts(canister: Canister, known: Known) -> Text {
   place = if stop.tick == known.now {
     "With {words.as_object(stop.clerk)}"
   } else {
-    "{stop.clerk.title} in {stop.tick - known.now}"
+    "{stop.clerk.title} in {words.ticks(stop.tick - known.now)}"
   }
 
   inside = known.parcels_inside[Int(canister)]
   holds = match remembered(canister, known) {
     none => "It holds {inside} unseen."
     some(cards) if cards.size == inside => "It holds:"
-    some(_) => "It holds {inside} of:"
+    some(_) if inside == 1 => "1 of these is left:"
+    some(_) => "{inside} of these are left:"
   }
 
   "{canister.letter} {place} {holds}"

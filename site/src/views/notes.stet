@@ -62,7 +62,11 @@ view Whereabouts(canister: Canister) {
     </div>
     if @inside > 0 and session.notes.last_seen_in(canister) is some(seen) {
       <small>
-        if seen.size == @inside { "It holds:" } else { "It holds {@inside} of:" }
+        if seen.size == @inside {
+          "It holds:"
+        } else {
+          "{@inside} of these {if @inside == 1 { "is" } else { "are" }} left:"
+        }
       </small>
       <Tokens cards={seen}/>
     } else if @inside > 0 {

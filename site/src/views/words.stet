@@ -69,5 +69,5 @@ pub fn forecast(game: Game) -> Text {
 pub fn whereabouts(canister: Canister, game: Game) -> Text {
   stop = game.next_stop(canister) else return "Empty"
   if stop.tick == game.now { return "With {as_object(stop.clerk)}" }
-  "{stop.clerk.title} in {stop.tick - game.now}"
+  "{stop.clerk.title} in {ticks(stop.tick - game.now)}"
 }
