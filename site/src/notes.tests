@@ -1,4 +1,5 @@
 import test_tabs { BrowserTab, css }
+import ./rules/saved { SavedGame, drawn_game }
 import ./rules/turns { Canister }
 import ./walkthrough { after_moves, office_seven_after, open_office, open_saved, play, shown }
 
@@ -55,4 +56,41 @@ test "the clues are listed with the newest first" {
   expect shown(tab, ".finding")
     == "By tick 20, Pip, Wren and Otto took | By tick 19, Pip (×2) and Wren took"
   expect tokens(tab, ".clues li:first-child") == "2 plants and 1 gem"
+}
+
+test "the Rivals page gives each rival's parcels and tubes, as well as their habit" {
+  tab = open_saved(office_seven_after(2))
+  tab.click("Rivals")
+  expect tab.texts(css(".rival .tubes")) == [
+    "6 parcels. Tubes, in ticks: you 3, Otto 4, Wren 5, loop 8.",
+    "3 parcels. Tubes, in ticks: Wren 1, Pip 2, Otto 4, loop 8.",
+    "2 parcels. Tubes, in ticks: Mabel 1, Otto 2, you 3, loop 8.",
+    "4 parcels. Tubes, in ticks: you 2, Mabel 3, Pip 5, loop 8.",
+  ]
+  expect shown(tab, ".rival:first-child :is(strong, small, .verdict)")
+    == "Pip | Favors his quickest tube. | Nothing to go on yet."
+}
+
+test "nothing in the notebook is cut off or overlaps, on a laptop or a narrow phone" {
+  set_time_limit(120s)
+
+  // Of 300 drawn games, this turn has the most to say about the rivals.
+  SavedGame { office, moves } = drawn_game(46)
+  wordy = SavedGame { office, moves: moves[..11].list() }
+  tab = open_saved(each(wordy, office_seven_after(1)))
+  for (width, height) in [(1366, 768), (340, 700)] {
+    tab.resize(width, height)
+    for section in ["Rivals", "Canisters"] {
+      tab.click(section)
+      expect not tab.overflows_horizontally(css("html, .page, .page li, .page .heading"))
+      pieces =
+        tab.bounding_boxes(css(".page :is(.tag, .portrait, strong, small, p, .verdict, .tokens)"))
+      for at, piece in pieces {
+        expect not pieces[..at].any(earlier => earlier.overlaps(piece))
+
+        // A phone has to scroll down to the notebook, but a laptop doesn't.
+        if width == 1366 { expect piece.y + piece.height <= F64(height) }
+      }
+    }
+  }
 }

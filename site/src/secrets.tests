@@ -147,6 +147,16 @@ fn whereabouts(canister: Canister, known: Known) -> Text {
   "{canister.letter} {place} {holds}"
 }
 
+fn rival(clerk: Clerk, known: Known) -> Text {
+  parcels = known.parcels_held[Int(clerk)].with_noun("parcel", "parcels")
+  tubes = known.network.tubes()
+    .filter(tube => tube.from == clerk)
+    .sorted_by(tube => (tube.to == clerk, tube.ticks))
+    .map(tube => "{if tube.to == clerk { "loop" } else { words.as_object(tube.to) }} {tube.ticks}")
+  verdict = notes.verdict(leanings(known.notes.clues(), clerk))
+  "{clerk.title} {notes.habit(clerk)} {parcels}. Tubes, in ticks: {tubes.join(", ")}. {verdict}"
+}
+
 type Section = canisters | clues | rivals
 
 // Checks a page of the notebook, and returns each row of parcels that it should picture.
@@ -167,13 +177,7 @@ fn check_notebook(tab: BrowserTab, section: Section, known: Known) -> List<List<
     }
     :rivals => {
       rivals = Clerk.all.filter(clerk => clerk != :you)
-      expect_texts(tab, ".page", [
-        rivals
-          .map(
-            clerk => "{clerk.title} {notes.habit(clerk)} {notes.verdict(leanings(known.notes.clues(), clerk))}"
-          )
-          .join(" "),
-      ])
+      expect_texts(tab, ".page", [rivals.map(clerk => rival(clerk, known)).join(" ")])
       []
     }
   }

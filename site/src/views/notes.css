@@ -8,6 +8,11 @@ small { color: var(--muted-foreground); font-size: 13px; }
 .heading { --portrait: 30px; display: flex; align-items: center; gap: 6px; }
 .emptied { opacity: 0.55; }
 
+/* Two rivals to a row leave each one's tubes a line of their own, which keeps the page short. */
+.rivals { grid-template-columns: repeat(auto-fit, minmax(min(100%, max(280px, 40%)), 1fr)); gap: 8px 16px; }
+.rivals li { gap: 0; font-size: 13px; }
+.rivals .heading { --portrait: 20px; font-size: 14px; }
+
 .clues { display: grid; gap: 6px; font-size: 14px; }
 .clues li { display: flex; flex-wrap: wrap; align-items: center; gap: 4px 8px; }
 

@@ -44,7 +44,7 @@ pub view Notes() {
           for canister in Canister.all { <Whereabouts canister={canister}/> }
         </ul>
         :clues => <Clues/>
-        :rivals => <ul class="across">
+        :rivals => <ul class="across rivals">
           for clerk in Clerk.all if clerk != :you { <Rival clerk={clerk}/> }
         </ul>
       }
@@ -95,9 +95,15 @@ view Clues() {
 }
 
 view Rival(clerk: Clerk) {
+  live parcels = session.draft.cards_at(:held_by(clerk)).size
+
   <li class="rival">
-    <div class="heading"><Portrait clerk={clerk}/><strong>{clerk.title}</strong></div>
-    <small>{habit(clerk)}</small>
+    <div class="heading">
+      <Portrait clerk={clerk}/><strong>{clerk.title}</strong><small>{habit(clerk)}</small>
+    </div>
+    <p class="tubes">
+      "{@parcels.with_noun("parcel", "parcels")}. {words.tubes(clerk, session.draft.network)}"
+    </p>
     <span class="verdict">{verdict(leanings(session.notes.clues(), clerk))}</span>
   </li>
 }

@@ -1,7 +1,8 @@
 .office-map {
   grid-area: map;
   width: 100%;
-  max-height: max(100dvh - 250px, 440px);
+  /* This leaves room in the window for the notebook's Rivals page. */
+  max-height: max(100dvh - 284px, 440px);
   font-family: var(--font-heading);
   user-select: none;
   border: 1px solid #7a6530;

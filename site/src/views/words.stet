@@ -1,6 +1,6 @@
 // The sentences that tell you what's going on.
 import ../rules/game { Game }
-import ../rules/network { Clerk }
+import ../rules/network { Clerk, Network }
 import ../rules/notebook { Clue, Notebook }
 import ../rules/parcels { kind_of }
 import ../rules/turns { Canister, Opening, Turn }
@@ -70,4 +70,12 @@ pub fn whereabouts(canister: Canister, game: Game) -> Text {
   stop = game.next_stop(canister) else return "Empty"
   if stop.tick == game.now { return "With {as_object(stop.clerk)}" }
   "{stop.clerk.title} in {ticks(stop.tick - game.now)}"
+}
+
+// A desk's lanes run from its quickest tube to its slowest, and then its loop.
+pub fn tubes(clerk: Clerk, network: Network) -> Text {
+  times = network.tubes_from(clerk).map(
+    tube => "{if tube.lane == :return_loop { "loop" } else { as_object(tube.to) }} {tube.ticks}"
+  )
+  "Tubes, in ticks: {times.join(", ")}."
 }
