@@ -1,6 +1,7 @@
 // Until a game ends, all that the page shows has to follow from what you're allowed to know. So
 // these tests work out the whole page from just that, at every step of a game.
-import test_tabs { BrowserTab, becomes_true, css }
+import test_tabs { BrowserTab, becomes_true, css, role }
+import ./labels { Label, expect_labels, label, tip }
 import ./rules/game { Game }
 import ./rules/network { Clerk, Lane, Network, travel_time }
 import ./rules/notebook { Notebook, leanings }
@@ -11,8 +12,9 @@ import ./rules/scoring { Pile, gain, score, strays }
 import ./rules/standings { sealing_turn, seals_of }
 import ./rules/turns { Arrival, Canister, loops_left }
 import ./views/notes
+import ./views/parcel { describe }
 import ./views/words { signed }
-import ./walkthrough { make_move, open_saved, shown }
+import ./walkthrough { make_move, office_seven_after, open_saved, shown }
 
 with test_tabs
 
@@ -66,17 +68,24 @@ fn desk(clerk: Clerk, known: Known) -> Text {
   "{marks} {clerk.title} {known.parcels_held[Int(clerk)].with_noun("parcel", "parcels")}"
 }
 
+fn wins_seal(kind: Kind, known: Known) -> Bool {
+  count_of(kind, known.notes.collection()) == 2 and known.open_seals.has(kind)
+}
+
+fn points_for(card: Card, known: Known) -> Text {
+  seal = if wins_seal(kind_of(card), known) { 5 } else { 0 }
+  signed(gain(known.notes.collection(), card) + seal)
+}
+
 fn tray(known: Known) -> Text {
   news = words.news(known.notes)
   opening = known.notes.open else return "The tubes are humming {news} {forecast(known)}"
-  (cards, yours) = (opening.cards, known.notes.collection())
+  cards = opening.cards
   var text = "Canister {opening.arrival.canister.letter} is at your desk {news} Keep one parcel"
   for kind in Kind.all {
     card = cards.first_where(it => kind_of(it) == kind) else continue
-    wins_seal = count_of(kind, yours) == 2 and known.open_seals.has(kind)
-    text.add(
-      if wins_seal { "{signed(gain(yours, card) + 5)} ★" } else { signed(gain(yours, card)) }
-    )
+    text.add(points_for(card, known))
+    if wins_seal(kind, known) { text.add("★") }
     text.add(kind.counted(count_of(kind, cards)))
   }
 
@@ -159,6 +168,8 @@ fn rival(clerk: Clerk, known: Known) -> Text {
 
 type Section = canisters | clues | rivals
 
+fn tab_for(section: Section) -> Text { "[role=tab]:nth-child({Int(section) + 1})" }
+
 // Checks a page of the notebook, and returns each row of parcels that it should picture.
 fn check_notebook(tab: BrowserTab, section: Section, known: Known) -> List<List<Card>> {
   clues = known.notes.clues().reversed()
@@ -201,6 +212,99 @@ fn check_page(tab: BrowserTab, section: Section, known: Known) {
   }
 }
 
+fn tray_labels(known: Known, picked: Kind?) -> List<Label> {
+  var labels = [label(".tray", "aria-label", "Your tray")].list()
+  opening = known.notes.open else return labels
+  for kind in Kind.all {
+    card = opening.cards.first_where(it => kind_of(it) == kind) else continue
+    (stack, count) = (".parcel.kind-{kind.name}", count_of(kind, opening.cards))
+    labels += [
+      label(stack, "aria-label", "Keep a {kind.one}"),
+      label(stack, "aria-description", "{points_for(card, known)} points. There are {count} here."),
+      label(stack, "aria-pressed", "{picked == kind}"),
+    ]
+    if wins_seal(kind, known) {
+      labels.push(label("{stack} .seal", "data-tip", "This wins the seal"))
+    }
+  }
+
+  labels
+}
+
+fn shelf_labels(known: Known) -> List<Label> {
+  var labels = [label(".shelf", "aria-label", "Your shelf")].list()
+  for kind in Kind.all {
+    (row, count) = (".shelf .kind-{kind.name}", count_of(kind, known.notes.collection()))
+    labels.push(label("{row} .slots", "aria-label", "{count} of {kind.copies}"))
+    labels += tip(
+      "{row} .seal",
+      if known.open_seals.has(kind) {
+        "This seal is still to be won"
+      } else if known.your_seals.has(kind) {
+        "You won this seal"
+      } else {
+        "A rival won this seal"
+      },
+    )
+  }
+
+  labels
+}
+
+fn notebook_labels(section: Section, known: Known) -> List<Label> {
+  var labels = [
+    label(".under", "aria-label", "Your notebook"),
+    label("[role=tablist]", "aria-label", "Notebook"),
+    label(".page", "aria-labelledby", "notes-tab"),
+  ].list()
+  labels += Section.all.map(it => label(tab_for(it), "aria-selected", "{it == section}"))
+  rows: List<List<Card>?> = match section {
+    :canisters => Canister.all.map(canister => remembered(canister, known))
+    :clues => known.notes.clues().reversed().map(clue => some(clue.missing))
+    :rivals => []
+  }
+
+  for at, row in rows {
+    if row is some(cards) {
+      labels += tip(".page li:nth-child({at + 1}) .tokens", describe(cards))
+    }
+  }
+
+  labels
+}
+
+fn frame_labels() -> List<Label> {
+  (speed, sound) = (".toolbar > :nth-child(2)", ".toolbar > :nth-child(3)")
+  tip(speed, "Triple speed") + tip(sound, "Sound") + [
+    label(speed, "aria-pressed", "false"),
+    label(sound, "aria-pressed", "false"),
+    label(".share", "data-tip", "Copy a link to this office"),
+    label(".office-map", "aria-label", "A map of the five desks and the tubes between them"),
+    label(".toasts", "aria-label", "Notifications"),
+  ]
+}
+
+// `over` has the labels of a dialog or a toast that's over the page.
+fn check_labels(
+  tab: BrowserTab,
+  section: Section,
+  known: Known,
+  picked: Kind? = none,
+  over: [Label] = [],
+) {
+  panels = tray_labels(known, picked) + shelf_labels(known) + notebook_labels(section, known)
+  expect_labels(tab, frame_labels() + panels + over.list())
+  expect tab.title() == "Draft by Pneumatic Tube"
+
+  // In a drawing, tooltips and descriptions are elements, and only the pipes have any.
+  tubes = known.network.tubes()
+  expect tab.count(css("title, desc")) == tubes.size
+  for tube in tubes {
+    expect tab.name_of(css(".pipe.clerk-{tube.from.name}.lane-{tube.lane.name}"))
+      == "{tube.from.title} → {tube.to.title}: {words.ticks(tube.ticks)}"
+  }
+}
+
 // How much text the page has apart from the parts that are checked above, and the clock.
 fn other_text(tab: BrowserTab) -> Int {
   checked = tab.texts(css(".desk, .capsule, .wall-clock, .tray, .total, .shelf li, .page"))
@@ -225,8 +329,9 @@ test "at every step of drawn games, the page shows just what you may know" {
     known = known_of(draft)
     wait_until_shown(tab, known)
     section = Section.all[step % Section.all.size]
-    tab.click(css("[role=tab]:nth-child({Int(section) + 1})"))
+    tab.click(css(tab_for(section)))
     check_page(tab, section, known)
+    check_labels(tab, section, known)
     expect other_text(tab) == unchanging
 
     if is_your_turn(draft) {
@@ -239,4 +344,23 @@ test "at every step of drawn games, the page shows just what you may know" {
 
     step += 1
   }
+}
+
+test "no tooltip or label tells what's in an unopened canister, a rival's kinds or who won a seal" {
+  saved = office_seven_after(2)
+  draft = saved.restore()
+  known = known_of(draft)
+  expect known.notes.last_seen_in(:d) is none and known.notes.last_seen_in(:e) is none
+  expect describe(draft.cards_at(:held_by(:pip))) == "2 books and 4 clocks"
+  expect sealing_turn(:letter, draft.turns)?.clerk() == :mabel
+
+  tab = open_saved(saved)
+  for section in Section.all {
+    tab.click(css(tab_for(section)))
+    check_page(tab, section, known)
+    check_labels(tab, section, known)
+  }
+
+  tab.hover(css(".shelf .kind-letter .seal"))
+  expect becomes_true(1s, () => tab.texts(role(:tooltip)) == ["A rival won this seal"])
 }
