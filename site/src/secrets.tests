@@ -1,6 +1,7 @@
 // Until a game ends, all that the page shows has to follow from what you're allowed to know. So
 // these tests work out the whole page from just that, at every step of a game.
-import test_tabs { BrowserTab, becomes_true, css, role }
+import json
+import test_tabs { BrowserTab, becomes_true, css, open_tab, role, wait }
 import ./labels { Label, expect_labels, label, tip }
 import ./rules/game { Game }
 import ./rules/network { Clerk, Lane, Network, travel_time }
@@ -10,7 +11,7 @@ import ./rules/parcels { Card, Kind, count_of, kind_of }
 import ./rules/saved { SavedGame, drawn_game }
 import ./rules/scoring { Pile, gain, score, strays }
 import ./rules/standings { sealing_turn, seals_of }
-import ./rules/turns { Arrival, Canister, loops_left }
+import ./rules/turns { Arrival, Canister, Move, loops_left }
 import ./views/notes
 import ./views/parcel { describe }
 import ./views/words { signed }
@@ -20,6 +21,7 @@ with test_tabs
 
 // Your notebook, and what anyone can see by watching the office.
 data Known {
+  office: Int,
   notes: Notebook,
   network: Network,
   now: Int,
@@ -30,8 +32,9 @@ data Known {
   open_seals: List<Kind>,
 }
 
-fn known_of(draft: Game) -> Known {
+fn known_of(office: Int, draft: Game) -> Known {
   Known {
+    office,
     notes: Notebook(:you, draft),
     network: draft.network,
     now: draft.now,
@@ -194,8 +197,31 @@ fn check_notebook(tab: BrowserTab, section: Section, known: Known) -> List<List<
   }
 }
 
+const unchanging = """
+  Draft by Pneumatic Tube Rules New game Your shelf
+  Your best three sets score, and any other parcel costs 1.
+  The first clerk with 3 of a kind wins its seal, worth 5.
+  Your notebook Canisters Clues Rivals
+  """
+
+// The page's text, less the parts that depend on the game.
+fn other_text(tab: BrowserTab) -> Text {
+  parts = ".share, .pipe, .wall-clock, .desk, .capsule, .tray, .total, .shelf li, .page"
+  var rest = without_spaces(shown(tab, "main")), other = ""
+  for part in tab.texts(css(parts)) {
+    (before, some(after)) = rest.cut_text(without_spaces(part)) else panic("a part isn't shown")
+    other.add(before)
+    rest = after
+  }
+
+  other + rest
+}
+
 fn check_page(tab: BrowserTab, section: Section, known: Known) {
   total = score(known.notes.collection(), known.your_seals.size).total()
+  expect other_text(tab) == without_spaces(unchanging)
+  expect_texts(tab, ".share, .wall-clock", ["No. {known.office}", "Tick {known.now}"])
+  expect tab.texts(css(".pipe")).sorted() == known.network.tubes().map(it => "{it.ticks}").sorted()
   expect_texts(tab, ".desk", Clerk.all.map(clerk => desk(clerk, known)))
   expect_texts(tab, ".capsule", known.stops.filter_map(stop => "{(try stop).canister.letter}"))
   expect_texts(tab, ".tray", [tray(known)])
@@ -305,12 +331,6 @@ fn check_labels(
   }
 }
 
-// How much text the page has apart from the parts that are checked above, and the clock.
-fn other_text(tab: BrowserTab) -> Int {
-  checked = tab.texts(css(".desk, .capsule, .wall-clock, .tray, .total, .shelf li, .page"))
-  without_spaces(shown(tab, "main")).size - without_spaces(checked.join("")).size
-}
-
 fn wait_until_shown(tab: BrowserTab, known: Known) {
   held = known.parcels_held.map(count => count.with_noun("parcel", "parcels")).join(" | ")
   expect becomes_true(
@@ -323,16 +343,14 @@ test "at every step of drawn games, the page shows just what you may know" {
   set_time_limit(5m)
   SavedGame { office, moves } = drawn_game(each(0..4))
   tab = open_saved(SavedGame { office })
-  unchanging = other_text(tab)
   var draft = Game(office), step = 0
   while not draft.is_over() {
-    known = known_of(draft)
+    known = known_of(office, draft)
     wait_until_shown(tab, known)
     section = Section.all[step % Section.all.size]
     tab.click(css(tab_for(section)))
     check_page(tab, section, known)
     check_labels(tab, section, known)
-    expect other_text(tab) == unchanging
 
     if is_your_turn(draft) {
       move = moves[known.notes.turns.size]
@@ -349,7 +367,7 @@ test "at every step of drawn games, the page shows just what you may know" {
 test "no tooltip or label tells what's in an unopened canister, a rival's kinds or who won a seal" {
   saved = office_seven_after(2)
   draft = saved.restore()
-  known = known_of(draft)
+  known = known_of(saved.office, draft)
   expect known.notes.last_seen_in(:d) is none and known.notes.last_seen_in(:e) is none
   expect describe(draft.cards_at(:held_by(:pip))) == "2 books and 4 clocks"
   expect sealing_turn(:letter, draft.turns)?.clerk() == :mabel
@@ -359,8 +377,106 @@ test "no tooltip or label tells what's in an unopened canister, a rival's kinds 
     tab.click(css(tab_for(section)))
     check_page(tab, section, known)
     check_labels(tab, section, known)
+
+    // Nothing is hidden, to be shown by a style, but for the pipes' tooltips.
+    expect tab.count(css("body :not(title)")) == tab.texts(css("body :not(title)")).size
   }
 
   tab.hover(css(".shelf .kind-letter .seal"))
   expect becomes_true(1s, () => tab.texts(role(:tooltip)) == ["A rival won this seal"])
+}
+
+type Overlay = rules | leaving | replacing | copied | refused
+
+test "a dialog, a toast or a picked parcel tells no more" {
+  set_time_limit(120s)
+
+  // The second of these turns is a last parcel.
+  saved = office_seven_after(each(2, 7))
+  known = known_of(saved.office, saved.restore())
+  tab = open_saved(saved)
+  overlay = each(Overlay.all)
+  picked: Kind? = if overlay == :refused { none } else { :tea }
+  if picked is some(kind) { tab.click("Keep a {kind.one}") }
+  (text, over) = raise(tab, overlay)
+  expect_texts(tab, if overlay is :copied | :refused { ".toast" } else { "dialog" }, [text])
+  check_labels(tab, :canisters, known, picked: picked, over: over)
+}
+
+// Returns what it should say, and its labels.
+fn raise(tab: BrowserTab, overlay: Overlay) -> (Text, List<Label>) {
+  match overlay {
+    :rules => {
+      // What's the same in another office can't be about this one's deal.
+      other = open_tab("/?office=1", browser: "other")
+      for reader in [tab, other] {
+        reader.click("Rules")
+        reader.click(css("summary"))
+      }
+
+      (shown(other, "dialog"), [label("dialog", "aria-label", "How to play")])
+    }
+    :leaving => {
+      tab.click("New game")
+      (
+        "Leave this game unfinished? Keep playing Leave it",
+        [label("dialog", "aria-labelledby", "confirm-title")],
+      )
+    }
+    :replacing => {
+      other_game = SavedGame { office: 1, moves: [Move { keep: :letter, lane: :short }] }
+      tab.store(:local, "game", json.encode(other_game))
+      tab.click("New game")
+      tab.click("Leave it")
+      (
+        "Replace your unfinished game in office 1? Only one game can be saved. Go to that game Keep that game Replace it",
+        [
+          label("dialog", "aria-labelledby", "question-title"),
+          label("dialog", "aria-describedby", "question-detail"),
+        ],
+      )
+    }
+    :copied => {
+      tab.click("No. 7")
+      ("Link copied. It gives a friend the same tubes and the same deal. ×", toast_labels(tab))
+    }
+    :refused => {
+      tab.press("1")
+      ("Pick a parcel to keep first. ×", toast_labels(tab))
+    }
+  }
+}
+
+// A toast's button is described by the toast's own text, which has an id of the widget's choosing.
+fn toast_labels(tab: BrowserTab) -> List<Label> {
+  id = tab.attribute(css(".toast [id]"), "id") else panic("the toast's text has no id")
+  [label(".toast button", "aria-label", "Dismiss"), label(".toast button", "aria-describedby", id)]
+}
+
+// A selector for each of the smallest parts of `place`. A drawing is one part.
+fn parts_of(tab: BrowserTab, place: Str) -> List<Text> {
+  children = tab.count(css("{place}:not(svg) > *"))
+  if children == 0 { return ["{place}"] }
+  List.filled_by(children, at => "{place} > :nth-child({at + 1})").flat_map(it => parts_of(tab, it))
+}
+
+test "pointing at any part of the page shows no more than its tooltip" {
+  set_time_limit(5m)
+  tab = open_saved(office_seven_after(2))
+  section = each(Section.all)
+  tab.click(css(tab_for(section)))
+  before = without_spaces(shown(tab, "main"))
+  desks = Clerk.all.map(clerk => ".desk.clerk-{clerk.name}")
+  parts = if section == :canisters {
+    parts_of(tab, "main > header") + parts_of(tab, ".office") + desks
+  } else {
+    parts_of(tab, ".page")
+  }
+
+  for part in parts {
+    tab.hover(css(part))
+    wait(1s)
+    expect without_spaces(shown(tab, "main"))
+      == before + without_spaces(tab.texts(role(:tooltip)).join(""))
+  }
 }
