@@ -64,12 +64,15 @@ These are **only tested**, on drawn games unless it says otherwise:
 - The rivals' balance and all four of their habits, on a few dozen fixed games. When they have the choice, Wren follows hers at least nine times in ten, and Otto his at least seven.
 - That a replay passes through the same states as its game, and that a save comes back from JSON as the very same game, rivals and all.
 - That no pipe is drawn over another.
-- That the page plays the rules' game, and hides what you haven't seen. At every step of four games, its text and the parcels that it pictures are compared with what follows from your notebook and from watching the office. That leaves out tooltips and labels for screen readers. Text that's added to the page and changes during a game has to be added to secrets.tests too.
-- That the page saves each move and shows the same after a reload, on ten games, and that its scores, chart and replay match the record, on four. These games, and the four above, are drawn from fixed seeds.
-- That an unfinished saved game is replaced only if you agree. The page's buttons, pipes and keys are tried at four stages of one game.
-- The rest of what the page shows and does, including how it words and lights a way back. Those tests play office 1, and a few others for the ways back, and compare them with figures worked out by hand, so retuning the rivals means working those out again.
+- That the page plays the rules' game, and hides what you haven't seen. At every step of four games, its text, the parcels that it pictures, its tooltips and its labels and descriptions for screen readers are compared with what follows from your notebook and from watching the office. The dialogs, the toasts and pointing at each part of the page are tried at a turn or two of office 7. Any text, tooltip or label that's added to the page has to be added to secrets.tests too. A secret that's told only by a color, a position or a sound wouldn't be noticed.
+- That the page saves each move and shows the same after a reload, on ten games, and that its scores, chart and replay match the record, on four.
+- That a whole game can be played by the keys, on four games. All of the page's drawn games are from fixed seeds.
+- That a reload shows the same office, with each kind of address and save, and with the storage full.
+- That an unfinished saved game is replaced only if you agree. The page's buttons, pipes and keys are tried at four stages of one game, and so is "Go to that game".
+- That nothing on the Rivals and Canisters pages is cut off or overlaps, at 1366 by 768 and at 340 pixels wide. That's tried at two turns, one of them the wordiest in 300 games.
+- The rest of what the page shows and does, including how it words and lights a way back. Those tests play offices 1 and 7, and a few others for the ways back, and compare them with figures worked out by hand or given by the owner, so retuning the rivals means working those out again.
 
-Nothing checks how the bell sounds.
+Nothing checks how the bell sounds, and the page hasn't been tried with a real screen reader.
 
 ## The code
 
