@@ -1,6 +1,6 @@
 # Draft by Pneumatic Tube
 
-A card draft in which you choose the tube that carries your leftovers. You and four rivals collect sets of parcels from five canisters, which race through a newly generated office. A game takes a few minutes, and ends with a replay of who took what.
+A card draft in which you choose the tube that carries your leftovers. You and four rivals collect sets of parcels from five canisters, which race through a newly generated office. A game takes a few minutes, and ends with a replay of who took what. A week is a match of five games.
 
 It's a web page of HTML and SVG, written in Stet. Stet's pages are experimental, and this one has only been tried in Chromium.
 
@@ -20,9 +20,9 @@ The spec doesn't settle these.
 
 ## How to play
 
-When a canister reaches you, pick a parcel to keep, and then a tube for the rest. Point at a tube, or give it the keyboard's focus, to light its way back. The keys are L, T, B, P, C and G for the parcels, and 1 to 4 for the tubes. A canister's last parcel is kept at once by its own key.
+When a canister reaches you, pick a parcel to keep, and then a tube for the rest. Point at a tube, or give it the keyboard's focus, to light its way back. The keys are L, T, B, P, C and G for the parcels, and 1 to 4 for the tubes. A canister's last parcel is kept at once by its own key, and 1 to 4 answer that there's nothing to send.
 
-- **Tubes.** Each desk has three one-way tubes to other clerks, of 1 to 5 ticks. It also has a loop of 7 to 9 ticks, which brings a canister back untouched. A clerk may use their loop twice.
+- **Tubes.** Each desk has three one-way tubes to other clerks, of 1 to 5 ticks. It also has a loop of 7 to 9 ticks, which brings a canister back untouched. In a single game, a clerk may use their loop twice.
 - **Ways back.** Every rival who opens a canister keeps a parcel, so a way back counts only if at least one would be left for you. "Back in 7 at best" gives the ticks of the quickest way that counts, beginning with that tube. Late in a game that can be a slower way, past fewer rivals. Of two equally quick ways, it's the one past fewer rivals. The rivals may still send it elsewhere. If no way counts, the tube says "Won't come back" and lights only itself, and you can still use it. While you hold a canister's last parcel, each of your pipes lights only itself.
 - **Sets.** A kind's first parcel is worth 1, 2 or 3, and each further one is worth one more, up to 5. Your best three sets score, and any other parcel costs 1. Equal scores share a place.
 - **Seals.** The first clerk to hold three of a kind gets 5 more, so a slow tube can cost someone the race.
@@ -30,6 +30,17 @@ When a canister reaches you, pick a parcel to keep, and then a tube for the rest
 - **Secrets.** Collections are hidden, but everyone signs each canister that they open. Your notebook works out what it can from the missing parcels, and so does each rival's. You're also told when a seal has gone, and can watch the canisters travel. The rivals use neither.
 
 Your game is saved in the browser after each move. A first visit's office is saved at once, so it stays until you choose another. If the storage is full, or holds a save that can't be read, the office is kept in the address instead. The office's number copies a link to the same tubes and deal. There's one saved game, and opening a link leaves it alone. If it's unfinished, you're asked before a move in another office or a new game replaces it, whichever tab that's in.
+
+## A working week
+
+"New week" starts a match of five games, Monday to Friday. Weeks are numbered from 1 to 19,999, and week W is played in offices 5W−4 to 5W, with their usual tubes and deals.
+
+- **Merits.** When a day ends, its places earn 5, 3, 2, 1 and 0 merits, and clerks who share a place each get its merits. The week's table ranks by merits, and then by total points. Clerks who are level on both share a place, and are listed as in a game's results.
+- **Loops.** Whoever is first in the table as a day begins has one loop that day, and whoever is last has three. That goes for all who share those places. The rest have two, and so does everyone if all five are level, as on Monday. Unused loops don't carry over. Rivals choose as they do in a single game, with the loops that they have, and remember nothing of earlier days.
+- **The table** is on the notebook's Week page. It has each clerk's place, points on each finished day, merits and total points, and the loops that they began today with.
+- **Endings.** A day ends as a game does, and with the table, which now counts it. The ending says who will have one loop and who three, or on Friday who won the week. From any ending you can look at any finished day's results, replay and chart, which changes neither the table nor where you go on to.
+- **Links.** The toolbar's "Week 5 · Tuesday" copies `/?week=5`. That opens your saved week if it's week 5, and otherwise Monday. A bad week number is ignored, and a good one beats an office in the address. New game and an office's link always give a single game, even in an office that your saved week is in.
+- **Saving.** A week takes the place of the one saved game. A reload returns to your turn, or to the latest ending if you haven't gone on, and another tab in the same week follows. A week is unfinished from your first move until Friday ends, between days too, and you're asked before it's left or replaced. A saved week with an illegal move resumes just before it, without the later days. So does one with a move missing from an earlier day.
 
 ## The rules that it keeps
 
