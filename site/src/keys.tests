@@ -14,7 +14,7 @@ test "a last parcel's own key keeps it, and no other key does" {
   tab.press("g")
   expect tab.screen() == before
   tab.press("1")
-  expect tab.is_visible("Pick a parcel to keep first.")
+  expect tab.is_visible("That's the last parcel, so there's nothing to send.")
   expect shown(tab, table_top) == "Tick 25 | Canister B is at your desk | 1 tea tin | 21 points"
 
   tab.press("t")
@@ -42,6 +42,13 @@ test "a click on a last parcel only picks it, and the tubes' keys are still refu
   expect tab.is_visible("That's the last parcel, so there's nothing to send.")
   expect shown(tab, ".clerk-you .held, .parcel[aria-pressed=true] .count")
     == "7 parcels | 1 tea tin"
+}
+
+test "each tube's key says that there's nothing to send, before a last parcel is picked too" {
+  tab = open_saved(office_seven_after(7))
+  tab.press(each("1", "2", "3", "4"))
+  expect shown(tab, ".toast [id]") == "That's the last parcel, so there's nothing to send."
+  expect shown(tab, ".clerk-you .held, .parcel[aria-pressed=true] .count") == "7 parcels"
 }
 
 test "the rules say that a last parcel's key keeps it" {

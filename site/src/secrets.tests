@@ -398,13 +398,13 @@ test "a dialog, a toast or a picked parcel tells no more" {
   overlay = each(Overlay.all)
   picked: Kind? = if overlay == :refused { none } else { :tea }
   if picked is some(kind) { tab.click("Keep a {kind.one}") }
-  (text, over) = raise(tab, overlay)
+  (text, over) = raise(tab, overlay, known)
   expect_texts(tab, if overlay is :copied | :refused { ".toast" } else { "dialog" }, [text])
   check_labels(tab, :canisters, known, picked: picked, over: over)
 }
 
 // Returns what it should say, and its labels.
-fn raise(tab: BrowserTab, overlay: Overlay) -> (Text, List<Label>) {
+fn raise(tab: BrowserTab, overlay: Overlay, known: Known) -> (Text, List<Label>) {
   match overlay {
     :rules => {
       // What's the same in another office can't be about this one's deal.
@@ -442,7 +442,13 @@ fn raise(tab: BrowserTab, overlay: Overlay) -> (Text, List<Label>) {
     }
     :refused => {
       tab.press("1")
-      ("Pick a parcel to keep first. ×", toast_labels(tab))
+      reason = if known.notes.open?.cards.size == 1 {
+        "That's the last parcel, so there's nothing to send."
+      } else {
+        "Pick a parcel to keep first."
+      }
+
+      ("{reason} ×", toast_labels(tab))
     }
   }
 }

@@ -6,7 +6,7 @@ import widgets/toasts
 import ./sound
 import ./map/floor_plan { FloorPlan }
 import ./pace
-import ./rules/game { Game }
+import ./rules/game { Game, Refusal }
 import ./rules/network { Lane, Tube }
 import ./rules/notebook { Notebook }
 import ./rules/office
@@ -64,7 +64,8 @@ pub fn choose_by_key(kind: Kind) {
 pub fn aim(lane: Lane?) { @aimed = lane }
 
 pub fn send(lane: Lane) {
-  if not office.is_your_turn(@draft) { return }
+  opening = @notes.open else return
+  if opening.cards.size == 1 { return toasts.show(Refusal.nothing_to_send.reason, duration: 3s) }
   keep = @chosen else return toasts.show("Pick a parcel to keep first.", duration: 3s)
   play(Move { keep, lane })
 }
