@@ -97,7 +97,7 @@ fn tray(known: Known) -> Text {
   for tube in known.network.tubes_from(:you) {
     text.add("{if tube.to == :you { "Loop" } else { tube.to.title }} · {words.ticks(tube.ticks)}")
     text.add(match known.network.quickest_return(tube, cards.size - 1) {
-      _ if tube.to == :you => "Untouched · {loops_left(:you, known.notes.turns)} left"
+      _ if tube.to == :you => "Untouched · {loops_left(:you, known.notes.loops, known.notes.turns)} left"
       some(way) => "Back in {travel_time(way)} at best"
       none => "Won't come back"
     })

@@ -2,7 +2,9 @@
 import random
 import ./network { Clerk, Lane, Network, Tube, beats }
 import ./parcels { Card, deck_size, kind_of }
-import ./turns { Arrival, Canister, Move, Opening, Turn, loops_left, loops_used }
+import ./turns {
+  Arrival, Canister, Loops, Move, Opening, Turn, loops_left, loops_used, usual_loops,
+}
 
 pub type Place = inside(Canister) | held_by(Clerk)
 
@@ -16,6 +18,7 @@ pub table Refusal | reason: Str {
 
 pub type Game {
   pub readonly network: Network,
+  pub readonly loops: Loops,
   pub readonly now: Int = 0,
   pub readonly turns: List<Turn> = [],
   // Where each card is.
@@ -69,9 +72,10 @@ pub type Game {
   claim every turn in @turns {
     if turn.tube is some(tube) { tube == @network.tube(turn.opening.arrival.clerk, tube.lane) }
   }
-  // Nobody sends a canister straight back to their own desk more than twice.
+  // Nobody sends a canister straight back to their own desk more often than they're allowed.
   claim every clerk: Clerk {
-    @turns.count(turn => turn.opening.arrival.clerk == clerk and turn.tube?.to == clerk) <= 2
+    @turns.count(turn => turn.opening.arrival.clerk == clerk and turn.tube?.to == clerk)
+      <= @loops[Int(clerk)]
   }
 
 // A canister that hasn't yet been sent anywhere is due at tick 0, with the clerk who was dealt it.
@@ -84,7 +88,8 @@ spec fn is_on_time(arrival: Arrival, earlier: [Turn]) -> Bool {
 }
 
 // The same seed always gives the same tubes and the same deal. Each clerk starts with a canister.
-pub fn Game.new(seed: Int) -> Game {
+pub fn Game.new(seed: Int, loops: Loops = usual_loops) -> Game {
+  claim result.loops == loops
   claim result.turns.is_empty()
     and result.waiting() == Arrival { canister: :a, clerk: :you, tick: 0 }
 
@@ -98,7 +103,7 @@ pub fn Game.new(seed: Int) -> Game {
   prove every canister: Canister { places.has(:inside(canister)) }
   rng.shuffle(edit places)
   prove every canister: Canister { places.has(:inside(canister)) }
-  Game { network, places, stops: Canister.all.map(canister => some(first_stop(canister))) }
+  Game { network, loops, places, stops: Canister.all.map(canister => some(first_stop(canister))) }
 }
 
 fn first_stop(canister: Canister) -> Arrival {
@@ -115,6 +120,10 @@ pub fn Game.cards_at(self, place: Place) -> List<Card> {
   }
 
   cards
+}
+
+pub proof fn single_game_has_two_loops(seed: Int, clerk: Clerk) {
+  claim Game(seed).loops[Int(clerk)] == 2
 }
 
 // Every card is in one canister or one collection, and in nothing else.
@@ -196,7 +205,7 @@ pub fn Game.way_back(self, lane: Lane) -> List<Tube>? {
 pub fn Game.tick(edit self) {
   claim @now == old @now + if old (@waiting() is none and not @is_over()) { 1 } else { 0 }
   claim identical(@stops, old @stops) and identical(@places, old @places)
-  claim @turns == old @turns and @network == old @network
+  claim @turns == old @turns and @network == old @network and @loops == old @loops
 
   if @waiting() is none and not @is_over() { @now += 1 }
 }
@@ -206,14 +215,14 @@ pub spec fn Game.allows(self, move: Move) -> Bool {
   cards = @cards_at(:inside(here.canister))
   cards.any(card => kind_of(card) == move.keep)
     and (move.lane is none) == (cards.size == 1)
-    and (move.lane != :return_loop or loops_used(here.clerk, @turns) < 2)
+    and (move.lane != :return_loop or loops_used(here.clerk, @turns) < @loops[Int(here.clerk)])
 }
 
 // Makes a move for whichever clerk is at the head of the queue.
 pub fn Game.play(edit self, move: Move) {
   claim succeeds == old @allows(move)
   claim if fails { identical(self, old self) }
-  claim @now == old @now and @network == old @network
+  claim @now == old @now and @network == old @network and @loops == old @loops
 
   // The record gains one turn, which has just what its clerk saw.
   claim if succeeds {
@@ -281,6 +290,9 @@ fn Game.tube_for(self, opening: Opening, chosen: Lane?) -> Tube? {
 
   clerk = opening.arrival.clerk
   if not has_leftovers { fail Refusal.nothing_to_send }
-  if lane == :return_loop and loops_left(clerk, @turns) <= 0 { fail Refusal.no_loops_left }
+  if lane == :return_loop and loops_left(clerk, @loops[Int(clerk)], @turns) <= 0 {
+    fail Refusal.no_loops_left
+  }
+
   @network.tube(clerk, lane)
 }

@@ -6,15 +6,16 @@ pub fn step(edit game: Game, wanted: Lane) -> Bool {
   while game.waiting() is none and not game.is_over() { game.tick() }
 
   opening = game.opening() else return false
-  can_use = wanted != :return_loop or loops_left(opening.arrival.clerk, game.turns) > 0
+  clerk = opening.arrival.clerk
+  can_use = wanted != :return_loop or loops_left(clerk, game.loops[Int(clerk)], game.turns) > 0
   lane: Lane? = if opening.cards.size == 1 { none } else if can_use { wanted } else { :long }
   game.play(Move { keep: kind_of(opening.cards[0]), lane })
   true
 }
 
 // Plays a whole game, using the given lanes and then the short ones.
-pub fn played(seed: Int, lanes: [Lane]) -> Game {
-  var game = Game(seed)
+pub fn played(seed: Int, lanes: [Lane], loops: Loops = usual_loops) -> Game {
+  var game = Game(seed, loops: loops)
   while step(edit game, lanes.get(game.turns.size) else :short) {}
 
   game
@@ -70,6 +71,17 @@ test "a clerk who asks for the loop every time gets it just twice" (seed: u32) {
   for clerk in Clerk.all {
     expect tubes.count(tube => tube.from == clerk and tube.to == clerk) == 2
   }
+}
+
+test "a clerk with one loop or three gets just that many, from the same tubes and deal" (
+  seed: u32,
+) {
+  loops: Loops = [1, 3, 2, 3, 1]
+  (game, usual) = (Game(seed, loops: loops), Game(seed))
+  expect game.network == usual.network and game.places == usual.places
+  tubes = played(seed, [Lane.return_loop; 50], loops: loops).turns.filter_map(turn => turn.tube)
+  expect Clerk.all.map(clerk => tubes.count(tube => tube.from == clerk and tube.to == clerk))
+    == [1, 3, 2, 3, 1]
 }
 
 test "the clock waits for an open canister" {

@@ -3,11 +3,13 @@
 import ./game { Game }
 import ./network { Clerk }
 import ./parcels { Card, Kind, count_of, deck_size }
-import ./turns { Canister, Opening, Turn }
+import ./turns { Canister, LoopCount, Opening, Turn, loops_left }
 
-// `open` is the canister on the owner's desk, which they haven't yet chosen from.
+// `loops` is how many the owner began with, and `open` is the canister on their desk, which they
+// haven't yet chosen from.
 pub type Notebook {
   pub readonly owner: Clerk,
+  pub readonly loops: LoopCount,
   pub readonly turns: List<Turn>,
   pub readonly open: Opening?,
 }
@@ -16,18 +18,21 @@ pub type Notebook {
   claim if @open is some(opening) { opening.arrival.clerk == @owner }
 
 pub fn Notebook.new(owner: Clerk, game: Game) -> Notebook {
-  claim result.owner == owner
+  claim result.owner == owner and result.loops == game.loops[Int(owner)]
   claim result.turns == game.turns.filter(turn => turn.opening.arrival.clerk == owner)
   claim result.open == if game.waiting()?.clerk == owner { game.opening() } else { none }
 
   Notebook {
     owner,
+    loops: game.loops[Int(owner)],
     turns: game.turns.filter(turn => turn.clerk() == owner),
     open: if game.waiting()?.clerk == owner { game.opening() } else { none },
   }
 }
 
 pub fn Notebook.collection(self) -> List<Card> { @turns.map(turn => turn.kept) }
+
+pub fn Notebook.loops_left(self) -> Int { loops_left(@owner, @loops, @turns) }
 
 // What was in a canister when the owner last saw it, or none if they never have.
 pub fn Notebook.last_seen_in(self, canister: Canister) -> List<Card>? {

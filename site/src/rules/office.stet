@@ -14,10 +14,12 @@ pub fn move_of(clerk: Clerk, game: Game) -> Move? {
   rivals.choose(Notebook(clerk, game), game.network)
 }
 
-// Two games may differ in every other canister and collection, and in what each earlier signer of
-// the open canister took. If a rival has seen and done the same in both, they make the same move.
+// Two games may differ in every other canister and collection, in the other clerks' loops, and in
+// what each earlier signer of the open canister took. If a rival has seen and done the same in
+// both, they make the same move.
 pub proof fn rivals_never_peek(clerk: Clerk, game: Game, other: Game) {
   require game.network == other.network and game.waiting() == other.waiting()
+  require game.loops[Int(clerk)] == other.loops[Int(clerk)]
   require if game.waiting() is some(here) and here.clerk == clerk {
     game.cards_at(:inside(here.canister)) == other.cards_at(:inside(here.canister))
       and game.journey(here.canister).map(turn => turn.opening.arrival.clerk)
@@ -35,6 +37,7 @@ pub fn is_your_turn(game: Game) -> Bool { game.waiting()?.clerk == :you }
 pub fn advance(edit game: Game) {
   claim never panics
   claim terminates
+  claim game.loops == old game.loops
 
   // The one turn that's added is the move that `rivals_never_peek` is about.
   claim if old game.waiting() is some(here) {

@@ -4,9 +4,10 @@ import ./notebook { Clue, leanings }
 import ./parcels { Card, kind_of }
 import ./standings { score_of, standings }
 import ./game { step }
+import ./turns { Loops, usual_loops }
 
-fn played_by_rivals(seed: Int) -> Game {
-  var game = Game(seed)
+fn played_by_rivals(seed: Int, loops: Loops = usual_loops) -> Game {
+  var game = Game(seed, loops: loops)
   while not game.is_over() { advance(edit game) }
 
   game
@@ -30,6 +31,18 @@ test "the rivals always have a legal move, wherever you send things" (
   lanes: List<Lane>,
 ) {
   expect played_for_letters(seed, lanes).turns.size == 50
+}
+
+test "a rival uses a third loop if they have one, and no second if they haven't" {
+  loops: Loops = [2, 1, 3, 1, 3]
+  games = List.filled_by(30, seed => played_by_rivals(seed, loops: loops))
+  most_used = Clerk.all.filter_map(clerk => {
+    games
+      .map(game => game.turns.count(turn => turn.clerk() == clerk and turn.tube?.to == clerk))
+      .max()
+  })
+
+  expect most_used == [2, 1, 3, 1, 3]
 }
 
 test "a clerk has no move out of turn" { expect move_of(:pip, Game(1)) is none }

@@ -16,12 +16,12 @@ pub fn follow(edit draft: Game, record: [Turn]) {
   draft.play(record[draft.turns.size].move()) catch _ { panic("the record is of another game") }
 }
 
-// The game as it stood just after the first `count` turns.
-pub fn after_turns(count: Int, seed: Int, record: [Turn]) -> Game {
-  require count <= record.size
+// A game that was dealt from `seed`, as it stood just after its first `count` turns.
+pub fn after_turns(count: Int, seed: Int, played: Game) -> Game {
+  require count <= played.turns.size
 
-  var draft = Game(seed)
-  while draft.turns.size < count { follow(edit draft, record) }
+  var draft = Game(seed, loops: played.loops)
+  while draft.turns.size < count { follow(edit draft, played.turns) }
 
   draft
 }

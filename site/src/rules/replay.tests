@@ -1,5 +1,6 @@
 import ./game { played, step }
 import ./network { Lane }
+import ./turns { LoopCount, Loops }
 
 type TurnCount = Int where 0 <= it <= 50
 
@@ -7,9 +8,11 @@ test "a replay passes through the very same states" (
   seed: u32,
   lanes: List<Lane>,
   count: TurnCount,
+  allowed: [LoopCount; 5],
 ) {
-  var original = Game(seed)
+  loops: Loops = allowed.list()
+  var original = Game(seed, loops: loops)
   for at in 0..count { _ = step(edit original, lanes.get(at) else :short) }
 
-  expect after_turns(count, seed, played(seed, lanes).turns) == original
+  expect after_turns(count, seed, played(seed, lanes, loops: loops)) == original
 }

@@ -4,7 +4,7 @@ import ./network { Clerk, Lane, Network, Tube }
 import ./notebook { Clue, Notebook, hunch }
 import ./parcels { Card, Kind, count_of, kind_of }
 import ./scoring { gain, seal_points, seal_size, top_worth }
-import ./turns { Move, loops_left, loops_used }
+import ./turns { Move, loops_used }
 
 // Each weight is in points of score.
 data Habits {
@@ -40,7 +40,7 @@ pub fn choose(notes: Notebook, network: Network) -> Move? {
     notes.open is some(seen)
       and seen.cards.any(card => kind_of(card) == move.keep)
       and (move.lane is none) == (every card in seen.cards { card == seen.cards[0] })
-      and (move.lane != :return_loop or loops_used(notes.owner, notes.turns) < 2)
+      and (move.lane != :return_loop or loops_used(notes.owner, notes.turns) < notes.loops)
   }
 
   claim never panics
@@ -80,7 +80,7 @@ fn choose_lane(notes: Notebook, network: Network, mine: [Card], leftovers: [Card
 
   // An unused loop is worth nothing at the end, so a clerk gets less choosy about them.
   worth_a_loop = if mine.size < usual_turns - 3 { top_worth } else { 2 }
-  if second_choice >= worth_a_loop and loops_left(notes.owner, notes.turns) > 0 {
+  if second_choice >= worth_a_loop and notes.loops_left() > 0 {
     return :return_loop
   }
 

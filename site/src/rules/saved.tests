@@ -1,7 +1,7 @@
 import random
 import ./network { Lane }
+import ./notebook { Notebook }
 import ./parcels { kind_of }
-import ./turns { loops_left }
 
 // A way to choose a move that suits any canister.
 data Choice { position: u8, lane: Lane }
@@ -13,10 +13,8 @@ fn chosen_move(draft: Game, choices: [Choice]) -> Move {
   Choice { position, lane } = (choices.get(made) else Choice { position: 0, lane: :short })
   keep = kind_of(cards[Int(position) % cards.size])
   if cards.size == 1 { return Move { keep, lane: none } }
-  Move {
-    keep,
-    lane: if lane == :return_loop and loops_left(:you, draft.turns) == 0 { :long } else { lane },
-  }
+  is_refused = lane == :return_loop and Notebook(:you, draft).loops_left() == 0
+  Move { keep, lane: if is_refused { :long } else { lane } }
 }
 
 // A whole game, in an office and with moves that are drawn from `seed`. The page tests take a few

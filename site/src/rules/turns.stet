@@ -47,12 +47,19 @@ pub fn Turn.leftovers(self) -> List<Card> { @opening.cards.filter(card => card !
 // Without a limit, a clerk could loop one canister until they had all of it.
 pub const loops_each = 2
 
+pub type LoopCount = Int where 1 <= it <= 3
+
+// How many loops each clerk begins a game with, in the order of the desks.
+pub type Loops = List<LoopCount> where it.size == Clerk.all.size
+
+pub const usual_loops: Loops = Clerk.all.map(_ => loops_each)
+
 pub spec fn loops_used(clerk: Clerk, turns: [Turn]) -> Int {
   turns.count(turn => turn.opening.arrival.clerk == clerk and turn.tube?.lane == :return_loop)
 }
 
-pub fn loops_left(clerk: Clerk, turns: [Turn]) -> Int {
-  claim result == 2 - loops_used(clerk, turns)
+pub fn loops_left(clerk: Clerk, allowed: LoopCount, turns: [Turn]) -> Int {
+  claim result == allowed - loops_used(clerk, turns)
 
-  loops_each - turns.count(turn => turn.clerk() == clerk and turn.tube?.lane == :return_loop)
+  allowed - turns.count(turn => turn.clerk() == clerk and turn.tube?.lane == :return_loop)
 }

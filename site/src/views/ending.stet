@@ -39,7 +39,7 @@ pub view Ending() {
 
   fn seek(count: Int) {
     @is_playing = false
-    @shown = replay.after_turns(count, session.office_number, @record)
+    @shown = replay.after_turns(count, session.office_number, session.draft)
     pace.rewind()
   }
 

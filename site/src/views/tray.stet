@@ -3,7 +3,7 @@ import icons { Icon }
 import ../rules/network { Tube, travel_time }
 import ../rules/parcels { Card, Kind, count_of, kind_of }
 import ../rules/standings
-import ../rules/turns { Opening, loops_left }
+import ../rules/turns { Opening }
 import ../session
 import ./parcel { picture }
 import ./portrait { Portrait }
@@ -73,7 +73,7 @@ view Stack(card: Card, count: Int) {
 
 view Mouth(tube: Tube) {
   live is_loop = tube.lane == :return_loop
-  live loops = loops_left(:you, session.notes.turns)
+  live loops = session.notes.loops_left()
   live way_back = session.draft.way_back(tube.lane)
 
   <button
