@@ -73,7 +73,7 @@ test "the scores, the chart and the replay of drawn games all match the record" 
   set_time_limit(120s)
   seed = each(0..4)
   saved = drawn_game(seed)
-  record = saved.restore().turns
+  record = saved.restore().game.turns
   tab = open_saved(saved)
   totals = Clerk.all.map(clerk => plain_score(clerk, record))
   for at, clerk in Clerk.all.sorted_by(clerk => -totals[Int(clerk)]) {

@@ -59,7 +59,7 @@ test "the rules say that a last parcel's key keeps it" {
 
 test "drawn games can be played to the end by the keys, and only a move's last key makes it" {
   set_time_limit(120s)
-  SavedGame { office, moves } = drawn_game(each(0..4))
+  SavedGame { office, moves, .. } = drawn_game(each(0..4))
   tab = open_saved(SavedGame { office })
   for at, move in moves {
     // A kind's key is its initial. The other kinds are tried first, as by someone who's undecided.

@@ -75,7 +75,7 @@ test "nothing in the notebook is cut off or overlaps, on a laptop or a narrow ph
   set_time_limit(120s)
 
   // Of 300 drawn games, this turn has the most to say about the rivals.
-  SavedGame { office, moves } = drawn_game(46)
+  SavedGame { office, moves, .. } = drawn_game(46)
   wordy = SavedGame { office, moves: moves[..11].list() }
   tab = open_saved(each(wordy, office_seven_after(1)))
   for (width, height) in [(1366, 768), (340, 700)] {

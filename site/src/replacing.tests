@@ -12,7 +12,7 @@ with test_tabs
 type Stage = unstarted | under_way | last_parcel | finished
 
 fn game_at(stage: Stage, seed: Int) -> SavedGame {
-  SavedGame { office, moves } = drawn_game(seed)
+  SavedGame { office, moves, .. } = drawn_game(seed)
   count = match stage {
     :unstarted => 0
     :under_way => 1 + seed % 5

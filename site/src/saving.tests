@@ -22,7 +22,7 @@ test "a reload while the canisters are moving resumes at your next turn" {
 test "in drawn games, a move is saved at once, and a reload shows what the page had played out" {
   set_time_limit(120s)
   seed = each(0..10)
-  SavedGame { office, moves } = drawn_game(seed)
+  SavedGame { office, moves, .. } = drawn_game(seed)
 
   // These run from a game's first move to its last.
   at = (moves.size - 1) * seed / 9
@@ -32,7 +32,7 @@ test "in drawn games, a move is saved at once, and a reload shows what the page 
   expect tab.stored(:local, "game") == json.encode(saved)
 
   wait_for_turn(tab)
-  expect shown(tab, ".wall-clock") == "Tick {saved.restore().now}"
+  expect shown(tab, ".wall-clock") == "Tick {saved.restore().game.now}"
   played_out = (tab.screen(), shown(tab, "svg text"))
   tab.reload()
   expect (tab.screen(), shown(tab, "svg text")) == played_out

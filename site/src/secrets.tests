@@ -97,7 +97,8 @@ fn tray(known: Known) -> Text {
   for tube in known.network.tubes_from(:you) {
     text.add("{if tube.to == :you { "Loop" } else { tube.to.title }} · {words.ticks(tube.ticks)}")
     text.add(match known.network.quickest_return(tube, cards.size - 1) {
-      _ if tube.to == :you => "Untouched · {loops_left(:you, known.notes.loops, known.notes.turns)} left"
+      _ if tube.to == :you =>
+        "Untouched · {loops_left(:you, known.notes.loops, known.notes.turns)} left"
       some(way) => "Back in {travel_time(way)} at best"
       none => "Won't come back"
     })
@@ -341,7 +342,7 @@ fn wait_until_shown(tab: BrowserTab, known: Known) {
 
 test "at every step of drawn games, the page shows just what you may know" {
   set_time_limit(5m)
-  SavedGame { office, moves } = drawn_game(each(0..4))
+  SavedGame { office, moves, .. } = drawn_game(each(0..4))
   tab = open_saved(SavedGame { office })
   var draft = Game(office), step = 0
   while not draft.is_over() {
@@ -366,7 +367,7 @@ test "at every step of drawn games, the page shows just what you may know" {
 
 test "no tooltip or label tells what's in an unopened canister, a rival's kinds or who won a seal" {
   saved = office_seven_after(2)
-  draft = saved.restore()
+  draft = saved.restore().game
   known = known_of(saved.office, draft)
   expect known.notes.last_seen_in(:d) is none and known.notes.last_seen_in(:e) is none
   expect describe(draft.cards_at(:held_by(:pip))) == "2 books and 4 clocks"
@@ -393,7 +394,7 @@ test "a dialog, a toast or a picked parcel tells no more" {
 
   // The second of these turns is a last parcel.
   saved = office_seven_after(each(2, 7))
-  known = known_of(saved.office, saved.restore())
+  known = known_of(saved.office, saved.restore().game)
   tab = open_saved(saved)
   overlay = each(Overlay.all)
   picked: Kind? = if overlay == :refused { none } else { :tea }

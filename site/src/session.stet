@@ -11,7 +11,7 @@ import ./rules/network { Lane, Tube }
 import ./rules/notebook { Notebook }
 import ./rules/office
 import ./rules/parcels { Kind, count_of, kind_of }
-import ./rules/saved { OfficeNumber, SavedGame, office_count }
+import ./rules/saved { OfficeNumber, SavedGame, Sitting, office_count }
 import ./rules/turns { Move }
 import ./views/question
 
@@ -23,7 +23,7 @@ live saved_game = storage.slot<SavedGame?>("game", none, on.outside_change: foll
 var opened = first_game(@saved_game.value)
 pub var games_opened = 0
 
-pub var draft = @opened.restore()
+pub var draft = @opened.restore().game
 
 // The kind that you've picked up but not yet kept, and the tube that you're pointing at.
 pub var chosen: Kind? = none
@@ -65,7 +65,10 @@ pub fn aim(lane: Lane?) { @aimed = lane }
 
 pub fn send(lane: Lane) {
   opening = @notes.open else return
-  if opening.cards.size == 1 { return toasts.show(Refusal.nothing_to_send.reason, duration: 3s) }
+  if opening.cards.size == 1 {
+    return toasts.show(Refusal.nothing_to_send.reason, duration: 3s)
+  }
+
   keep = @chosen else return toasts.show("Pick a parcel to keep first.", duration: 3s)
   play(Move { keep, lane })
 }
@@ -88,7 +91,9 @@ action play(move: Move) {
   if move.lane is not none { sound.whistle() }
 }
 
-fn save() { @saved_game.set(SavedGame.of(@office_number, @draft)) }
+fn save() {
+  @saved_game.set(SavedGame.of(Sitting { office: @office_number, game: @draft }))
+}
 
 // The saved game may not be the one on the screen, after a link or another tab's move. If it's
 // unfinished, this asks before it's replaced.
@@ -101,7 +106,10 @@ fn may_save() -> Bool {
     if @games_opened != opened_before { return false }
     stored = @saved_game.value else return true
     if stored.office == given_up { return true }
-    if not stored.is_lost_by(SavedGame.of(@office_number, @draft)) { return true }
+    if not stored.is_lost_by(SavedGame.of(Sitting { office: @office_number, game: @draft })) {
+      return true
+    }
+
     match await question.ask(stored.office) {
       :replace => given_up = stored.office
       :keep => return false
@@ -147,7 +155,7 @@ fn random_office() -> OfficeNumber { 1 + Random.below(office_count) }
 fn open(next: SavedGame) {
   @opened = next
   @games_opened += 1
-  @draft = next.restore()
+  @draft = next.restore().game
   @chosen = none
   @aimed = none
   pace.rewind()

@@ -80,9 +80,7 @@ fn choose_lane(notes: Notebook, network: Network, mine: [Card], leftovers: [Card
 
   // An unused loop is worth nothing at the end, so a clerk gets less choosy about them.
   worth_a_loop = if mine.size < usual_turns - 3 { top_worth } else { 2 }
-  if second_choice >= worth_a_loop and notes.loops_left() > 0 {
-    return :return_loop
-  }
+  if second_choice >= worth_a_loop and notes.loops_left() > 0 { return :return_loop }
 
   lanes: List<Lane> = [:short, :middle, :long]
   lanes.max_by(lane => merit(network.tube(notes.owner, lane), notes, network, leftovers).sort_key())

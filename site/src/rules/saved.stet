@@ -1,42 +1,147 @@
-// A game in the form that the browser keeps. The office number decides the tubes and the deal, and
-// the rivals never roll dice, so your own moves are enough to rebuild the rest.
+// A game or a week in the form that the browser keeps. The office number decides the tubes and the
+// deal, and the rivals never roll dice, so your own moves are enough to rebuild the rest.
 import json { Json }
 import ./game { Game }
 import ./office { advance, is_your_turn }
 import ./parcels { deck_size }
 import ./turns { Move }
+import ./week { Week, WeekNumber }
 
 pub const office_count = 99_999
 
 pub type OfficeNumber = Int where 1 <= it <= office_count
 
-pub data SavedGame is Json { office: OfficeNumber, moves: List<Move> = [] }
+// What a link names. A day of a week is never the single game in the same office.
+pub type Contest = game(OfficeNumber) | week(WeekNumber)
+
+// A game, and the week that it's the latest day of, if any.
+pub data Sitting { office: OfficeNumber, game: Game, week: Week? = none }
+
+pub fn Sitting.start(contest: Contest) -> Sitting {
+  match contest {
+    :game(office) => Sitting { office, game: Game(office) }
+    :week(number) => Sitting.morning(Week(number))
+  }
+}
+
+pub fn Sitting.morning(week: Week) -> Sitting {
+  Sitting { office: week.office(), game: week.deal(), week }
+}
+
+pub fn Sitting.contest(self) -> Contest {
+  if @week is some(week) { :week(week.number) } else { :game(@office) }
+}
+
+pub fn Sitting.is_over(self) -> Bool {
+  if @week is some(week) { week.is_over(@game) } else { @game.is_over() }
+}
+
+// It's unfinished from your first move until its last game ends.
+pub fn Sitting.is_unfinished(self) -> Bool {
+  has_begun =
+    @game.turns.any(turn => turn.clerk() == :you) or (@week?.day() else :monday) != :monday
+  has_begun and not @is_over()
+}
+
+// No score is saved, so there's none to count twice. The table is worked out from the moves.
+pub data SavedWeek is Json { number: WeekNumber, earlier_days: List<List<Move>> = [] }
+
+// In a week, `office` and `moves` are those of its latest day.
+pub data SavedGame is Json { office: OfficeNumber, moves: List<Move> = [], week: SavedWeek? = none }
 
 spec fn your_moves(draft: Game) -> [Move] {
   draft.turns.filter(turn => turn.opening.arrival.clerk == :you).map(turn => turn.move())
 }
 
-pub fn SavedGame.of(office: OfficeNumber, draft: Game) -> SavedGame {
-  claim result.office == office and result.moves == your_moves(draft)
+fn moves_in(draft: Game) -> List<Move> {
+  claim result == your_moves(draft)
 
-  yours = draft.turns.filter(turn => turn.clerk() == :you)
-  SavedGame { office, moves: yours.map(turn => turn.move()) }
+  draft.turns.filter(turn => turn.clerk() == :you).map(turn => turn.move())
 }
 
-// Rebuilds the game up to your next turn. If a move isn't legal, the game resumes just before it.
-pub fn SavedGame.restore(self) -> Game {
+pub fn SavedGame.of(sitting: Sitting) -> SavedGame {
+  claim result.office == sitting.office and result.moves == your_moves(sitting.game)
+  claim result.contest() == sitting.contest()
+  claim if sitting.week is some(week) {
+    result.week is some(saved)
+      and saved.earlier_days.size == week.earlier.size
+      and every at, game in week.earlier { saved.earlier_days[at] == your_moves(game) }
+  }
+
+  SavedGame {
+    office: sitting.office,
+    moves: moves_in(sitting.game),
+    week: sitting.week.map(it => SavedWeek {
+      number: it.number,
+      earlier_days: it.earlier.map(moves_in),
+    }),
+  }
+}
+
+pub fn SavedGame.contest(self) -> Contest {
+  if @week is some(week) { :week(week.number) } else { :game(@office) }
+}
+
+// The game has these moves of yours and no others, and only leaves off at one that the rules
+// refuse.
+spec fn follows(game: Game, moves: [Move]) -> Bool {
+  made = your_moves(game).size
+  made <= moves.size
+    and your_moves(game) == moves[..made]
+    and (made == moves.size or not game.allows(moves[made]))
+}
+
+// Rebuilds the game up to your next turn. If a move isn't legal, the game resumes just before it,
+// without any later days.
+pub fn SavedGame.restore(self) -> Sitting {
   claim never panics
-  claim result.waiting()?.clerk == :you or result.is_over()
+  claim result.game.waiting()?.clerk == :you or result.game.is_over()
+  claim result.contest() == @contest()
+  claim if @week is none {
+    follows(result.game, @moves) and result.game.loops == turns.usual_loops
+  }
 
-  // It has your saved moves and no others, and only leaves off at one that the rules refuse.
-  spec made = your_moves(result).size
-  claim made <= @moves.size and your_moves(result) == @moves[..made]
-  claim if made < @moves.size { not result.allows(@moves[made]) }
+  claim if @week is some(saved) and result.week is some(week) {
+    today = week.earlier.size
+    today <= saved.earlier_days.size
+      and (every at, game in week.earlier { your_moves(game) == saved.earlier_days[at] })
+      and follows(result.game, saved.earlier_days.get(today) else @moves)
+      and result.game.loops == week.loops()
+      and result.office == week.office()
+  }
 
-  var draft = Game(@office)
-  for at, move in @moves {
+  // Later days are only dropped after one that has a move too few or an illegal one, or after
+  // Friday.
+  claim if @week is some(saved) and result.week is some(week) {
+    if saved.earlier_days.get(week.earlier.size) is some(moves) {
+      not result.game.is_over() or your_moves(result.game) != moves or week.day() == :friday
+    }
+  }
+
+  saved = @week else return Sitting { office: @office, game: resume(Game(@office), @moves) }
+  var week = Week(saved.number)
+  for moves in saved.earlier_days {
+    game = resume(week.deal(), moves)
+    if moves_in(game) == moves and week.after(game) is some(next) {
+      week = next
+    } else {
+      return Sitting { office: week.office(), game, week }
+    }
+  }
+
+  Sitting { office: week.office(), game: resume(week.deal(), @moves), week }
+}
+
+fn resume(deal: Game, moves: [Move]) -> Game {
+  proved require deal.turns.is_empty() and is_your_turn(deal)
+  claim never panics
+  claim is_your_turn(result) or result.is_over()
+  claim follows(result, moves) and result.loops == deal.loops
+
+  var draft = deal
+  for at, move in moves {
     invariant is_your_turn(draft) or draft.is_over()
-    invariant your_moves(draft) == @moves[..at]
+    invariant your_moves(draft) == moves[..at]
 
     draft.play(move) catch _ { break }
     run_to_your_turn(edit draft)
@@ -45,20 +150,25 @@ pub fn SavedGame.restore(self) -> Game {
   draft
 }
 
-// Whether this game is unfinished, and has a move that `other` doesn't.
+// Whether this game or week is unfinished, and has a move that `other` doesn't.
 pub fn SavedGame.is_lost_by(self, other: SavedGame) -> Bool {
-  draft = @restore()
+  sitting = @restore()
+  if not sitting.is_unfinished() { return false }
 
   // A move that the rules refuse was never made, so it can't be lost.
-  made = SavedGame.of(@office, draft).moves
-  if made.is_empty() or draft.is_over() { return false }
-  other.office != @office or other.moves.size < made.size or other.moves[..made.size] != made
+  (made, kept) = (SavedGame.of(sitting).all_moves(), other.all_moves())
+  other.contest() != @contest() or kept.size < made.size or kept[..made.size] != made
+}
+
+fn SavedGame.all_moves(self) -> List<Move> {
+  week = @week else return @moves
+  week.earlier_days.flat_map(moves => moves) + @moves
 }
 
 fn run_to_your_turn(edit draft: Game) {
   claim terminates
   claim is_your_turn(draft) or draft.is_over()
-  claim your_moves(draft) == your_moves(old draft)
+  claim your_moves(draft) == your_moves(old draft) and draft.loops == old draft.loops
 
   while not is_your_turn(draft) and not draft.is_over() {
     decreases (deck_size - draft.turns.size, 9 * deck_size - draft.now)

@@ -2,6 +2,7 @@ import random
 import ./network { Lane }
 import ./notebook { Notebook }
 import ./parcels { kind_of }
+import ./week { Day, greedy_week, played_greedily }
 
 // A way to choose a move that suits any canister.
 data Choice { position: u8, lane: Lane }
@@ -32,20 +33,20 @@ pub fn drawn_game(seed: Int) -> SavedGame {
     if is_your_turn(draft) { draft.play(chosen_move(draft, choices)) } else { advance(edit draft) }
   }
 
-  SavedGame.of(office, draft)
+  SavedGame.of(Sitting { office, game: draft })
 }
 
-fn reloaded(saved: SavedGame) -> Game { json.decode<SavedGame>(json.encode(saved)).restore() }
+fn reloaded(saved: SavedGame) -> Game { json.decode<SavedGame>(json.encode(saved)).restore().game }
 
 test "a game that's saved after any move comes back as it stands at your next turn" (
   office: OfficeNumber,
   choices: List<Choice>,
 ) {
   var draft = Game(office)
-  expect reloaded(SavedGame.of(office, draft)) == draft
+  expect reloaded(SavedGame.of(Sitting { office, game: draft })) == draft
   while not draft.is_over() {
     draft.play(chosen_move(draft, choices))
-    saved = SavedGame.of(office, draft)
+    saved = SavedGame.of(Sitting { office, game: draft })
     while not is_your_turn(draft) and not draft.is_over() { advance(edit draft) }
 
     expect reloaded(saved) == draft
@@ -77,4 +78,93 @@ test "a saved move that the rules refuse isn't one that can be lost" {
   damaged = SavedGame { office: 1, moves: [first, Move { keep: :clock, lane: :short }] }
   expect not damaged.is_lost_by(SavedGame { office: 1, moves: [first] })
   expect damaged.is_lost_by(SavedGame { office: 1 })
+}
+
+test "a single game is saved just as it was before there were weeks" {
+  text = `{"office":7,"moves":[{"keep":"letter","lane":"short"}]}`
+  sitting = json.decode<SavedGame>(text).restore()
+  expect sitting.contest() == :game(7) and sitting.game.loops == [2, 2, 2, 2, 2]
+  expect json.encode(SavedGame.of(sitting)) == text
+}
+
+// A week that's been played greedily, up to the end of `day` or else to that many moves into it.
+pub fn greedy_save(number: WeekNumber, day: Day, moves: Int? = none) -> SavedGame {
+  morning = Sitting.morning(greedy_week(number, day))
+  var saved = SavedGame.of(Sitting { ..morning, game: played_greedily(morning.game) })
+  if moves is some(count) { saved.moves.truncate(count) }
+  saved
+}
+
+// Every save of a week, in order: each morning's, and one after each move.
+fn saves_of_week(number: WeekNumber, choices: [Choice]) -> List<(SavedGame, Sitting)> {
+  var saves = List<(SavedGame, Sitting)>(), week = Week(number)
+  loop {
+    var sitting = Sitting.morning(week)
+    saves.push((SavedGame.of(sitting), sitting))
+    while not sitting.game.is_over() {
+      sitting.game.play(chosen_move(sitting.game, choices))
+      saved = SavedGame.of(sitting)
+      while not is_your_turn(sitting.game) and not sitting.game.is_over() {
+        advance(edit sitting.game)
+      }
+
+      saves.push((saved, sitting))
+    }
+
+    week = week.after(sitting.game) else return saves
+  }
+}
+
+test "a week that's saved at any point comes back the same, earlier days and all" (
+  number: WeekNumber,
+  choices: List<Choice>,
+  point: u16,
+) {
+  set_time_limit(120s)
+  saves = saves_of_week(number, choices)
+  for (saved, sitting) in [saves[Int(point) % saves.size], saves[saves.size - 1]] {
+    expect json.decode<SavedGame>(json.encode(saved)).restore() == sitting
+  }
+}
+
+test "a week is unfinished from your first move until Friday ends, between days too" {
+  set_time_limit(120s)
+  saves = saves_of_week(5, []).map(((saved, _)) => saved)
+  for at, saved in saves {
+    is_unfinished = 0 < at < saves.size - 1
+    expect saved.is_lost_by(SavedGame { ..saved, week: none }) == is_unfinished
+    expect saved.is_lost_by(saves[0]) == is_unfinished
+    expect not saved.is_lost_by(saved) and not saved.is_lost_by(saves[saves.size - 1])
+  }
+
+  expect greedy_save(5, :tuesday, moves: 1).is_lost_by(greedy_save(5, :monday))
+  expect greedy_save(5, :tuesday, moves: 0).is_lost_by(greedy_save(5, :monday, moves: 3))
+  expect SavedGame { ..saves[1], week: none }.is_lost_by(saves[1])
+}
+
+// The whole of week 5, with Tuesday's moves changed.
+pub fn with_damaged_tuesday(damage: fn(edit List<Move>)) -> SavedGame {
+  var saved = greedy_save(5, :friday)
+  if edit saved.week is some(week) { damage(edit week.earlier_days[1]) }
+  saved
+}
+
+test "a week with an illegal or a missing move resumes there, without the later days" {
+  second_loop = with_damaged_tuesday(moves => moves[1].lane = :return_loop)
+  expect SavedGame.of(second_loop.restore()) == greedy_save(5, :tuesday, moves: 1)
+  cut_short = with_damaged_tuesday(moves => moves.truncate(4))
+  expect SavedGame.of(cut_short.restore()) == greedy_save(5, :tuesday, moves: 4)
+  overlong = with_damaged_tuesday(moves => moves.push(Move { keep: :gem, lane: :short }))
+  expect SavedGame.of(overlong.restore()) == greedy_save(5, :tuesday)
+
+  // What was dropped can't be lost, but what's left is unfinished again.
+  expect not second_loop.is_lost_by(greedy_save(5, :tuesday, moves: 1))
+  expect second_loop.is_lost_by(SavedGame { office: 22 })
+}
+
+test "a saved week has no day after Friday" {
+  whole = greedy_save(5, :friday)
+  var longer = copy whole
+  if edit longer.week is some(week) { week.earlier_days += [whole.moves, whole.moves] }
+  expect SavedGame.of(longer.restore()) == whole
 }
