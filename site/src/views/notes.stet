@@ -82,16 +82,17 @@ view Clues() {
     <p class="muted">
       "When a canister comes back to you, you'll see what's missing and who signed for it."
     </p>
+  } else {
+    <ul class="clues">
+      for at, clue in @clues key at {
+        <li>
+          <span class="tag">{clue.canister.letter}</span>
+          <span class="finding">"By tick {clue.tick}, {words.signers(clue.signers)} took"</span>
+          <Tokens cards={clue.missing}/>
+        </li>
+      }
+    </ul>
   }
-  <ul class="clues">
-    for at, clue in @clues key at {
-      <li>
-        <span class="tag">{clue.canister.letter}</span>
-        <span class="finding">"By tick {clue.tick}, {words.signers(clue.signers)} took"</span>
-        <Tokens cards={clue.missing}/>
-      </li>
-    }
-  </ul>
 }
 
 view Rival(clerk: Clerk) {
