@@ -4,7 +4,8 @@ import json
 import test_tabs { BrowserTab, css, wait }
 import ./rules/saved { SavedGame, drawn_game }
 import ./walkthrough {
-  after_moves, make_move, office_seven_after, open_saved, play, send, shown, wait_for_turn,
+  after_moves, expect_saved, make_move, office_seven_after, open_saved, play, send, shown,
+  wait_for_turn,
 }
 
 with test_tabs
@@ -28,10 +29,6 @@ fn open_with(showing: SavedGame, saved: SavedGame) -> BrowserTab {
   tab = open_saved(showing)
   tab.store(:local, "game", json.encode(saved))
   tab
-}
-
-fn expect_saved(tab: BrowserTab, game: SavedGame) {
-  expect tab.stored(:local, "game") == json.encode(game)
 }
 
 test "whatever is on the screen, no control replaces an unfinished game unless you agree" {

@@ -199,7 +199,7 @@ fn check_notebook(tab: BrowserTab, section: Section, known: Known) -> List<List<
 }
 
 const unchanging = """
-  Draft by Pneumatic Tube Rules New game Your shelf
+  Draft by Pneumatic Tube Rules New game New week Your shelf
   Your best three sets score, and any other parcel costs 1.
   The first clerk with 3 of a kind wins its seal, worth 5.
   Your notebook Canisters Clues Rivals

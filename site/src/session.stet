@@ -1,4 +1,4 @@
-// The game that's being played, and the clock that runs it.
+// The game or week that's being played, and the clock that runs it.
 import browser
 import router
 import storage
@@ -11,8 +11,9 @@ import ./rules/network { Lane, Tube }
 import ./rules/notebook { Notebook }
 import ./rules/office
 import ./rules/parcels { Kind, count_of, kind_of }
-import ./rules/saved { OfficeNumber, SavedGame, Sitting, office_count }
+import ./rules/saved { Contest, OfficeNumber, SavedGame, Sitting, office_count }
 import ./rules/turns { Move }
+import ./rules/week { WeekNumber, week_count }
 import ./views/question
 
 const thinking_time = 300ms
@@ -23,17 +24,18 @@ live saved_game = storage.slot<SavedGame?>("game", none, on.outside_change: foll
 var opened = first_game(@saved_game.value)
 pub var games_opened = 0
 
-pub var draft = @opened.restore().game
+pub var draft = @opened.game
 
 // The kind that you've picked up but not yet kept, and the tube that you're pointing at.
 pub var chosen: Kind? = none
 pub var aimed: Lane? = none
 
+pub live sitting = Sitting { ..@opened, game: @draft }
+pub live contest = @opened.contest()
+pub live week = @opened.week
 pub live office_number = @opened.office
 pub live plan = FloorPlan(Game(@office_number).network, @office_number)
 pub live notes = Notebook(:you, @draft)
-
-pub live is_under_way = not @notes.turns.is_empty() and not @draft.is_over()
 
 pub live aimed_route = if @notes.open is not none and @aimed is some(lane) {
   @draft.way_back(lane) else [@draft.network.tube(:you, lane)]
@@ -91,27 +93,22 @@ action play(move: Move) {
   if move.lane is not none { sound.whistle() }
 }
 
-fn save() {
-  @saved_game.set(SavedGame.of(Sitting { office: @office_number, game: @draft }))
-}
+fn save() { @saved_game.set(SavedGame.of(@sitting)) }
 
-// The saved game may not be the one on the screen, after a link or another tab's move. If it's
-// unfinished, this asks before it's replaced.
+// The saved game or week may not be the one on the screen, after a link or another tab's move. If
+// it's unfinished, this asks before it's replaced.
 fn may_save() -> Bool {
   opened_before = @games_opened
-  var given_up: OfficeNumber? = none
+  var given_up: Contest? = none
   loop {
     // Another tab may have saved while this one was frozen, or was asking.
     @saved_game.read_again()
     if @games_opened != opened_before { return false }
     stored = @saved_game.value else return true
-    if stored.office == given_up { return true }
-    if not stored.is_lost_by(SavedGame.of(Sitting { office: @office_number, game: @draft })) {
-      return true
-    }
-
-    match await question.ask(stored.office) {
-      :replace => given_up = stored.office
+    if stored.contest() == given_up { return true }
+    if not stored.is_lost_by(SavedGame.of(@sitting)) { return true }
+    match await question.ask(stored.contest()) {
+      :replace => given_up = stored.contest()
       :keep => return false
       :go_there => {
         go_to_saved_game()
@@ -124,38 +121,49 @@ fn may_save() -> Bool {
 fn go_to_saved_game() {
   @saved_game.read_again()
   newest = @saved_game.value else return
-  open(newest)
+  open(newest.restore())
   stay_after_reload()
 }
 
-pub fn link_to(number: OfficeNumber) -> Text { "{window.origin}/?office={number}" }
+pub table link_to(linked: Contest) -> Text {
+  :game(number) => "{window.origin}/?office={number}"
+  :week(number) => "{window.origin}/?week={number}"
+}
 
-// Opening a link to another office leaves your saved game alone.
-fn first_game(stored: SavedGame?) -> SavedGame {
-  if linked_office() is some(linked) and stored?.office != linked {
-    return SavedGame { office: linked }
+// Opening a link to another office or week leaves your save alone.
+fn first_game(stored: SavedGame?) -> Sitting {
+  if linked_contest() is some(linked) and stored?.contest() != linked {
+    return Sitting.start(linked)
   }
 
-  stored else SavedGame { office: random_office() }
+  stored?.restore() else Sitting.start(random_game())
 }
 
 // With no link and no save, the office was drawn at random, and a reload would draw another.
 task keep_first_office {
-  if linked_office() is not none or @saved_game.value is not none { return }
+  if linked_contest() is not none or @saved_game.value is not none { return }
 
   // A save that this version of the page can't read may still be someone's game.
   if not @saved_game.is_unreadable and await may_save() { save() }
   stay_after_reload()
 }
 
+fn linked_contest() -> Contest? {
+  if linked_week() is some(number) { :week(number) } else { :game(try linked_office()) }
+}
+
+fn linked_week() -> WeekNumber? { WeekNumber.of(try router.query("week")?.to_int()) }
+
 fn linked_office() -> OfficeNumber? { OfficeNumber.of(try router.query("office")?.to_int()) }
 
-fn random_office() -> OfficeNumber { 1 + Random.below(office_count) }
+pub fn random_game() -> Contest { :game(1 + Random.below(office_count)) }
 
-fn open(next: SavedGame) {
+pub fn random_week() -> Contest { :week(1 + Random.below(week_count)) }
+
+fn open(next: Sitting) {
   @opened = next
   @games_opened += 1
-  @draft = next.restore().game
+  @draft = next.game
   @chosen = none
   @aimed = none
   pace.rewind()
@@ -165,26 +173,40 @@ pub action start_over() {
   skip if running
 
   if not await may_save() { return }
-  open(SavedGame { office: @office_number })
+  open(Sitting.start(@contest))
   save()
 }
 
-pub action move_office() {
+pub action start(next: Contest) {
   skip if running
 
   if not await may_save() { return }
-  open(SavedGame { office: random_office() })
+  open(Sitting.start(next))
   save()
   stay_after_reload()
 }
 
-// A reload opens the office in the address, or else the saved one. So the address names this office
-// only if it couldn't be saved.
+// If another tab has already gone on, `may_save` catches up with it instead.
+pub action go_on() {
+  skip if running
+
+  if not await may_save() { return }
+  tomorrow = @week?.after(@draft) else return
+  open(Sitting.morning(tomorrow))
+  save()
+}
+
+// A reload opens the office or week in the address, or else the saved one. So the address names
+// this one only if it couldn't be saved.
 fn stay_after_reload() {
   is_saved = not @saved_game.has_failed and not @saved_game.is_unreadable
-  if is_saved { router.replace("/") } else { router.replace("/?office={@office_number}") }
+  match @contest {
+    _ if is_saved => router.replace("/")
+    :game(number) => router.replace("/?office={number}")
+    :week(number) => router.replace("/?week={number}")
+  }
 }
 
 fn follow_other_tab() {
-  if @saved_game.value is some(theirs) and theirs.office == @office_number { open(theirs) }
+  if @saved_game.value is some(theirs) and theirs.contest() == @contest { open(theirs.restore()) }
 }

@@ -41,6 +41,12 @@ pub fn open_office(number: Int = 1) -> BrowserTab {
   tab
 }
 
+pub fn open_week(number: Int) -> BrowserTab {
+  tab = open_tab("/?week={number}")
+  tab.set_frame_rate(4)
+  tab
+}
+
 pub fn send(tab: BrowserTab, keep: Str, lane: Str) {
   tab.click("Keep a {keep}")
   tab.click(css(".mouth.lane-{lane}"))
@@ -52,6 +58,10 @@ pub fn open_saved(game: SavedGame) -> BrowserTab {
   tab.visit("/")
   tab.set_frame_rate(4)
   tab
+}
+
+pub fn expect_saved(tab: BrowserTab, game: SavedGame) {
+  expect tab.stored(:local, "game") == json.encode(game)
 }
 
 pub fn make_move(tab: BrowserTab, move: Move) {
@@ -66,6 +76,23 @@ pub fn wait_for_turn(tab: BrowserTab) {
 pub fn play(tab: BrowserTab, from: Int, to: Int) {
   for (keep, lane) in moves[from..to] {
     send(tab, keep, lane)
+    wait_for_turn(tab)
+  }
+}
+
+// Plays that many moves, or to the end of the game, by the keys and from what the page shows. It
+// keeps the leftmost parcel that adds the most, and uses the loop if it can, or else tube 1.
+pub fn play_greedily(tab: BrowserTab, count: Int = 50) {
+  for _ in 0..count {
+    gains = tab.texts(css(".parcel .gain")).filter_map(gain => gain.replace("−", "-").to_int())
+    best = gains.find(gains.max() else return) else panic("no parcel is best")
+    kind = tab.texts(css(".parcel .count"))[best].words().list()[1].first_bytes(1)
+    is_last = tab.count(css(".mouth")) == 0
+    tab.press(kind)
+    if not is_last {
+      tab.press(if tab.is_disabled(css(".mouth.lane-return_loop")) { "1" } else { "4" })
+    }
+
     wait_for_turn(tab)
   }
 }

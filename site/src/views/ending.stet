@@ -58,7 +58,13 @@ pub view Ending() {
     />
     <div class="beside">
       <Results standings={standings(session.draft)}>
-        <button class="small" on.click={session.start_over()}>"Same deal again"</button>
+        if session.week?.day().next() is some(tomorrow) {
+          <button class="primary" on.click={session.go_on()}>"On to {tomorrow.title}"</button>
+        } else {
+          <button class="small" on.click={session.start_over()}>
+            if session.week is none { "Same deal again" } else { "Same week again" }
+          </button>
+        }
       </Results>
       <section class="panel replay" aria-label="Replay">
         <h2>"Replay"</h2>

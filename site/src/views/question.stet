@@ -1,36 +1,41 @@
-// The question that's asked before an unfinished game is replaced. It has three answers, which is
-// one too many for `dialog.confirm`.
+// The question that's asked before an unfinished game or week is replaced. It has three answers,
+// which is one too many for `dialog.confirm`.
 import widgets/dialog
-import ../rules/saved { OfficeNumber }
+import ../rules/saved { Contest }
+import ./words { noun }
 
 pub type Answer = replace | keep | go_there
 
-var asked_about: OfficeNumber? = none
+var asked_about: Contest? = none
 var answer: Answer? = none
 
-pub fn ask(office: OfficeNumber) -> Answer {
+pub fn ask(contest: Contest) -> Answer {
   @answer = none
-  @asked_about = office
+  @asked_about = contest
   await until @answer is not none
   @asked_about = none
   @answer else panic("the question has no answer")
 }
 
 pub view Question() {
-  if @asked_about is some(office) {
+  if @asked_about is some(contest) {
     // With the key, a second question in a row starts afresh, with the focus on its safe answer.
     <dialog.AlertDialog
-      key={office}
+      key={contest}
       class="confirm"
       aria-labelledby="question-title"
       aria-describedby="question-detail"
       on.close={@answer = :keep}
     >
-      <h2 id="question-title">"Replace your unfinished game in office {office}?"</h2>
-      <p id="question-detail">"Only one game can be saved."</p>
+      (name, detail) = match contest {
+        :game(office) => ("game in office {office}", "Only one game can be saved.")
+        :week(number) => ("week {number}", "Only one game or week can be saved.")
+      }
+      <h2 id="question-title">"Replace your unfinished {name}?"</h2>
+      <p id="question-detail">{detail}</p>
       <div class="confirm-buttons">
-        <button on.click={@answer = :go_there}>"Go to that game"</button>
-        <button autofocus on.click={@answer = :keep}>"Keep that game"</button>
+        <button on.click={@answer = :go_there}>"Go to that {noun(contest)}"</button>
+        <button autofocus on.click={@answer = :keep}>"Keep that {noun(contest)}"</button>
         <button class="primary" on.click={@answer = :replace}>"Replace it"</button>
       </div>
     </dialog.AlertDialog>

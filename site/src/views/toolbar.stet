@@ -3,26 +3,31 @@ import widgets/dialog
 import widgets/toasts
 import ./help { Help }
 import ../pace
+import ../rules/saved { Contest }
 import ../session
 import ../sound
+import ./words
+
+live linked_place = if session.week is none { "office" } else { "week" }
 
 action copy_link() {
   skip if running
 
-  link = session.link_to(session.office_number)
+  (link, place) = (session.link_to(session.contest), @linked_place)
+  same = if session.week is none { "tubes and the same deal" } else { "five offices and deals" }
   if await Clipboard.write(link) {
-    toasts.show("Link copied. It gives a friend the same tubes and the same deal.")
+    toasts.show("Link copied. It gives a friend the same {same}.")
   } else {
-    toasts.show("Here's the link to this office: {link}", duration: 0s)
+    toasts.show("Here's the link to this {place}: {link}", duration: 0s)
   }
 }
 
-action ask_for_new_office() {
+action ask_to_start(next: Contest) {
   skip if running
 
-  if session.is_under_way {
+  if session.sitting.is_unfinished() {
     if not await dialog.confirm(
-      "Leave this game unfinished?",
+      "Leave this {words.noun(session.contest)} unfinished?",
       accept: "Leave it",
       decline: "Keep playing",
     ) {
@@ -30,7 +35,7 @@ action ask_for_new_office() {
     }
   }
 
-  session.move_office()
+  session.start(next)
 }
 
 pub view Toolbar() {
@@ -38,8 +43,17 @@ pub view Toolbar() {
 
   if @shows_help { <Help on.close={@shows_help = false}/> }
   <div class="toolbar">
-    <button class="ghost share" data-tip="Copy a link to this office" on.click={copy_link()}>
-      <Icon name={icons.link}/>"No. {session.office_number}"
+    <button
+      class="ghost share"
+      data-tip="Copy a link to this {@linked_place}"
+      on.click={copy_link()}
+    >
+      <Icon name={icons.link}/>
+      if session.week is some(week) {
+        "Week {week.number} · {week.day().title}"
+      } else {
+        "No. {session.office_number}"
+      }
     </button>
     <Toggle
       label="Triple speed"
@@ -55,9 +69,20 @@ pub view Toolbar() {
     />
     <button class="ghost" on.click={@shows_help = true}>"Rules"</button>
 
-    <button class.primary={session.draft.is_over()} on.click={ask_for_new_office()}>
-      "New game"
-    </button>
+    <div class="starters">
+      <button
+        class.primary={session.sitting.is_over() and session.week is none}
+        on.click={ask_to_start(session.random_game())}
+      >
+        "New game"
+      </button>
+      <button
+        class.primary={session.sitting.is_over() and session.week is not none}
+        on.click={ask_to_start(session.random_week())}
+      >
+        "New week"
+      </button>
+    </div>
   </div>
 }
 

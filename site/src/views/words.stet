@@ -3,10 +3,16 @@ import ../rules/game { Game }
 import ../rules/network { Clerk, Network }
 import ../rules/notebook { Clue, Notebook }
 import ../rules/parcels { kind_of }
+import ../rules/saved { Contest }
 import ../rules/turns { Canister, Opening, Turn }
 import ./parcel { describe, in_words }
 
 pub fn ticks(count: Int) -> Text { count.with_noun("tick", "ticks") }
+
+pub table noun(contest: Contest) -> Str {
+  :game(_) => "game"
+  :week(_) => "week"
+}
 
 pub fn signed(points: Int) -> Text {
   if points < 0 { "−{-points}" } else { "+{points}" }
