@@ -105,3 +105,6 @@ pub fn after_moves(count: Int) -> BrowserTab {
 
 // The text of everything that matches, with a bar between one and the next.
 pub fn shown(tab: BrowserTab, selector: Str) -> Text { tab.texts(css(selector)).join(" | ") }
+
+// Each row has a place, a clerk, five days' points, merits, total points and today's loops.
+pub fn week_table(tab: BrowserTab) -> List<Text> { tab.texts(css(".week-table tbody tr")) }

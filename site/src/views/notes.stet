@@ -6,12 +6,14 @@ import ../rules/turns { Canister }
 import ../session
 import ./parcel { Tokens, in_words }
 import ./portrait { Portrait }
+import ./week_table { WeekTable }
 import ./words
 
 table Section | title: Str {
   canisters   | "Canisters"
   clues       | "Clues"
   rivals      | "Rivals"
+  week        | "Week"
 }
 
 pub table habit(clerk: Clerk) -> Str {
@@ -23,7 +25,9 @@ pub table habit(clerk: Clerk) -> Str {
 }
 
 pub view Notes() {
-  var section = Section.canisters
+  var chosen = Section.canisters
+  live sections = Section.all.filter(it => it != :week or session.week is not none)
+  live section = if @sections.has(@chosen) { @chosen } else { Section.canisters }
 
   <section class="panel under" aria-label="Your notebook">
     <header>
@@ -31,9 +35,9 @@ pub view Notes() {
       <tabs.Tabs
         id="notes"
         aria-label="Notebook"
-        items={Section.all}
+        items={@sections}
         selected={@section}
-        on.select={@section = value}
+        on.select={@chosen = value}
       >
         view label(item) { {item.title} }
       </tabs.Tabs>
@@ -47,6 +51,7 @@ pub view Notes() {
         :rivals => <ul class="across rivals">
           for clerk in Clerk.all if clerk != :you { <Rival clerk={clerk}/> }
         </ul>
+        :week => if session.week is some(week) { <WeekTable week={week} today={session.draft}/> }
       }
     </tabs.Panel>
   </section>

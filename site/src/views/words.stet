@@ -18,6 +18,10 @@ pub fn signed(points: Int) -> Text {
   if points < 0 { "−{-points}" } else { "+{points}" }
 }
 
+pub fn figure(points: Int) -> Text {
+  if points < 0 { signed(points) } else { "{points}" }
+}
+
 // Such as "Pip (×2) and Otto".
 pub fn signers(slip: [Clerk]) -> Text {
   in_words(Clerk.all.filter(clerk => slip.has(clerk)).map(clerk => {
