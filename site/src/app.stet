@@ -14,6 +14,7 @@ import ./views/office_map { OfficeMap }
 import ./views/question { Question }
 import ./views/toolbar { Toolbar }
 import ./views/tray { Tray }
+import ./views/week_ending { WeekEnding }
 
 // These cover every handler, so none that's added later can save a game without the check.
 claim before session.save() { session.may_save returned true }
@@ -22,12 +23,22 @@ claim never uses Storage.set except [session.save, pace.toggle_speed, sound.togg
 view Page() {
   <main class="dark" on.keydown={keys.press(event)}>
     <header><h1>"Draft " <em>"by"</em> " Pneumatic Tube"</h1><Toolbar/></header>
-    if session.draft.is_over() { <Ending key={session.games_opened}/> } else { <Playing/> }
+    if session.draft.is_over() { <Ended key={session.games_opened}/> } else { <Playing/> }
     <dialog.ConfirmDialog/>
     <Question/>
     <toasts.ToastList/>
     <tooltips.Tooltips/>
   </main>
+}
+
+view Ended() {
+  if session.week is some(week) {
+    <WeekEnding week={week} today={session.draft}/>
+  } else {
+    <Ending office={session.office_number} played={session.draft} plan={session.plan}>
+      <button class="small" on.click={session.start_over()}>"Same deal again"</button>
+    </Ending>
+  }
 }
 
 view Playing() {

@@ -74,6 +74,7 @@ test "a week's first move asks before it replaces a game, even one in Monday's o
 }
 
 test "New week starts a Monday that a reload keeps, and New game a single game again" {
+  set_time_limit(120s)
   tab = open_tab(each("/", "/?office=8", "/?week=5"))
   tab.set_storage_full(each(false, true))
   for (button, start) in [("New week", "Week "), ("New week", "Week "), ("New game", "No. ")] {

@@ -1,10 +1,11 @@
 // The end of a game: the scores, and a replay with every parcel face up.
 import icons { Icon }
+import ../map/floor_plan { FloorPlan }
 import ../pace
+import ../rules/game { Game }
 import ../rules/network { Clerk }
 import ../rules/replay
 import ../rules/standings { standings }
-import ../session
 import ./chips
 import ./office_map { OfficeMap }
 import ./parcel { Tokens }
@@ -14,10 +15,10 @@ import ./words
 
 const reading_time = 1100ms
 
-pub view Ending() {
-  var shown = session.draft
+pub view Ending(office: Int, played: Game, plan: FloorPlan, takes_focus: Bool = true, children: view() = view() {}) {
+  var shown = played
   var is_playing = false
-  live record = session.draft.turns
+  live record = played.turns
   live position = @shown.turns.size
   live latest = @shown.turns.last_items(1).list()
 
@@ -39,7 +40,7 @@ pub view Ending() {
 
   fn seek(count: Int) {
     @is_playing = false
-    @shown = replay.after_turns(count, session.office_number, session.draft)
+    @shown = replay.after_turns(count, office, played)
     pace.rewind()
   }
 
@@ -51,21 +52,13 @@ pub view Ending() {
   <div class="office ended">
     <OfficeMap
       game={@shown}
-      plan={session.plan}
+      plan={plan}
       progress={pace.progress}
       ledges={Clerk.all.map(clerk => chips.revealed(@shown.cards_at(:held_by(clerk))))}
       route={@latest.filter_map(turn => turn.tube)}
     />
     <div class="beside">
-      <Results standings={standings(session.draft)}>
-        if session.week?.day().next() is some(tomorrow) {
-          <button class="primary" on.click={session.go_on()}>"On to {tomorrow.title}"</button>
-        } else {
-          <button class="small" on.click={session.start_over()}>
-            if session.week is none { "Same deal again" } else { "Same week again" }
-          </button>
-        }
-      </Results>
+      <Results standings={standings(played)} takes_focus={takes_focus}>children()</Results>
       <section class="panel replay" aria-label="Replay">
         <h2>"Replay"</h2>
         <div class="controls">

@@ -32,7 +32,7 @@ fn row_of(standing: Standing) -> Row {
   }
 }
 
-pub view Results(standings: [Standing], children: view()) {
+pub view Results(standings: [Standing], takes_focus: Bool, children: view()) {
   live columns = [
     column("name", "Clerk", sortable: false),
     column("sets", "Sets", sortable: false),
@@ -44,7 +44,7 @@ pub view Results(standings: [Standing], children: view()) {
 
   <section class="panel results" aria-label="Results">
     <header>
-      <h2 tabindex="-1" autofocus>{verdict(standings)}</h2>
+      <h2 tabindex="-1" autofocus={takes_focus}>{verdict(standings)}</h2>
       children()
     </header>
     <data_table.Table table={@table} label="Final scores" cards={false}>

@@ -1,6 +1,7 @@
 .week-table :global(:is(td, th)) { height: auto; padding: 2px 8px; }
 .who { --portrait: 20px; display: flex; align-items: center; gap: 6px; font-weight: 600; }
 .place, .daily { color: var(--muted-foreground); }
+.daily { display: inline-block; min-width: 20px; }
 strong { font-weight: 700; }
 .winning { color: var(--brass); }
 
