@@ -112,3 +112,10 @@ test "a week that resumes before an illegal move counts none of the later days" 
   tab.click("Week")
   expect week_table(tab) == tuesday_morning
 }
+
+test "the rules explain a week's merits and loops" {
+  tab = open_tab("/?office=1")
+  tab.click("Rules")
+  expect tab.has_text(css(".help"), "Each day's places earn 5, 3, 2, 1 and 0 merits")
+  expect tab.has_text(css(".help"), "has one loop that day, and whoever is last has three.")
+}

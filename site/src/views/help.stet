@@ -1,10 +1,11 @@
 import widgets/dialog
 import widgets/shortcuts
 import ../keys
+import ../rules/merits { merits_for }
 import ../rules/parcels { Kind }
 import ../rules/scoring { seal_points, seal_size, stray_penalty, top_worth }
 import ../rules/turns { loops_each }
-import ./parcel { Token }
+import ./parcel { Token, in_words }
 
 pub view Help(on.close) {
   <dialog.Dialog class="help" aria-label="How to play" on.close={on.close()}>
@@ -18,7 +19,7 @@ pub view Help(on.close) {
     <p>
       "A tube runs one way, has its sender's color, and takes just as many ticks as its number. "
       "Canisters that arrive on the same tick are opened from A to E. Your loop is slow, but brings "
-      "a canister back untouched. Each clerk may use theirs {loops_each} times."
+      "a canister back untouched. In a single game, each clerk may use theirs {loops_each} times."
     </p>
     <h3>"Scoring"</h3>
     <p>
@@ -37,6 +38,18 @@ pub view Help(on.close) {
       "Collections are hidden, but everyone signs each canister that they open. When one comes "
       "back, your notebook works out who took what. On a rival's desk, a number means that they "
       "have at least that many, and a question mark is a guess. They're reading you the same way."
+    </p>
+    <h3>"Weeks"</h3>
+    <p>
+      "New week starts a match of five games, Monday to Friday. Each day's places earn "
+      "{in_words([1, 2, 3, 4, 5].map(place => "{merits_for(place)}"))} merits, and clerks who share "
+      "a place each get its merits. The table on your notebook's Week page ranks by merits, and "
+      "then by total points. Whoever tops it after Friday wins the week."
+    </p>
+    <p>
+      "Whoever is first as a day begins has one loop that day, and whoever is last has three. The "
+      "rest have two, as all do when all five are level. Unused loops don't carry over, and rivals "
+      "remember nothing of earlier days."
     </p>
     <h3>"Keys"</h3>
     <p>
