@@ -9,7 +9,7 @@ strong { font-weight: 700; }
 @media (max-width: 600px), (860px < width < 1020px) {
   .week-table :global(:is(td, th)) { padding: 4px 2px; font-size: 13px; }
   .week-table :global(:is(th, th *)) { font-size: 11px; line-height: 1.2; white-space: normal; vertical-align: bottom; }
-  .week-table :global(th:last-child) { width: 0; }
+  .week-table :global(th:last-child) { width: 12%; }
   .who { gap: 3px; }
   .who :global(.portrait) { display: none; }
 }
