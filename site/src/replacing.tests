@@ -2,7 +2,7 @@
 // office, or another tab may have saved since. An unfinished one is only replaced if you agree.
 import json
 import test_tabs { BrowserTab, css, wait }
-import ./rules/saved { SavedGame, drawn_game }
+import ./rules/saved { SavedGame, drawn_game, greedy_save }
 import ./walkthrough {
   after_moves, expect_saved, make_move, office_seven_after, open_saved, play, send, shown,
   wait_for_turn,
@@ -35,8 +35,22 @@ test "whatever is on the screen, no control replaces an unfinished game unless y
   set_time_limit(120s)
   stage = each(Stage.all)
   yours = game_at(:under_way, 10 + Int(stage))
-  tab = open_with(game_at(stage, 2), yours)
+  try_every_control(open_with(game_at(stage, 2), yours), yours)
+}
 
+test "no control replaces an unfinished week unless you agree, in a game or in another week" {
+  set_time_limit(120s)
+  yours = greedy_save(5, :monday)
+  showing = each(
+    SavedGame { office: 21 },
+    greedy_save(16, :tuesday, moves: 1),
+    greedy_save(16, :tuesday),
+    greedy_save(16, :friday),
+  )
+  try_every_control(open_with(showing, yours), yours)
+}
+
+fn try_every_control(tab: BrowserTab, yours: SavedGame) {
   // A parcel comes before the tubes on the page, so one is picked by the time that they're tried.
   buttons = tab.texts(css("button")).filter(text => not text.is_blank())
   pipes = ["short", "middle", "long"].map(lane => css(".pipe.clerk-you.lane-{lane} text"))

@@ -3,15 +3,16 @@
 import json
 import test_tabs { BrowserTab, becomes_true, css, open_tab, role, wait }
 import ./labels { Label, expect_labels, label, tip }
-import ./rules/game { Game }
+import ./rules/merits { points_in, ranks }
 import ./rules/network { Clerk, Lane, Network, travel_time }
 import ./rules/notebook { Notebook, leanings }
 import ./rules/office { advance, is_your_turn }
 import ./rules/parcels { Card, Kind, count_of, kind_of }
-import ./rules/saved { SavedGame, drawn_game }
+import ./rules/saved { SavedGame, Sitting, drawn_game, greedy_save }
 import ./rules/scoring { Pile, gain, score, strays }
 import ./rules/standings { sealing_turn, seals_of }
 import ./rules/turns { Arrival, Canister, Move, loops_left }
+import ./rules/week { Week }
 import ./views/notes
 import ./views/parcel { describe }
 import ./views/words { signed }
@@ -19,9 +20,10 @@ import ./walkthrough { make_move, office_seven_after, open_saved, shown }
 
 with test_tabs
 
-// Your notebook, and what anyone can see by watching the office.
+// Your notebook, what anyone can see by watching the office, and a week's earlier days.
 data Known {
   office: Int,
+  week: Week?,
   notes: Notebook,
   network: Network,
   now: Int,
@@ -32,9 +34,11 @@ data Known {
   open_seals: List<Kind>,
 }
 
-fn known_of(office: Int, draft: Game) -> Known {
+fn known_of(sitting: Sitting) -> Known {
+  draft = sitting.game
   Known {
-    office,
+    office: sitting.office,
+    week: sitting.week,
     notes: Notebook(:you, draft),
     network: draft.network,
     now: draft.now,
@@ -170,7 +174,25 @@ fn rival(clerk: Clerk, known: Known) -> Text {
   "{clerk.title} {notes.habit(clerk)} {parcels}. Tubes, in ticks: {tubes.join(", ")}. {verdict}"
 }
 
-type Section = canisters | clues | rivals
+const week_columns: List<Text> = [
+  "Clerk", "Mon", "Tue", "Wed", "Thu", "Fri", "Merits", "Total", "Loops today",
+]
+
+fn week_page(week: Week) -> Text {
+  rows = ranks(week.earlier.map(points_in)).map(row => {
+    days = row.daily.map(points => words.figure(points)).join(" ") + "–".repeat(5 - row.daily.size)
+    loops = week.loops()[Int(row.clerk)]
+    "{row.place}. {row.clerk.title} {days} {row.merits} {words.figure(row.total)} {loops}"
+  })
+
+  (week_columns + rows).join(" ")
+}
+
+type Section = canisters | clues | rivals | week
+
+fn sections(known: Known) -> List<Section> {
+  Section.all.filter(section => section != :week or known.week is not none)
+}
 
 fn tab_for(section: Section) -> Text { "[role=tab]:nth-child({Int(section) + 1})" }
 
@@ -193,6 +215,10 @@ fn check_notebook(tab: BrowserTab, section: Section, known: Known) -> List<List<
     :rivals => {
       rivals = Clerk.all.filter(clerk => clerk != :you)
       expect_texts(tab, ".page", [rivals.map(clerk => rival(clerk, known)).join(" ")])
+      []
+    }
+    :week => {
+      expect_texts(tab, ".page", [week_page(known.week else panic("this isn't a week"))])
       []
     }
   }
@@ -220,8 +246,13 @@ fn other_text(tab: BrowserTab) -> Text {
 
 fn check_page(tab: BrowserTab, section: Section, known: Known) {
   total = score(known.notes.collection(), known.your_seals.size).total()
-  expect other_text(tab) == without_spaces(unchanging)
-  expect_texts(tab, ".share, .wall-clock", ["No. {known.office}", "Tick {known.now}"])
+  (name, last_tab) = match known.week {
+    some(week) => ("Week {week.number} · {week.day().title}", "Week")
+    none => ("No. {known.office}", "")
+  }
+
+  expect other_text(tab) == without_spaces(unchanging) + last_tab
+  expect_texts(tab, ".share, .wall-clock", [name, "Tick {known.now}"])
   expect tab.texts(css(".pipe")).sorted() == known.network.tubes().map(it => "{it.ticks}").sorted()
   expect_texts(tab, ".desk", Clerk.all.map(clerk => desk(clerk, known)))
   expect_texts(tab, ".capsule", known.stops.filter_map(stop => "{(try stop).canister.letter}"))
@@ -278,19 +309,39 @@ fn shelf_labels(known: Known) -> List<Label> {
   labels
 }
 
+fn week_table_labels() -> List<Label> {
+  var labels = [
+    label(".week-table", "aria-label", "The week's table"),
+    label(".week-table table", "aria-label", "The week's table"),
+    label(".week-table table", "aria-busy", "false"),
+    label(".week-table table", "aria-rowcount", "6"),
+    label("thead tr", "aria-rowindex", "1"),
+  ].list()
+  for at, heading in week_columns {
+    labels.push(label("thead th:nth-child({at + 1})", "aria-label", heading))
+  }
+
+  for row in 1..=5 {
+    labels.push(label("tbody tr:nth-child({row})", "aria-rowindex", "{row + 1}"))
+  }
+
+  labels
+}
+
 fn notebook_labels(section: Section, known: Known) -> List<Label> {
   var labels = [
     label(".under", "aria-label", "Your notebook"),
     label("[role=tablist]", "aria-label", "Notebook"),
     label(".page", "aria-labelledby", "notes-tab"),
   ].list()
-  labels += Section.all.map(it => label(tab_for(it), "aria-selected", "{it == section}"))
+  labels += sections(known).map(it => label(tab_for(it), "aria-selected", "{it == section}"))
   rows: List<List<Card>?> = match section {
     :canisters => Canister.all.map(canister => remembered(canister, known))
     :clues => known.notes.clues().reversed().map(clue => some(clue.missing))
-    :rivals => []
+    :rivals | :week => []
   }
 
+  if section == :week { labels += week_table_labels() }
   for at, row in rows {
     if row is some(cards) {
       labels += tip(".page li:nth-child({at + 1}) .tokens", describe(cards))
@@ -300,12 +351,13 @@ fn notebook_labels(section: Section, known: Known) -> List<Label> {
   labels
 }
 
-fn frame_labels() -> List<Label> {
+fn frame_labels(known: Known) -> List<Label> {
+  linked = if known.week is none { "office" } else { "week" }
   (speed, sound) = (".toolbar > :nth-child(2)", ".toolbar > :nth-child(3)")
   tip(speed, "Triple speed") + tip(sound, "Sound") + [
     label(speed, "aria-pressed", "false"),
     label(sound, "aria-pressed", "false"),
-    label(".share", "data-tip", "Copy a link to this office"),
+    label(".share", "data-tip", "Copy a link to this {linked}"),
     label(".office-map", "aria-label", "A map of the five desks and the tubes between them"),
     label(".toasts", "aria-label", "Notifications"),
   ]
@@ -320,7 +372,7 @@ fn check_labels(
   over: [Label] = [],
 ) {
   panels = tray_labels(known, picked) + shelf_labels(known) + notebook_labels(section, known)
-  expect_labels(tab, frame_labels() + panels + over.list())
+  expect_labels(tab, frame_labels(known) + panels + over.list())
   expect tab.title() == "Draft by Pneumatic Tube"
 
   // In a drawing, tooltips and descriptions are elements, and only the pipes have any.
@@ -342,19 +394,29 @@ fn wait_until_shown(tab: BrowserTab, known: Known) {
 
 test "at every step of drawn games, the page shows just what you may know" {
   set_time_limit(5m)
-  SavedGame { office, moves, .. } = drawn_game(each(0..4))
-  tab = open_saved(SavedGame { office })
-  var draft = Game(office), step = 0
+  check_every_step(drawn_game(each(0..4)))
+}
+
+test "at every step of a week's day, the page shows just what you may know" {
+  set_time_limit(5m)
+  check_every_step(greedy_save(16, :tuesday))
+}
+
+fn check_every_step(whole: SavedGame) {
+  unstarted = SavedGame { ..whole, moves: [] }
+  tab = open_saved(unstarted)
+  start = unstarted.restore()
+  var draft = start.game, step = 0
   while not draft.is_over() {
-    known = known_of(office, draft)
+    known = known_of(Sitting { ..start, game: draft })
     wait_until_shown(tab, known)
-    section = Section.all[step % Section.all.size]
+    section = sections(known)[step % sections(known).size]
     tab.click(css(tab_for(section)))
     check_page(tab, section, known)
     check_labels(tab, section, known)
 
     if is_your_turn(draft) {
-      move = moves[known.notes.turns.size]
+      move = whole.moves[known.notes.turns.size]
       make_move(tab, move)
       draft.play(move)
     } else {
@@ -368,13 +430,13 @@ test "at every step of drawn games, the page shows just what you may know" {
 test "no tooltip or label tells what's in an unopened canister, a rival's kinds or who won a seal" {
   saved = office_seven_after(2)
   draft = saved.restore().game
-  known = known_of(saved.office, draft)
+  known = known_of(saved.restore())
   expect known.notes.last_seen_in(:d) is none and known.notes.last_seen_in(:e) is none
   expect describe(draft.cards_at(:held_by(:pip))) == "2 books and 4 clocks"
   expect sealing_turn(:letter, draft.turns)?.clerk() == :mabel
 
   tab = open_saved(saved)
-  for section in Section.all {
+  for section in sections(known) {
     tab.click(css(tab_for(section)))
     check_page(tab, section, known)
     check_labels(tab, section, known)
@@ -394,7 +456,7 @@ test "a dialog, a toast or a picked parcel tells no more" {
 
   // The second of these turns is a last parcel.
   saved = office_seven_after(each(2, 7))
-  known = known_of(saved.office, saved.restore().game)
+  known = known_of(saved.restore())
   tab = open_saved(saved)
   overlay = each(Overlay.all)
   picked: Kind? = if overlay == :refused { none } else { :tea }
@@ -469,8 +531,10 @@ fn parts_of(tab: BrowserTab, place: Str) -> List<Text> {
 
 test "pointing at any part of the page shows no more than its tooltip" {
   set_time_limit(5m)
-  tab = open_saved(office_seven_after(2))
   section = each(Section.all)
+  tab = open_saved(
+    if section == :week { greedy_save(5, :tuesday, moves: 2) } else { office_seven_after(2) }
+  )
   tab.click(css(tab_for(section)))
   before = without_spaces(shown(tab, "main"))
   desks = Clerk.all.map(clerk => ".desk.clerk-{clerk.name}")
