@@ -4,8 +4,11 @@ import ./network { Clerk }
 import ./standings { score_of }
 import ./turns { LoopCount, Loops, loops_each }
 
+// No game's score is outside these bounds, which is proved. So a week's sums can't overflow.
+pub type Points = Int where -1000 <= it <= 1000
+
 // What each clerk scored on one day, in the order of the desks.
-pub type DayPoints = List<Int> where it.size == Clerk.all.size
+pub type DayPoints = List<Points> where it.size == Clerk.all.size
 
 pub data Rank { key clerk: Clerk, place: Int, daily: List<Int>, merits: Int, total: Int }
 
@@ -19,6 +22,8 @@ pub table merits_for(place: Int) -> Int {
 
 pub fn points_in(game: Game) -> DayPoints {
   claim every clerk: Clerk { result[Int(clerk)] == score_of(clerk, game).total() }
+  claim never panics
+  claim terminates
 
   Clerk.all.map(clerk => score_of(clerk, game).total())
 }
@@ -36,6 +41,8 @@ spec fn is_ahead(clerk: Clerk, other: Clerk, days: [DayPoints]) -> Bool {
 
 // A clerk's merits and total points, which rank them in that order.
 fn tally(clerk: Clerk, days: [DayPoints]) -> (Int, Int) {
+  require days.size <= 5
+  claim never panics
   claim result.0 == merits_earned(clerk, days) and result.1 == points_scored(clerk, days)
 
   merits = days.sum(day => merits_for(1 + day.count(points => points > day[Int(clerk)])))
@@ -44,6 +51,7 @@ fn tally(clerk: Clerk, days: [DayPoints]) -> (Int, Int) {
 
 // The best comes first. Clerks who are level share a place, and are in the order of their desks.
 pub fn ranks(days: [DayPoints]) -> List<Rank> {
+  require days.size <= 5
   claim every clerk: Clerk { result.count(row => row.clerk == clerk) == 1 }
   claim every row in result {
     row.daily == days.map(day => day[Int(row.clerk)])
@@ -57,7 +65,7 @@ pub fn ranks(days: [DayPoints]) -> List<Rank> {
   tallies = Clerk.all.map(clerk => tally(clerk, days))
   rows = Clerk.all.map(clerk => Rank {
     clerk,
-    place: 1 + tallies.count(other => other > tallies[Int(clerk)]),
+    place: 1 + Clerk.all.count(other => tallies[Int(other)] > tallies[Int(clerk)]),
     daily: days.map(day => day[Int(clerk)]),
     merits: tallies[Int(clerk)].0,
     total: tallies[Int(clerk)].1,
@@ -74,13 +82,16 @@ table loops_for(is_first: Bool, is_last: Bool) -> LoopCount {
 }
 
 pub fn loops_after(days: [DayPoints]) -> Loops {
+  require days.size <= 5
+  claim never panics
+  claim terminates
   claim every clerk: Clerk {
     leads_someone = Clerk.all.any(other => is_ahead(clerk, other, days))
     trails_someone = Clerk.all.any(other => is_ahead(other, clerk, days))
     result[Int(clerk)] == 2 - Int(leads_someone) + Int(trails_someone)
   }
 
-  // The loops never widen a lead, and never part two clerks who are level.
+  // Nobody has more loops than a clerk who is behind them, or level with them.
   claim every clerk: Clerk {
     every other: Clerk {
       if not is_ahead(other, clerk, days) { result[Int(clerk)] <= result[Int(other)] }

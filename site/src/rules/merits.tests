@@ -42,7 +42,7 @@ type FewPoints = Int where -1 <= it <= 2
 test "a better row has a better place, and level clerks are listed by their desks" (
   scores: List<[FewPoints; 5]>,
 ) {
-  days: List<DayPoints> = scores.map(day => day.map(points => Int(points)))
+  days: List<DayPoints> = scores.last_items(5).map(day => day.map(points => Points(points)))
   rows = ranks(days)
   for at in 1..rows.size {
     (above, below) = (rows[at - 1], rows[at])

@@ -31,6 +31,7 @@ pub fn Pile.points(self) -> Int {
 // A pile that scores also escapes the penalty for strays, so both decide which piles are best.
 fn best_first(cards: [Card]) -> List<Pile> {
   claim result.size == Kind.all.size
+  claim every pile in result { pile.count <= cards.size }
 
   piles = Kind.all.map(kind => Pile { kind, count: count_of(kind, cards) })
   piles.sorted_by(pile => -(pile.points() + pile.count * stray_penalty))
@@ -39,12 +40,15 @@ fn best_first(cards: [Card]) -> List<Pile> {
 // The piles that don't score.
 pub fn strays(cards: [Card]) -> List<Pile> {
   claim result.size <= Kind.all.size - sets_that_score
+  claim every pile in result { pile.count <= cards.size }
 
   best_first(cards)[sets_that_score..].filter(pile => pile.count > 0)
 }
 
 pub fn score(cards: [Card], seal_count: Size) -> Score {
   claim never panics
+  claim 0 <= result.sets <= sets_that_score * top_worth * cards.size
+  claim -3 * cards.size <= result.strays <= 0
 
   Score {
     sets: best_first(cards)[..sets_that_score].sum(pile => pile.points()),

@@ -53,6 +53,8 @@ pub fn seals_of(clerk: Clerk, turns: [Turn]) -> List<Kind> {
 }
 
 pub fn score_of(clerk: Clerk, game: Game) -> Score {
+  claim never panics
+  claim -1000 <= result.sets + result.seals + result.strays <= 1000
   claim result.seals
     == 5 * Kind.all.count(kind => sealing_turn(kind, game.turns)?.opening.arrival.clerk == clerk)
 

@@ -1,6 +1,8 @@
 // A match of five games, Monday to Friday.
 import ./game { Game }
 import ./merits { DayPoints, loops_after, points_in }
+import ./network { Clerk }
+import ./standings { score_of }
 import ./turns { Loops }
 
 pub const week_count = 19_999
@@ -28,7 +30,16 @@ pub type Week { pub readonly number: WeekNumber, pub readonly earlier: List<Game
   where earlier.size < Day.all.size
   claim every game in @earlier { game.is_over() }
   // Each day was played with the loops that the days before it gave.
-  claim every at, game in @earlier { game.loops == loops_after(@earlier[..at].map(points_in)) }
+  claim every at, game in @earlier { game.loops == loops_after(points_of(@earlier[..at])) }
+
+fn points_of(days: [Game]) -> List<DayPoints> {
+  claim result.size == days.size
+  claim every at, game in days {
+    every clerk: Clerk { result[at][Int(clerk)] == score_of(clerk, game).total() }
+  }
+
+  days.map(points_in)
+}
 
 pub fn Week.new(number: WeekNumber) -> Week {
   claim result.number == number and result.earlier.is_empty()
@@ -41,12 +52,12 @@ pub fn Week.day(self) -> Day { Day.all[@earlier.size] }
 pub fn Week.office(self) -> Int { office_of(@number, @day()) }
 
 // What each clerk begins today with.
-pub fn Week.loops(self) -> Loops { loops_after(@earlier.map(points_in)) }
+pub fn Week.loops(self) -> Loops { loops_after(points_of(@earlier)) }
 
 // Today's game, before anyone has moved.
 pub fn Week.deal(self) -> Game {
   claim result == Game(office_of(@number, Day.all[@earlier.size]), loops: @loops())
-  claim result.loops == loops_after(@earlier.map(points_in))
+  claim result.loops == loops_after(points_of(@earlier))
 
   Game(@office(), loops: @loops())
 }
@@ -59,9 +70,14 @@ pub fn Week.finished_days(self, today: Game) -> List<Game> {
 
 // What the week's table counts.
 pub fn Week.points(self, today: Game) -> List<DayPoints> {
-  claim result == @finished_days(today).map(points_in)
+  claim result.size == @earlier.size + Int(today.turns.size == 50)
+  claim every at, day in result {
+    every clerk: Clerk {
+      day[Int(clerk)] == score_of(clerk, @earlier.get(at) else today).total()
+    }
+  }
 
-  @finished_days(today).map(points_in)
+  points_of(@finished_days(today))
 }
 
 pub fn Week.is_over(self, today: Game) -> Bool { @day() == :friday and today.is_over() }

@@ -15,7 +15,13 @@ import ./words
 
 const reading_time = 1100ms
 
-pub view Ending(office: Int, played: Game, plan: FloorPlan, takes_focus: Bool = true, children: view() = view() {}) {
+pub view Ending(
+  office: Int,
+  played: Game,
+  plan: FloorPlan,
+  takes_focus: Bool = true,
+  children: view() = view() {},
+) {
   var shown = played
   var is_playing = false
   live record = played.turns
