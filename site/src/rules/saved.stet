@@ -152,12 +152,17 @@ fn resume(deal: Game, moves: [Move]) -> Game {
 
 // Whether this game or week is unfinished, and has a move that `other` doesn't.
 pub fn SavedGame.is_lost_by(self, other: SavedGame) -> Bool {
-  sitting = @restore()
-  if not sitting.is_unfinished() { return false }
+  // This is asked before every move, so the usual answer doesn't wait for a week to be replayed.
+  if other.continues(self) { return false }
 
   // A move that the rules refuse was never made, so it can't be lost.
-  (made, kept) = (SavedGame.of(sitting).all_moves(), other.all_moves())
-  other.contest() != @contest() or kept.size < made.size or kept[..made.size] != made
+  sitting = @restore()
+  sitting.is_unfinished() and not other.continues(SavedGame.of(sitting))
+}
+
+fn SavedGame.continues(self, earlier: SavedGame) -> Bool {
+  (kept, made) = (@all_moves(), earlier.all_moves())
+  @contest() == earlier.contest() and kept.size >= made.size and kept[..made.size] == made
 }
 
 fn SavedGame.all_moves(self) -> List<Move> {
