@@ -29,7 +29,7 @@ When a canister reaches you, pick a parcel to keep, and then a tube for the rest
 - **Turns** go to whoever is sent a canister, so some clerks get more than others.
 - **Secrets.** Collections are hidden, but everyone signs each canister that they open. Your notebook works out what it can from the missing parcels, and so does each rival's. You're also told when a seal has gone, and can watch the canisters travel. The rivals use neither.
 
-Your game is saved in the browser after each move. A first visit's office is saved at once, so it stays until you choose another. If the storage is full, or holds a save that can't be read, the office is kept in the address instead. The office's number copies a link to the same tubes and deal. There's one saved game, and opening a link leaves it alone. If it's unfinished, you're asked before a move in another office or a new game replaces it, whichever tab that's in.
+Your game is saved in the browser after each move. A first visit's office is saved at once, so it stays until you choose another. If the storage is full, or holds a save that can't be read, the office is kept in the address instead. The office's number copies a link to the same tubes and deal. There's one saved game or week, and opening a link leaves it alone. If it's unfinished, you're asked before a move in another office or a new game replaces it, whichever tab that's in.
 
 ## A working week
 
@@ -51,20 +51,24 @@ The rules are in site/src/rules, which has no vars or views. These are **proved*
 | Every card is in one canister or one collection. | Each card is listed in just one place. A move takes one card of the chosen kind from the open canister to its clerk, and moves no other. A clerk holds just the cards that the record says they kept. | game.stet |
 | Canisters arrive after exactly their tube's ticks. | The record has the tube that was chosen, which is one of that clerk's own. A canister is next opened at the end of its last tube, after just that many ticks, and the clock can't pass one that's due. | game.stet |
 | Simultaneous arrivals queue in a fixed order. | Canisters are opened in order of their tick, and then from A to E. | game.stet, turns.stet |
-| Rivals infer only from canisters that they opened. | A clerk's notebook has only the canisters that they opened, with the cards and signatures that each had then. If two games have the same tubes, and a rival has seen and done the same in both, they make the same move. | game.stet, notebook.stet, office.stet |
+| Rivals infer only from canisters that they opened. | A clerk's notebook has only the canisters that they opened, with the cards and signatures that each had then. If two games have the same tubes, and a rival began with as many loops and has seen and done the same in both, they make the same move. | game.stet, notebook.stet, office.stet |
 | A rival never stops the game. | A rival with a canister open always finds a legal move, and making it can't panic or hang. | rivals.stet, office.stet |
 | The game ends when the canisters are empty. | It's over just when every card is in a collection, which is after fifty turns. Nobody is sent an empty canister, every legal move is accepted, and an illegal one changes nothing. | game.stet |
 | Each desk has three tubes and a loop. | The tubes go to three different clerks and take 1 to 5 ticks, from quickest to slowest. The loop comes back in 7 to 9. Each desk is fed by three others. | network.stet |
-| A clerk may use their loop twice. | Nobody sends a canister straight back to themselves a third time, and the first two are allowed. | game.stet, turns.stet |
+| Nobody uses more loops than they're allowed. | Nobody sends a canister straight back to themselves more often than the loops that they began with, and each of those is allowed. That number never changes during a game, and in a single game it's two. | game.stet, turns.stet |
 | The tubes allow the way back that's found, and no quicker one. | The way that's found begins with the chosen tube, follows the tubes to your desk, and leaves you a parcel once each rival on it has kept one. No other such way is quicker, or as quick and past fewer rivals. The rivals may never choose it. | game.stet, network.stet |
 | "Won't come back" means that it can't. | No way is found just when every way back would empty the canister first, even one that uses a rival's loop or passes a rival twice. | game.stet, network.stet |
 | The first clerk with three of a kind wins its seal. | A seal is won on the first turn after which anyone has three, by that clerk alone, and is worth 5. | standings.stet |
 | Equal scores share a place. | Each clerk is listed once, best first, and their place is one more than the number who scored higher. | standings.stet |
+| The week's table ranks by merits, and then by points. | Each clerk is listed once, in order of place, with each day's points and their sum. Their merits add up 5, 3, 2, 1 or 0 for each day's place, shared or not. Their place is one more than the number who are ahead of them. The order of clerks who share a place is only tested. | merits.stet |
+| The table counts each finished day once, and nothing else. | It has the scores of each earlier day, and today's just when today has ended. You can go on just when a day before Friday has ended, which leaves the finished days as they were. | week.stet |
+| The first have one loop, and the last three. | A day is dealt in its own office, with the loops that the days before it give. A clerk has one if they lead someone and trail nobody, three if it's the other way round, and otherwise two. Nobody has more than a clerk who's behind them. Each day is an ordinary game, so every rule above holds in it. | merits.stet, week.stet |
 | A saved game has your moves. | A save has just the moves that you made. Restoring any save makes its moves in order, up to the first illegal one, and makes no other for you. It can't panic, and stops at your turn or at the end. That the deal and the rivals' moves come back the same is only tested. | saved.stet |
+| A saved week has your moves on each day. | A save has just the moves that you made on each day. Restoring any save gives each earlier day just its saved moves, and treats the latest as a saved game, with that day's loops. Later days are dropped only after one with an illegal or a missing move, or after Friday. It can't panic. | saved.stet |
 
-It's also proved, in app.stet, that the page never saves without first checking whether that would replace an unfinished game. The check itself is only tested.
+It's also proved, in app.stet, that the page never saves without first checking whether that would replace an unfinished game or week. The check itself is only tested.
 
-Otherwise the proofs stop at the rules: none covers session.stet, the map or what a view draws. They also assume that memory doesn't run out. It's **checked at run time** that a replay's record belongs to its office, and the replay panics if not.
+Otherwise the proofs stop at the rules: none covers session.stet, the map or what a view draws. They also assume that memory doesn't run out. It's **checked at run time** that a replay's record belongs to its office, and the replay panics if not. So is that the day you go on from was played with its own loops.
 
 These are **only tested**, on drawn games unless it says otherwise:
 
@@ -73,20 +77,21 @@ These are **only tested**, on drawn games unless it says otherwise:
 - That the search for a way back ends, and that its ticks match the soonest return that legal moves can make.
 - That the clues have every card that went missing between two visits, that they name the right clerks, and that what a notebook is certain of is true.
 - The rivals' balance and all four of their habits, on a few dozen fixed games. When they have the choice, Wren follows hers at least nine times in ten, and Otto his at least seven.
-- That a replay passes through the same states as its game, and that a save comes back from JSON as the very same game, rivals and all.
+- That a replay passes through the same states as its game, and that a save comes back from JSON as the very same game or week, rivals and all.
 - That no pipe is drawn over another.
-- That the page plays the rules' game, and hides what you haven't seen. At every step of four games, its text, the parcels that it pictures, its tooltips and its labels and descriptions for screen readers are compared with what follows from your notebook and from watching the office. The dialogs, the toasts and pointing at each part of the page are tried at a turn or two of office 7. Any text, tooltip or label that's added to the page has to be added to secrets.tests too. A secret that's told only by a color, a position or a sound wouldn't be noticed.
+- That the page plays the rules' game, and hides what you haven't seen. At every step of four games and one day of a week, its text, the parcels that it pictures, its tooltips and its labels and descriptions for screen readers are compared with what follows from your notebook and from watching the office. The dialogs, the toasts and pointing at each part of the page are tried at a turn or two of office 7. Any text, tooltip or label that's added to the page has to be added to secrets.tests too. A secret that's told only by a color, a position or a sound wouldn't be noticed.
 - That the page saves each move and shows the same after a reload, on ten games, and that its scores, chart and replay match the record, on four.
-- That a whole game can be played by the keys, on four games. All of the page's drawn games are from fixed seeds.
+- That a whole game can be played by the keys, on four games, and so can the whole of week 5. All of the page's drawn games are from fixed seeds.
 - That a reload shows the same office, with each kind of address and save, and with the storage full.
-- That an unfinished saved game is replaced only if you agree. The page's buttons, pipes and keys are tried at four stages of one game, and so is "Go to that game".
-- That nothing on the Rivals and Canisters pages is cut off or overlaps, at 1366 by 768 and at 340 pixels wide. That's tried at two turns, one of them the wordiest in 300 games.
+- That an unfinished saved game is replaced only if you agree. The page's buttons, pipes and keys are tried at four stages of one game, and so is "Go to that game". They're tried against a saved week too, from a game and from three stages of another week.
+- That a week is unfinished from your first move until Friday ends, that its links and questions are as described, and that going on, reloading, looking at an earlier day or using a second tab changes no finished day on the page. Those tests play weeks 5 and 16 with the owner's figures, and include a tab that was frozen and a storage that's full.
+- That nothing on the Rivals and Canisters pages is cut off or overlaps, at 1366 by 768 and at 340 pixels wide. That's tried at two turns, one of them the wordiest in 300 games. The toolbar, the Week page, a day's ending and the question about a saved week are tried at the same sizes.
 - The rest of what the page shows and does, including how it words and lights a way back. Those tests play offices 1 and 7, and a few others for the ways back, and compare them with figures worked out by hand or given by the owner, so retuning the rivals means working those out again.
 
 Nothing checks how the bell sounds, and the page hasn't been tried with a real screen reader.
 
 ## The code
 
-In site/src, rules/ is the game, map/ lays out the pipes, session.stet holds the game in progress and views/ draws it.
+In site/src, rules/ is the game, map/ lays out the pipes, session.stet holds the game or week in progress and views/ draws it.
 
 The page uses Stet's look, icons, data table, dialogs, tabs, toasts, tooltips and shortcuts. It leaves out extra/zoomable, since the map always fits its frame, and a double click to zoom would also send a canister down the pipe under it. The shelf is a plain list, since each row is a picture of a set and not cells of data.
