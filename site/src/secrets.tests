@@ -524,6 +524,8 @@ fn toast_labels(tab: BrowserTab) -> List<Label> {
 
 // A selector for each of the smallest parts of `place`. A drawing is one part.
 fn parts_of(tab: BrowserTab, place: Str) -> List<Text> {
+  // A data table marks its top with an empty element. That has no height, so can't be pointed at.
+  if tab.count(css("{place}.table-top:empty")) > 0 { return [] }
   children = tab.count(css("{place}:not(svg) > *"))
   if children == 0 { return ["{place}"] }
   List.filled_by(children, at => "{place} > :nth-child({at + 1})").flat_map(it => parts_of(tab, it))
