@@ -193,7 +193,7 @@ test "a tab that was frozen during a day can't play that day differently once it
 test "a saved week with an illegal move opens just before it, and plays on from there" {
   tab = open_saved(with_damaged_tuesday(moves => moves[1].lane = :return_loop))
   expect whereabouts(tab) == second_turn
-  expect shown(tab, ".shelf li:has(.filled) .name") == "gems"
+  expect tab.count(css(".shelf .filled")) == 1 and tab.count(css(".shelf .kind-gem .filled")) == 1
   play_greedily(tab, count: 1)
   expect_saved(tab, greedy_save(5, :tuesday, moves: 2))
 }
