@@ -28,6 +28,8 @@ When a canister reaches you, pick a parcel to keep, and then a tube for the rest
 - **Seals.** The first clerk to hold three of a kind gets 5 more, so a slow tube can cost someone the race.
 - **Turns** go to whoever is sent a canister, so some clerks get more than others.
 - **Secrets.** Collections are hidden, but everyone signs each canister that they open. Your notebook works out what it can from the missing parcels, and so does each rival's. You're also told when a seal has gone, and can watch the canisters travel. The rivals use neither.
+- **What's still to be had.** Each row of your shelf says how many more of its kind you could get at best, such as "Up to 4 more" or "None left", whatever the tubes and turns. After your filled boxes that many stay open, and the rest are crossed out. A figure never rises during a game, and a crossed-out box can never be filled.
+- **The shelf keeps the secrets too,** so it counts from what you know, and fewer may really be left. A canister that you've opened counts for what you last saw in it, up to the number of parcels that it has now. Those that you haven't opened count for the parcels that you've never seen, up to the number that they have between them. A seal that has gone to a rival means that at least three of its kind are gone. The shelf doesn't try to work out which rival took what.
 
 Your game is saved in the browser after each move. A first visit's office is saved at once, so it stays until you choose another. If the storage is full, or holds a save that can't be read, the office is kept in the address instead. The office's number copies a link to the same tubes and deal. There's one saved game or week, and opening a link leaves it alone. If it's unfinished, you're asked before a move in another office or a new game replaces it, whichever tab that's in.
 
