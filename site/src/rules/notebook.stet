@@ -40,6 +40,17 @@ pub fn Notebook.last_seen_in(self, canister: Canister) -> List<Card>? {
   @turns.last_where(turn => turn.canister() == canister)?.leftovers()
 }
 
+// The cards that weren't in any canister when the owner opened it.
+pub fn Notebook.never_seen(self) -> List<Card> {
+  openings = @openings()
+  var cards = List<Card>()
+  for card in 0..deck_size {
+    if not openings.any(opening => opening.cards.has(card)) { cards.push(card) }
+  }
+
+  cards
+}
+
 fn Notebook.openings(self) -> List<Opening> {
   var openings = @turns.map(turn => turn.opening)
   if @open is some(opening) { openings.push(opening) }
