@@ -118,6 +118,32 @@ fn forecast(known: Known) -> Text {
   "Canister {next.canister.letter} reaches you in {words.ticks(next.tick - known.now)}."
 }
 
+// The most of a kind that could be left, counted parcel by parcel.
+fn most_left(kind: Kind, known: Known) -> Int {
+  var openings = known.notes.turns.map(turn => turn.opening)
+  if known.notes.open is some(opening) { openings.push(opening) }
+  var unseen = kind.copies, most = 0
+  for canister in Canister.all {
+    first = openings.first_where(it => it.arrival.canister == canister) else continue
+    unseen -= count_of(kind, first.cards)
+  }
+
+  for canister in Canister.all {
+    seen = remembered(canister, known)
+    for parcel in 0..known.parcels_inside[Int(canister)] {
+      if seen is some(cards) {
+        if parcel < count_of(kind, cards) { most += 1 }
+      } else if unseen > 0 {
+        unseen -= 1
+        most += 1
+      }
+    }
+  }
+
+  if known.open_seals.has(kind) or known.your_seals.has(kind) { return most }
+  min(most, kind.copies - 3 - count_of(kind, known.notes.collection()))
+}
+
 fn shelf_row(kind: Kind, known: Known) -> Text {
   yours = known.notes.collection()
   pile = Pile { kind, count: count_of(kind, yours) }
@@ -131,7 +157,8 @@ fn shelf_row(kind: Kind, known: Known) -> Text {
   }
 
   points = if strays(yours).has(pile) { signed(-pile.count) } else { "{pile.points()}" }
-  "{kind.many} {slots} {seal} {points}"
+  most = most_left(kind, known)
+  "{kind.many} {if most == 0 { "None left" } else { "Up to {most} more" }} {slots} {seal} {points}"
 }
 
 // What you last saw in a canister that still has something in it.
@@ -259,6 +286,11 @@ fn check_page(tab: BrowserTab, section: Section, known: Known) {
   expect_texts(tab, ".tray", [tray(known)])
   expect_texts(tab, ".shelf .total", [total.with_noun("point", "points")])
   expect_texts(tab, ".shelf li", Kind.all.map(kind => shelf_row(kind, known)))
+  for kind in Kind.all {
+    expect tab.count(css(".shelf .kind-{kind.name} .crossed"))
+      == kind.copies - count_of(kind, known.notes.collection()) - most_left(kind, known)
+  }
+
   rows = check_notebook(tab, section, known)
 
   // Each kind is pictured once on the shelf, and otherwise only where you've seen or inferred it.

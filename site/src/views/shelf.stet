@@ -1,7 +1,9 @@
-// Your collection, laid out so that it also shows what each further parcel would be worth.
+// Your collection, laid out so that it also shows what each further parcel would be worth, and how
+// many are still to be had.
 import ../rules/parcels { Kind, count_of }
 import ../rules/scoring { Pile, seal_points, seal_size, stray_penalty, worth }
 import ../rules/standings { score_of, sealing_turn }
+import ../rules/supply { still_to_be_had }
 import ../session
 import ./parcel { Token }
 import ./words { signed }
@@ -18,7 +20,8 @@ pub view Shelf() {
     <ul>
       for kind in Kind.all {
         pile = Pile { kind, count: count_of(kind, @cards) }
-        <Row pile={pile} is_stray={scoring.strays(@cards).has(pile)}/>
+        more = still_to_be_had(kind, session.draft)
+        <Row pile={pile} more={more} is_stray={scoring.strays(@cards).has(pile)}/>
       }
     </ul>
     <p class="muted">
@@ -28,13 +31,18 @@ pub view Shelf() {
   </section>
 }
 
-view Row(pile: Pile, is_stray: Bool) {
+view Row(pile: Pile, more: Int, is_stray: Bool) {
   <li class="kind-{pile.kind.name}" class.stray={is_stray}>
     <Token kind={pile.kind}/>
     <span class="name">{pile.kind.many}</span>
+    <span class="more" class.none-left={more == 0}>
+      if more == 0 { "None left" } else { "Up to {more} more" }
+    </span>
     <span class="slots" role="img" aria-label="{pile.count} of {pile.kind.copies}">
       for held in 0..pile.kind.copies {
-        <span class="slot" class.filled={held < pile.count}>"{worth(pile.kind, held)}"</span>
+        <span class="slot" class.filled={held < pile.count} class.crossed={held >= pile.count + more}>
+          "{worth(pile.kind, held)}"
+        </span>
       }
     </span>
     <Seal kind={pile.kind}/>
