@@ -136,3 +136,10 @@ test "nothing on the shelf is cut off or overlaps, on a laptop or a narrow phone
     }
   }
 }
+
+test "Rules explains the figures and the crosses" {
+  tab = open_office()
+  tab.click("Rules")
+  expect tab.has_text(css("dialog"), "Each row says how many more you could get at best")
+  expect tab.has_text(css("dialog"), "those that are crossed out can never be filled")
+}

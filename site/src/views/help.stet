@@ -39,6 +39,13 @@ pub view Help(on.close) {
       "back, your notebook works out who took what. On a rival's desk, a number means that they "
       "have at least that many, and a question mark is a guess. They're reading you the same way."
     </p>
+    <h3>"Your shelf"</h3>
+    <p>
+      "Each row says how many more you could get at best, if all that are left came your way. That "
+      "many boxes stay open, and those that are crossed out can never be filled. It counts from "
+      "what you've seen, how full each canister is and which seals have gone, so rivals may "
+      "already have taken some."
+    </p>
     <h3>"Weeks"</h3>
     <p>
       "New week starts a match of five games, Monday to Friday. Each day's places earn "
