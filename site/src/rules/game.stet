@@ -1,7 +1,7 @@
 // The state of a draft, and the two things that change it: a tick of the clock, and a clerk's move.
 import random
 import ./network { Clerk, Lane, Network, Tube, beats }
-import ./parcels { Card, deck_size, kind_of }
+import ./parcels { Card, Kind, deck_is_in_order, deck_size, kind_of, whole_deck }
 import ./turns {
   Arrival, Canister, Loops, Move, Opening, Turn, loops_left, loops_used, usual_loops,
 }
@@ -56,6 +56,18 @@ pub type Game {
       any turn in @turns { turn.kept == card }
     }
   }
+  // No card changes canisters, so one that's left was seen by just those who opened its canister.
+  claim every turn in @turns {
+    every card: Card {
+      if @places[card] is :inside(canister) {
+        turn.opening.cards.has(card) == (turn.opening.arrival.canister == canister)
+      }
+    }
+  }
+  // Each parcel of a kind has either been kept once or is left.
+  claim every kind: Kind {
+    @turns.count(turn => kind_of(turn.kept) == kind) + left_of(kind, @places) == kind.copies
+  }
   // Every arrival, past or to come, is just where and when the canister's last tube brings it.
   claim every at, turn in @turns { is_on_time(turn.opening.arrival, @turns[..at]) }
   claim every stop in @stops {
@@ -77,6 +89,32 @@ pub type Game {
     @turns.count(turn => turn.opening.arrival.clerk == clerk and turn.tube?.to == clerk)
       <= @loops[Int(clerk)]
   }
+
+spec fn left_of(kind: Kind, places: [Place]) -> Int {
+  whole_deck.count(card => is_left(card, kind, places))
+}
+
+spec fn is_left(card: Card, kind: Kind, places: [Place]) -> Bool {
+  kind_of(card) == kind and places.get(card) is some(:inside(_))
+}
+
+proof fn keeping_leaves_one_fewer(kind: Kind, places: [Place], kept: Card, clerk: Clerk) {
+  require places.size == deck_size and places[kept] is :inside(_)
+
+  spec later = places.with_item_at(kept, :held_by(clerk))
+  claim left_of(kind, later) == left_of(kind, places) - Int(kind_of(kept) == kind)
+
+  deck_is_in_order()
+  count_differs_at(
+    whole_deck,
+    kept,
+    card => is_left(card, kind, later),
+    card => is_left(card, kind, places),
+  )
+}
+
+// How many of a kind are really in the canisters.
+pub spec fn Game.left(self, kind: Kind) -> Int { left_of(kind, @places) }
 
 // A canister that hasn't yet been sent anywhere is due at tick 0, with the clerk who was dealt it.
 spec fn is_on_time(arrival: Arrival, earlier: [Turn]) -> Bool {
@@ -277,6 +315,12 @@ pub fn Game.play(edit self, move: Move) {
     if other != canister and (old @places).has(:inside(other)) { @places.has(:inside(other)) }
   }
 
+  prove every kind: Kind {
+    left_of(kind, @places) == left_of(kind, old @places) - Int(kind_of(kept) == kind)
+  } by {
+    keeping_leaves_one_fewer(kind, old @places, kept, clerk)
+  }
+
   @stops[Int(canister)] = tube.map(it => Arrival { canister, clerk: it.to, tick: tick + it.ticks })
   @turns.push(Turn { opening, kept, tube })
 }
@@ -296,3 +340,9 @@ fn Game.tube_for(self, opening: Opening, chosen: Lane?) -> Tube? {
 
   @network.tube(clerk, lane)
 }
+
+pub spec fn Game.is_inside(self, card: Card, canister: Canister) -> Bool {
+  @places[card] == :inside(canister)
+}
+
+pub spec fn Game.is_left(self, card: Card, kind: Kind) -> Bool { is_left(card, kind, @places) }

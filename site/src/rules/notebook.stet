@@ -36,19 +36,16 @@ pub fn Notebook.loops_left(self) -> Int { loops_left(@owner, @loops, @turns) }
 
 // What was in a canister when the owner last saw it, or none if they never have.
 pub fn Notebook.last_seen_in(self, canister: Canister) -> List<Card>? {
+  claim never panics
+
   if @open is some(opening) and opening.arrival.canister == canister { return opening.cards }
   @turns.last_where(turn => turn.canister() == canister)?.leftovers()
 }
 
-// The cards that weren't in any canister when the owner opened it.
-pub fn Notebook.never_seen(self) -> List<Card> {
-  openings = @openings()
-  var cards = List<Card>()
-  for card in 0..deck_size {
-    if not openings.any(opening => opening.cards.has(card)) { cards.push(card) }
-  }
-
-  cards
+// Whether a card was in any canister when the owner opened it.
+pub fn Notebook.has_seen(self, card: Card) -> Bool {
+  @turns.any(turn => turn.opening.cards.has(card))
+    or (@open is some(opening) and opening.cards.has(card))
 }
 
 fn Notebook.openings(self) -> List<Opening> {

@@ -17,6 +17,12 @@ pub const deck_size = 50
 // A card is known by its position in the unshuffled deck.
 pub type Card = Int where 0 <= it < deck_size
 
+pub const whole_deck: List<Card> = List.filled_by(deck_size, card => card)
+
+pub proof fn deck_is_in_order() {
+  claim whole_deck.size == deck_size and every at, card in whole_deck { card == at }
+}
+
 const deck: List<Kind> = Kind.all.flat_map(kind => List.filled(kind.copies, kind))
 
 pub fn kind_of(card: Card) -> Kind {

@@ -8,7 +8,7 @@ import ./turns { Turn }
 pub data Standing { key clerk: Clerk, place: Int, score: Score }
 
 // How many of a kind a clerk kept on these turns.
-spec fn kept_by(clerk: Clerk, kind: Kind, turns: [Turn]) -> Int {
+pub spec fn kept_by(clerk: Clerk, kind: Kind, turns: [Turn]) -> Int {
   turns.count(turn => turn.opening.arrival.clerk == clerk and kind_of(turn.kept) == kind)
 }
 

@@ -1,16 +1,26 @@
 // How many more of a kind you could still get. The true count would give away each parcel that a
 // rival keeps, so this is the best case that follows from what you know.
 import ./game { Game }
+import ./network { Clerk }
 import ./notebook { Notebook }
-import ./parcels { Kind, count_of }
+import ./parcels { Card, Kind, count_of, deck_is_in_order, kind_of, whole_deck }
 import ./scoring { seal_size }
-import ./standings { sealing_turn }
-import ./turns { Canister }
+import ./standings { kept_by, sealing_turn }
+import ./turns { Canister, Move, Turn }
+
+part proofs/supply
 
 pub fn still_to_be_had(kind: Kind, game: Game) -> Int {
+  // It never tells you to give up on a parcel that's still there.
+  claim result >= game.left(kind)
+
   notes = Notebook(:you, game)
-  sizes = Canister.all.map(canister => game.cards_at(:inside(canister)).size)
+  sizes: List<Size> = Canister.all.map(canister => game.cards_at(:inside(canister)).size)
   with_rivals = if has_seal_gone(kind, game) { seal_size } else { 0 }
+  prove are_sizes(sizes, game)
+  prove count_of(kind, notes.collection()) == kept_by(:you, kind, game.turns)
+  proof canisters_are_covered(kind, game, notes, sizes)
+  proof seal_is_covered(kind, game)
   min(
     most_inside(kind, notes, sizes),
     kind.copies - count_of(kind, notes.collection()) - with_rivals,
@@ -23,7 +33,14 @@ fn has_seal_gone(kind: Kind, game: Game) -> Bool {
 
 // The most of a kind that the canisters could hold, given how many parcels each has. At best, the
 // rivals took every other kind first.
-fn most_inside(kind: Kind, notes: Notebook, sizes: [Int]) -> Int {
+fn most_inside(kind: Kind, notes: Notebook, sizes: [Size]) -> Int {
+  proved require sizes.size == Canister.all.size
+  claim result
+    == Canister.all.sum(canister => most_in(canister, kind, notes, sizes)) + min(
+      never_seen(kind, notes),
+      Canister.all.sum(canister => unopened_in(canister, notes, sizes)),
+    )
+
   var in_opened = 0, unopened_room = 0
   for canister in Canister.all {
     size = sizes[Int(canister)]
@@ -33,5 +50,18 @@ fn most_inside(kind: Kind, notes: Notebook, sizes: [Int]) -> Int {
     }
   }
 
-  in_opened + min(count_of(kind, notes.never_seen()), unopened_room)
+  in_opened + min(never_seen(kind, notes), unopened_room)
+}
+
+spec fn most_in(canister: Canister, kind: Kind, notes: Notebook, sizes: [Size]) -> Int {
+  seen = notes.last_seen_in(canister) else return 0
+  min(count_of(kind, seen), sizes[Int(canister)])
+}
+
+spec fn unopened_in(canister: Canister, notes: Notebook, sizes: [Size]) -> Int {
+  if notes.last_seen_in(canister) is none { sizes[Int(canister)] } else { 0 }
+}
+
+fn never_seen(kind: Kind, notes: Notebook) -> Int {
+  whole_deck.count(card => kind_of(card) == kind and not notes.has_seen(card))
 }

@@ -40,7 +40,11 @@ view Row(pile: Pile, more: Int, is_stray: Bool) {
     </span>
     <span class="slots" role="img" aria-label="{pile.count} of {pile.kind.copies}">
       for held in 0..pile.kind.copies {
-        <span class="slot" class.filled={held < pile.count} class.crossed={held >= pile.count + more}>
+        <span
+          class="slot"
+          class.filled={held < pile.count}
+          class.crossed={held >= pile.count + more}
+        >
           "{worth(pile.kind, held)}"
         </span>
       }
