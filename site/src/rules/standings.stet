@@ -44,6 +44,56 @@ pub fn sealing_turn(kind: Kind, turns: [Turn]) -> read Turn? {
   none
 }
 
+proof fn kept_only_grows(clerk: Clerk, kind: Kind, turns: [Turn], sooner: Int, later: Int) {
+  require 0 <= sooner <= later <= turns.size
+  claim kept_by(clerk, kind, turns[..sooner]) <= kept_by(clerk, kind, turns[..later])
+}
+
+spec fn wins_at(at: Int, kind: Kind, turns: [Turn]) -> Bool {
+  0 <= at < turns.size
+    and nobody_has_three(kind, turns[..at])
+    and kept_by(turns[at].opening.arrival.clerk, kind, turns[..at + 1]) == 3
+}
+
+proof fn seal_is_won_once(kind: Kind, turns: [Turn], first: Int, second: Int) {
+  require wins_at(first, kind, turns), wins_at(second, kind, turns)
+  claim first == second
+
+  if first < second {
+    kept_only_grows(turns[first].clerk(), kind, turns, first + 1, second)
+  }
+
+  if second < first {
+    kept_only_grows(turns[second].clerk(), kind, turns, second + 1, first)
+  }
+}
+
+proof fn winning_turn_is_found(kind: Kind, turns: [Turn], at: Int) {
+  require wins_at(at, kind, turns)
+  claim sealing_turn(kind, turns) == turns[at]
+
+  kept_only_grows(turns[at].clerk(), kind, turns, at + 1, turns.size)
+  prove every other in 0..turns.size {
+    if wins_at(other, kind, turns) { other == at }
+  } by {
+    if wins_at(other, kind, turns) { seal_is_won_once(kind, turns, at, other) }
+  }
+}
+
+pub proof fn seal_stays_won(kind: Kind, turns: [Turn], later: [Turn]) {
+  require turns.size <= later.size and later[..turns.size] == turns
+  claim if sealing_turn(kind, turns) is some(won) { sealing_turn(kind, later) == won }
+
+  prove every at in 0..turns.size {
+    if wins_at(at, kind, turns) { sealing_turn(kind, later) == turns[at] }
+  } by {
+    if wins_at(at, kind, turns) {
+      prove later[..at] == turns[..at] and later[..at + 1] == turns[..at + 1]
+      winning_turn_is_found(kind, later, at)
+    }
+  }
+}
+
 pub fn seals_of(clerk: Clerk, turns: [Turn]) -> List<Kind> {
   claim every kind: Kind {
     result.has(kind) == (sealing_turn(kind, turns)?.opening.arrival.clerk == clerk)

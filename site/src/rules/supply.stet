@@ -5,19 +5,19 @@ import ./network { Clerk }
 import ./notebook { Notebook }
 import ./parcels { Card, Kind, count_of, deck_is_in_order, kind_of, whole_deck }
 import ./scoring { seal_size }
-import ./standings { kept_by, sealing_turn }
-import ./turns { Canister, Move, Turn }
+import ./standings { kept_by, seal_stays_won, sealing_turn }
+import ./turns { Canister, Move, Opening, Turn }
 
 part proofs/supply
 
 pub fn still_to_be_had(kind: Kind, game: Game) -> Int {
   // It never tells you to give up on a parcel that's still there.
-  claim result >= game.left(kind)
+  claim result >= game.left(kind) >= 0
+  claim kept_by(:you, kind, game.turns) + result <= kind.copies
 
   notes = Notebook(:you, game)
-  sizes: List<Size> = Canister.all.map(canister => game.cards_at(:inside(canister)).size)
+  sizes = sizes_in(game)
   with_rivals = if has_seal_gone(kind, game) { seal_size } else { 0 }
-  prove are_sizes(sizes, game)
   prove count_of(kind, notes.collection()) == kept_by(:you, kind, game.turns)
   proof canisters_are_covered(kind, game, notes, sizes)
   proof seal_is_covered(kind, game)
@@ -25,6 +25,48 @@ pub fn still_to_be_had(kind: Kind, game: Game) -> Int {
     most_inside(kind, notes, sizes),
     kind.copies - count_of(kind, notes.collection()) - with_rivals,
   )
+}
+
+// Two games may differ in what's in every canister and in what each rival kept. If you've seen and
+// done the same in both, their canisters are as full and the same seals have gone, so are the
+// figures.
+pub proof fn shelf_never_peeks(kind: Kind, game: Game, other: Game) {
+  require Notebook(:you, game) == Notebook(:you, other)
+  require every canister: Canister {
+    game.cards_at(:inside(canister)).size == other.cards_at(:inside(canister)).size
+  }
+
+  require has_seal_gone(kind, game) == has_seal_gone(kind, other)
+  claim still_to_be_had(kind, game) == still_to_be_had(kind, other)
+}
+
+// A game changes only by a move, which may be any clerk's, or by a tick.
+fn after(take game: Game, move: Move?) -> Game {
+  if move is some(made) {
+    game.play(made) catch _ { return game }
+  } else {
+    game.tick()
+  }
+
+  game
+}
+
+pub proof fn never_rises(kind: Kind, game: Game, move: Move?) {
+  spec later = after(game, move)
+  claim still_to_be_had(kind, later) <= still_to_be_had(kind, game)
+
+  // The boxes that are filled or open never grow in number, so none that's crossed out comes back.
+  claim kept_by(:you, kind, later.turns) + still_to_be_had(kind, later)
+    <= kept_by(:you, kind, game.turns) + still_to_be_had(kind, game)
+
+  prove follows(game, later)
+  figure_falls(kind, game, later)
+}
+
+fn sizes_in(game: Game) -> List<Size> {
+  claim are_sizes(result, game)
+
+  Canister.all.map(canister => game.cards_at(:inside(canister)).size)
 }
 
 fn has_seal_gone(kind: Kind, game: Game) -> Bool {
