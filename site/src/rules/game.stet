@@ -1,7 +1,7 @@
 // The state of a draft, and the two things that change it: a tick of the clock, and a clerk's move.
 import random
 import ./network { Clerk, Lane, Network, Tube, beats }
-import ./parcels { Card, Kind, deck_is_in_order, deck_size, kind_of, whole_deck }
+import ./parcels { Card, Kind, deck_size, kind_of, whole_deck }
 import ./turns {
   Arrival, Canister, Loops, Move, Opening, Turn, loops_left, loops_used, usual_loops,
 }
@@ -104,7 +104,6 @@ proof fn keeping_leaves_one_fewer(kind: Kind, places: [Place], kept: Card, clerk
   spec later = places.with_item_at(kept, :held_by(clerk))
   claim left_of(kind, later) == left_of(kind, places) - Int(kind_of(kept) == kind)
 
-  deck_is_in_order()
   count_differs_at(
     whole_deck,
     kept,
@@ -115,6 +114,12 @@ proof fn keeping_leaves_one_fewer(kind: Kind, places: [Place], kept: Card, clerk
 
 // How many of a kind are really in the canisters.
 pub spec fn Game.left(self, kind: Kind) -> Int { left_of(kind, @places) }
+
+pub spec fn Game.is_inside(self, card: Card, canister: Canister) -> Bool {
+  @places[card] == :inside(canister)
+}
+
+pub spec fn Game.is_left(self, card: Card, kind: Kind) -> Bool { is_left(card, kind, @places) }
 
 // A canister that hasn't yet been sent anywhere is due at tick 0, with the clerk who was dealt it.
 spec fn is_on_time(arrival: Arrival, earlier: [Turn]) -> Bool {
@@ -138,6 +143,8 @@ pub fn Game.new(seed: Int, loops: Loops = usual_loops) -> Game {
 
   // The first five cards go to the five canisters, so none starts out empty.
   prove every canister: Canister { places[Int(canister)] == :inside(canister) }
+
+  // A shuffle keeps that true.
   prove every canister: Canister { places.has(:inside(canister)) }
   rng.shuffle(edit places)
   prove every canister: Canister { places.has(:inside(canister)) }
@@ -340,9 +347,3 @@ fn Game.tube_for(self, opening: Opening, chosen: Lane?) -> Tube? {
 
   @network.tube(clerk, lane)
 }
-
-pub spec fn Game.is_inside(self, card: Card, canister: Canister) -> Bool {
-  @places[card] == :inside(canister)
-}
-
-pub spec fn Game.is_left(self, card: Card, kind: Kind) -> Bool { is_left(card, kind, @places) }

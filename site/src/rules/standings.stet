@@ -55,29 +55,11 @@ spec fn wins_at(at: Int, kind: Kind, turns: [Turn]) -> Bool {
     and kept_by(turns[at].opening.arrival.clerk, kind, turns[..at + 1]) == 3
 }
 
-proof fn seal_is_won_once(kind: Kind, turns: [Turn], first: Int, second: Int) {
-  require wins_at(first, kind, turns), wins_at(second, kind, turns)
-  claim first == second
-
-  if first < second {
-    kept_only_grows(turns[first].clerk(), kind, turns, first + 1, second)
-  }
-
-  if second < first {
-    kept_only_grows(turns[second].clerk(), kind, turns, second + 1, first)
-  }
-}
-
 proof fn winning_turn_is_found(kind: Kind, turns: [Turn], at: Int) {
   require wins_at(at, kind, turns)
   claim sealing_turn(kind, turns) == turns[at]
 
   kept_only_grows(turns[at].clerk(), kind, turns, at + 1, turns.size)
-  prove every other in 0..turns.size {
-    if wins_at(other, kind, turns) { other == at }
-  } by {
-    if wins_at(other, kind, turns) { seal_is_won_once(kind, turns, at, other) }
-  }
 }
 
 pub proof fn seal_stays_won(kind: Kind, turns: [Turn], later: [Turn]) {
@@ -87,10 +69,7 @@ pub proof fn seal_stays_won(kind: Kind, turns: [Turn], later: [Turn]) {
   prove every at in 0..turns.size {
     if wins_at(at, kind, turns) { sealing_turn(kind, later) == turns[at] }
   } by {
-    if wins_at(at, kind, turns) {
-      prove later[..at] == turns[..at] and later[..at + 1] == turns[..at + 1]
-      winning_turn_is_found(kind, later, at)
-    }
+    if wins_at(at, kind, turns) { winning_turn_is_found(kind, later, at) }
   }
 }
 

@@ -6,7 +6,7 @@ import ./notebook { Notebook }
 import ./parcels { Card, Kind, count_of, deck_is_in_order, kind_of, whole_deck }
 import ./scoring { seal_size }
 import ./standings { kept_by, seal_stays_won, sealing_turn }
-import ./turns { Canister, Move, Opening, Turn }
+import ./turns { Canister, Move, Turn }
 
 part proofs/supply
 
@@ -27,9 +27,9 @@ pub fn still_to_be_had(kind: Kind, game: Game) -> Int {
   )
 }
 
-// Two games may differ in what's in every canister and in what each rival kept. If you've seen and
-// done the same in both, their canisters are as full and the same seals have gone, so are the
-// figures.
+// Two games may differ in what's in the canisters and in what each rival kept. If you've seen and
+// done the same in both, the canisters are as full and the same seals have gone, then the figures
+// are the same.
 pub proof fn shelf_never_peeks(kind: Kind, game: Game, other: Game) {
   require Notebook(:you, game) == Notebook(:you, other)
   require every canister: Canister {
@@ -59,7 +59,6 @@ pub proof fn never_rises(kind: Kind, game: Game, move: Move?) {
   claim kept_by(:you, kind, later.turns) + still_to_be_had(kind, later)
     <= kept_by(:you, kind, game.turns) + still_to_be_had(kind, game)
 
-  prove follows(game, later)
   figure_falls(kind, game, later)
 }
 

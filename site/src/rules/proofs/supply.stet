@@ -1,3 +1,4 @@
+// Why a figure is never too low, and then why it never rises.
 part of supply
 
 proof fn part_is_no_more(kind: Kind, cards: [Card], whole: [Card]) {
@@ -5,19 +6,11 @@ proof fn part_is_no_more(kind: Kind, cards: [Card], whole: [Card]) {
   claim cards.size <= whole.size and count_of(kind, cards) <= count_of(kind, whole)
 
   pigeonhole(cards, card => card, whole)
-  distinct_filter(kind, cards)
-  filter_is(cards, card => kind_of(card) == kind)
-  filter_is(whole, card => kind_of(card) == kind)
   pigeonhole(
     cards.filter(card => kind_of(card) == kind),
     card => card,
     whole.filter(card => kind_of(card) == kind),
   )
-}
-
-proof fn distinct_filter(kind: Kind, cards: [Card]) {
-  require cards.all_distinct(card => card)
-  claim cards.filter(card => kind_of(card) == kind).all_distinct(card => card)
 }
 
 proof fn ascending_is_distinct(cards: [Card]) {
@@ -36,14 +29,8 @@ proof fn notes_are_true(game: Game, notes: Notebook, canister: Canister, card: C
   claim if notes.last_seen_in(canister) is some(seen) { seen.has(card) }
   claim if notes.last_seen_in(canister) is none { not notes.has_seen(card) }
 
-  prove every turn in notes.turns { game.turns.has(turn) }
-  prove every turn in notes.turns { turn.kept != card }
   prove every turn in notes.turns {
     turn.opening.cards.has(card) == (turn.canister() == canister)
-  }
-
-  prove if notes.open is some(opening) {
-    opening.cards.has(card) == (opening.arrival.canister == canister)
   }
 
   prove every turn in notes.turns {
@@ -110,6 +97,7 @@ spec fn is_unopened(canister: Canister, notes: Notebook) -> Bool {
   notes.last_seen_in(canister) is none
 }
 
+// The canisters that you haven't opened share the cards that you've never seen.
 proof fn unopened_are_unseen(kind: Kind, game: Game, notes: Notebook, cards: [Card]) {
   require notes == Notebook(:you, game)
   claim Canister.all.sum(canister => if is_unopened(canister, notes) {
@@ -154,7 +142,6 @@ proof fn seal_is_covered(kind: Kind, game: Game) {
   claim game.left(kind)
     <= kind.copies - kept_by(:you, kind, game.turns) - if has_seal_gone(kind, game) { 3 } else { 0 }
 
-  two_clerks_kept(kind, :pip, game.turns)
   if sealing_turn(kind, game.turns) is some(won) and won.clerk() != :you {
     prove kept_by(won.clerk(), kind, game.turns) >= 3
     two_clerks_kept(kind, won.clerk(), game.turns)
@@ -182,6 +169,7 @@ spec fn is_unmoved(game: Game, later: Game) -> Bool {
     }
 }
 
+// `later` is the game after one tick, one move, or a move that was refused.
 spec fn follows(game: Game, later: Game) -> Bool {
   is_unmoved(game, later) or (later.turns.last() is some(turn) and is_moved(game, later, turn))
 }
@@ -255,13 +243,6 @@ proof fn distinct_leftovers(cards: [Card], kept: Card) {
   claim cards.filter(card => card != kept).all_distinct(card => card)
 }
 
-proof fn open_is_fresh(later: Game, next: Notebook, opening: Opening) {
-  require next == Notebook(:you, later), next.open == opening
-  claim is_fresh(opening.arrival.canister, next, later)
-
-  ascending_is_distinct(opening.cards)
-}
-
 proof fn sent_is_fresh(game: Game, later: Game, next: Notebook, turn: Turn) {
   require is_moved(game, later, turn),
     next.turns.last() == turn,
@@ -290,15 +271,12 @@ proof fn is_fresh_or_as_it_was(
       and not you_took(canister, kind, game, later))
   claim if you_took(canister, kind, game, later) { not is_unopened(canister, notes) }
 
-  if next.open is some(opening) and opening.arrival.canister == canister {
-    open_is_fresh(later, next, opening)
-  } else if later.turns.size > game.turns.size
+  if next.open?.arrival.canister != canister
+      and later.turns.size > game.turns.size
       and later.turns.last() is some(turn)
       and turn.clerk() == :you
       and turn.canister() == canister {
     sent_is_fresh(game, later, next, turn)
-  } else {
-    prove next.last_seen_in(canister) == notes.last_seen_in(canister)
   }
 }
 
@@ -332,12 +310,11 @@ proof fn found_is_newly_seen(
   }
 
   if is_found(canister, notes, next) and later.is_inside(card, canister) {
-    notebook_follows(game, later, notes, next)
-    is_fresh_or_as_it_was(:gem, game, later, notes, next, canister)
     notes_are_true(game, notes, canister, card)
   }
 }
 
+// What's found in a canister comes out of the cards that you'd never seen.
 proof fn unseen_shrinks(kind: Kind, later: Game, notes: Notebook, next: Notebook, cards: [Card]) {
   require every card: Card {
     if notes.has_seen(card) { next.has_seen(card) }
@@ -399,7 +376,6 @@ proof fn canister_falls(
     spec listed = later.cards_at(:inside(canister))
     listed_are_inside(kind, later, canister, listed)
     part_is_no_more(kind, seen, listed)
-    prove most_in(canister, kind, next, next_sizes) <= really_in(canister, kind, later, whole_deck)
   }
 }
 
