@@ -60,6 +60,9 @@ The rules are in site/src/rules, which has no vars or views. These are **proved*
 | Nobody uses more loops than they're allowed. | Nobody sends a canister straight back to themselves more often than the loops that they began with, and each of those is allowed. That number never changes during a game, and in a single game it's two. | game.stet, turns.stet |
 | The tubes allow the way back that's found, and no quicker one. | The way that's found begins with the chosen tube, follows the tubes to your desk, and leaves you a parcel once each rival on it has kept one. No other such way is quicker, or as quick and past fewer rivals. The rivals may never choose it. | game.stet, network.stet |
 | "Won't come back" means that it can't. | No way is found just when every way back would empty the canister first, even one that uses a rival's loop or passes a rival twice. | game.stet, network.stet |
+| A crossed-out box can never be filled. | The shelf's figure for a kind is never less than the number that are really in the canisters. No tick, and no move by any clerk, raises the sum of that figure and the number that you've kept. | supply.stet |
+| A row's figure never rises. | No tick, and no move by any clerk, raises it. That it falls as far as "How to play" says is only tested, and so is that it's the true count when you know what every canister holds. | supply.stet |
+| The shelf's figures tell no secrets. | If your notebook is the same in two games, each canister has as many parcels and the same seals have gone to rivals, the figures are the same. | supply.stet |
 | The first clerk with three of a kind wins its seal. | A seal is won on the first turn after which anyone has three, by that clerk alone, and is worth 5. | standings.stet |
 | Equal scores share a place. | Each clerk is listed once, best first, and their place is one more than the number who scored higher. | standings.stet |
 | The week's table ranks by merits, and then by points. | Each clerk is listed once, in order of place, with each day's points and their sum. Their merits add up 5, 3, 2, 1 or 0 for each day's place, shared or not. Their place is one more than the number who are ahead of them. The order of clerks who share a place is only tested. | merits.stet |
@@ -87,6 +90,7 @@ These are **only tested**, on drawn games unless it says otherwise:
 - That a reload shows the same office, with each kind of address and save, and with the storage full.
 - That an unfinished saved game is replaced only if you agree. The page's buttons, pipes and keys are tried at four stages of one game, and so is "Go to that game". They're tried against a saved week too, from a game and from three stages of another week.
 - That a week is unfinished from your first move until Friday ends, that its links and questions are as described, and that going on, reloading, looking at an earlier day or using a second tab changes no finished day on the page. Those tests play weeks 5 and 16 with the owner's figures, and include a tab that was frozen and a storage that's full.
+- That the shelf words each figure and crosses out the right boxes, with the owner's figures for four offices and week 20, and that nothing on it is cut off or overlaps at two turns of office 225, at 1366 by 768 and at 340 pixels wide.
 - That nothing on the Rivals and Canisters pages is cut off or overlaps, at 1366 by 768 and at 340 pixels wide. That's tried at two turns, one of them the wordiest in 300 games. The toolbar, the Week page, a day's ending and the question about a saved week are tried at the same sizes.
 - The rest of what the page shows and does, including how it words and lights a way back. Those tests play offices 1 and 7, and a few others for the ways back, and compare them with figures worked out by hand or given by the owner, so retuning the rivals means working those out again.
 
@@ -94,6 +98,6 @@ Nothing checks how the bell sounds, and the page hasn't been tried with a real s
 
 ## The code
 
-In site/src, rules/ is the game, map/ lays out the pipes, session.stet holds the game or week in progress and views/ draws it.
+In site/src, rules/ is the game, with its longest proof in rules/proofs, map/ lays out the pipes, session.stet holds the game or week in progress and views/ draws it.
 
 The page uses Stet's look, icons, data table, dialogs, tabs, toasts, tooltips and shortcuts. It leaves out extra/zoomable, since the map always fits its frame, and a double click to zoom would also send a canister down the pipe under it. The shelf is a plain list, since each row is a picture of a set and not cells of data.
