@@ -57,12 +57,12 @@ The rules are in site/src/rules, which has no vars or views. These are **proved*
 | A rival never stops the game. | A rival with a canister open always finds a legal move, and making it can't panic or hang. | rivals.stet, office.stet |
 | The game ends when the canisters are empty. | It's over just when every card is in a collection, which is after fifty turns. Nobody is sent an empty canister, every legal move is accepted, and an illegal one changes nothing. | game.stet |
 | Each desk has three tubes and a loop. | The tubes go to three different clerks and take 1 to 5 ticks, from quickest to slowest. The loop comes back in 7 to 9. Each desk is fed by three others. | network.stet |
-| Nobody uses more loops than they're allowed. | Nobody sends a canister straight back to themselves more often than the loops that they began with, and each of those is allowed. That number never changes during a game, and in a single game it's two. | game.stet, turns.stet |
+| Nobody uses more loops than they're allowed. | Nobody uses their loop more often than they were allowed when the game began, and nobody is refused a loop that they have left. A single game allows two. | game.stet, turns.stet |
 | The tubes allow the way back that's found, and no quicker one. | The way that's found begins with the chosen tube, follows the tubes to your desk, and leaves you a parcel once each rival on it has kept one. No other such way is quicker, or as quick and past fewer rivals. The rivals may never choose it. | game.stet, network.stet |
 | "Won't come back" means that it can't. | No way is found just when every way back would empty the canister first, even one that uses a rival's loop or passes a rival twice. | game.stet, network.stet |
-| A crossed-out box can never be filled. | The shelf's figure for a kind is never less than the number that are really in the canisters. No tick, and no move by any clerk, raises the sum of that figure and the number that you've kept. | supply.stet |
-| A row's figure never rises. | No tick, and no move by any clerk, raises it. That it falls as far as "How to play" says is only tested, and so is that it's the true count when you know what every canister holds. | supply.stet |
-| The shelf's figures tell no secrets. | If your notebook is the same in two games, each canister has as many parcels and the same seals have gone to rivals, the figures are the same. | supply.stet |
+| A crossed-out box can never be filled. | A row's figure is never less than the number that are really in the canisters. However anyone plays, that figure plus the number that you've kept never grows. | supply.stet |
+| A row's figure never rises. | However anyone plays, it never rises. It's only tested that it falls as far as "How to play" says, and that it's the true count when you know what every canister holds. | supply.stet |
+| The shelf's figures tell no secrets. | A figure depends only on your notebook, how full each canister is, and whether that kind's seal counts as gone. That a seal counts as gone whichever rival won it, and for no other reason, is only tested. | supply.stet |
 | The first clerk with three of a kind wins its seal. | A seal is won on the first turn after which anyone has three, by that clerk alone, and is worth 5. | standings.stet |
 | Equal scores share a place. | Each clerk is listed once, best first, and their place is one more than the number who scored higher. | standings.stet |
 | The week's table ranks by merits, and then by points. | Each clerk is listed once, in order of place, with each day's points and their sum. Their merits add up 5, 3, 2, 1 or 0 for each day's place, shared or not. Their place is one more than the number who are ahead of them. The order of clerks who share a place is only tested. | merits.stet |
@@ -73,11 +73,14 @@ The rules are in site/src/rules, which has no vars or views. These are **proved*
 
 It's also proved, in app.stet, that the page never saves without first checking whether that would replace an unfinished game or week. The check itself is only tested.
 
-Otherwise the proofs stop at the rules: none covers session.stet, the map or what a view draws. They also assume that memory doesn't run out. It's **checked at run time** that a replay's record belongs to its office, and the replay panics if not. So is that the day you go on from was played with its own loops.
+Otherwise the proofs stop at the rules. None covers session.stet, the map or what a view draws, such as the shelf's boxes. They also assume that memory doesn't run out.
+
+Two things are **checked at run time**, with a panic if they fail: that each move in a replay is legal, and that the day you go on from was played with the right loops.
 
 These are **only tested**, on drawn games unless it says otherwise:
 
 - That each canister is dealt ten parcels, and that generating an office ends.
+- That the page starts each new game or day in the office, and with the loops, that the rules above give it.
 - What sets and strays score, that a total adds those to the seals, and that a card changes your score by what it says.
 - That the search for a way back ends, and that its ticks match the soonest return that legal moves can make.
 - That the clues have every card that went missing between two visits, that they name the right clerks, and that what a notebook is certain of is true.
