@@ -14,7 +14,7 @@
 
 ### For the owner to decide
 
-1. **Should the shelf give the true count?** It counts from what you know, to keep collections secret, as README.md says. So you can still chase a clock that isn't coming. Play office 225 greedily: on your third, fourth and fifth turns the clocks say "Up to 2 more", but the last one went at tick 6. Of your 2,025 turns in the games above, 87% had a figure above the true count, and 32% had a row that said "Up to…" with none left. The true count would tell you each kind that a rival keeps.
+1. **Should the shelf give the true count?** It counts from what you know, to keep collections secret, as README.md says. So you can still chase a clock that isn't coming. Play office 225 greedily: on your third, fourth and fifth turns the clocks say "Up to 2 more", but the last one went at tick 5. Of your 2,025 turns in the games above, 87% had a figure above the true count, and 32% had a row that said "Up to…" with none left. The true count would tell you each kind that a rival keeps.
 2. **Should you be told when a saved week loses days?** Play week 5 greedily to Thursday, and change Tuesday's second move in the save to use the loop. A reload opens Tuesday at tick 3 without a word, and your next move erases the later days. You've accepted this for one game after a retuning of the rivals, but in a week it could cost all five.
 3. **Is bold enough to mark a filled box?** In a high-contrast theme the shelf's boxes lose their backgrounds. The crosses show, but a filled box differs from an open one only by its bold number. See office 225 on your sixth turn.
 
