@@ -80,7 +80,7 @@ Two things are **checked at run time**, with a panic if they fail: that each mov
 These are **only tested**, on drawn games unless it says otherwise:
 
 - That each canister is dealt ten parcels, and that generating an office ends.
-- That the page starts each new game or day in the office, and with the loops, that the rules above give it.
+- That the page starts each new game or day in the office, and with the loops, that the rules above give it. That's tried in a few offices and weeks.
 - What sets and strays score, that a total adds those to the seals, and that a card changes your score by what it says.
 - That the search for a way back ends, and that its ticks match the soonest return that legal moves can make.
 - That the clues have every card that went missing between two visits, that they name the right clerks, and that what a notebook is certain of is true.
