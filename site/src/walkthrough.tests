@@ -108,3 +108,16 @@ pub fn shown(tab: BrowserTab, selector: Str) -> Text { tab.texts(css(selector)).
 
 // Each row has a place, a clerk, five days' points, merits, total points and today's loops.
 pub fn week_table(tab: BrowserTab) -> List<Text> { tab.texts(css(".week-table tbody tr")) }
+
+// The owner's phone, with `game` saved.
+pub fn open_phone(address: Str, game: SavedGame? = none) -> BrowserTab {
+  tab = open_blank_tab()
+  tab.add_touch_screen()
+  tab.resize(390, 664)
+  if game is some(saved) { tab.store(:local, "game", json.encode(saved)) }
+  tab.visit(address)
+  tab
+}
+
+// How far down the page has been scrolled.
+pub fn scrolled(tab: BrowserTab) -> F64 { -tab.bounding_box(css("html")).y }
