@@ -1,8 +1,9 @@
 // "Replace it" can appear under a finger that's still tapping, so at first it does nothing.
+import json
 import test_tabs { BrowserTab, css, wait }
 import ./rules/saved { SavedGame, greedy_save }
 import ./rules/turns { Move }
-import ./walkthrough { expect_saved, open_phone, open_saved, shown }
+import ./walkthrough { expect_saved, office_seven_after, open_phone, open_saved, shown }
 
 with test_tabs
 
@@ -54,4 +55,96 @@ test "an early Enter leaves the week alone, and the next question waits again" {
   wait(1ms)
   expect tab.is_enabled("Replace it")
   expect_saved(tab, friday)
+}
+
+type Presser = finger | mouse | enter | space
+type Milliseconds = Int where 0 <= it <= 1600
+data Press { presser: Presser, after: Milliseconds, held_for: Milliseconds }
+type Presses = List<Press> where 1 <= it.size <= 4
+
+// What came just before the question.
+type Lead = move | new_game | declined_question | other_question
+
+// Asks about the game in office 7. Any earlier question has been open for long enough to answer.
+fn ask_after(lead: Lead) -> BrowserTab {
+  tab = open_saved(
+    if lead == :other_question { greedy_save(5, :monday) } else { office_seven_after(2) }
+  )
+  tab.visit("/?office=8")
+  if lead == :move {
+    for key in ["l", "1"] { tab.press(key) }
+  } else {
+    tab.click("New game")
+  }
+
+  if lead == :declined_question {
+    wait(2s)
+    tab.press("escape")
+    tab.click("New game")
+  } else if lead == :other_question {
+    wait(2s)
+    tab.store(:local, "game", json.encode(office_seven_after(2)))
+    tab.click("Replace it")
+  }
+
+  expect shown(tab, "dialog h2") == "Replace your unfinished game in office 7?"
+  tab
+}
+
+fn hold_replace(tab: BrowserTab, presser: Presser, time: Duration) {
+  match presser {
+    :finger => {
+      tab.finger_down("Replace it", 20.0, 10.0)
+      wait(time)
+      tab.finger_up()
+    }
+    :mouse => {
+      tab.hover("Replace it")
+      tab.pointer_down()
+      wait(time)
+      tab.pointer_up()
+    }
+    :enter | :space => {
+      tab.focus("Replace it")
+      tab.key_down(presser.name)
+      wait(time)
+      tab.key_repeat(presser.name)
+      tab.key_up(presser.name)
+    }
+  }
+}
+
+fn expect_only_a_late_press_counts(lead: Lead, presses: [Press]) {
+  tab = ask_after(lead)
+  var now = 0
+  for Press { presser, after, held_for } in presses {
+    wait(Duration.from_ms(after))
+    is_early = now + after < 1500
+    expect tab.is_disabled("Replace it") == is_early
+    hold_replace(tab, presser, Duration.from_ms(held_for))
+    expect (tab.stored(:local, "game") == json.encode(office_seven_after(2))) == is_early
+    if not is_early { return }
+    now += after + held_for
+  }
+
+  wait(5s)
+  expect tab.is_enabled("Replace it")
+  expect_saved(tab, office_seven_after(2))
+}
+
+test "a press replaces the save just if it begins once the question is a second and a half old" (
+  lead: Lead,
+  presses: Presses,
+) {
+  set_time_limit(120s)
+  expect_only_a_late_press_counts(lead, presses)
+}
+
+test "a press that's held until the wait is over doesn't count, and the next one does" {
+  set_time_limit(120s)
+  presser = each(Presser.all)
+  expect_only_a_late_press_counts(each(Lead.all), [
+    Press { presser, after: 1400, held_for: 200 },
+    Press { presser, after: 600, held_for: 50 },
+  ])
 }
