@@ -31,7 +31,7 @@ When a canister reaches you, pick a parcel to keep, and then a tube for the rest
 - **What's still to be had.** Each row of your shelf says how many more of its kind you could get at best, such as "Up to 4 more" or "None left", whatever the tubes and turns. After your filled boxes that many stay open, and the rest are crossed out. A figure never rises during a game, and a crossed-out box can never be filled.
 - **The shelf keeps the secrets too,** so it counts from what you know, and fewer may really be left. A canister that you've opened counts for what you last saw in it, up to the number of parcels that it has now. Those that you haven't opened count for the parcels that you've never seen, up to the number that they have between them. A seal that has gone to a rival means that at least three of its kind are gone. The shelf doesn't try to work out which rival took what.
 
-Your game is saved in the browser after each move. A first visit's office is saved at once, so it stays until you choose another. If the storage is full, or holds a save that can't be read, the office is kept in the address instead. The office's number copies a link to the same tubes and deal. There's one saved game or week, and opening a link leaves it alone. If it's unfinished, you're asked before a move in another office or a new game replaces it, whichever tab that's in.
+Your game is saved in the browser after each move. A first visit's office is saved at once, so it stays until you choose another. If the storage is full, or holds a save that can't be read, the office is kept in the address instead. The office's number copies a link to the same tubes and deal. There's one saved game or week, and opening a link leaves it alone. If it's unfinished, you're asked before a move in another office or a new game replaces it, whichever tab that's in. For the first second and a half of each such question, "Replace it" is dimmed and does nothing. A press that begins in that time never counts, however long it's held.
 
 ## A working week
 
@@ -92,6 +92,7 @@ These are **only tested**, on drawn games unless it says otherwise:
 - That a whole game can be played by the keys, on four games, and so can the whole of week 5. All of the page's drawn games are from fixed seeds.
 - That a reload shows the same office, with each kind of address and save, and with the storage full.
 - That an unfinished saved game is replaced only if you agree. The page's buttons, pipes and keys are tried at four stages of one game, and so is "Go to that game". They're tried against a saved week too, from a game and from three stages of another week.
+- That "Replace it" takes a press just if it begins once the question is a second and a half old. Presses by finger, mouse, Enter and Space are drawn, at any time and of any length.
 - That a week is unfinished from your first move until Friday ends, that its links and questions are as described, and that going on, reloading, looking at an earlier day or using a second tab changes no finished day on the page. Those tests play weeks 5 and 16 with the owner's figures, and include a tab that was frozen and a storage that's full.
 - That the shelf words each figure and crosses out the right boxes, with the owner's figures for four offices and week 20, and that nothing on it is cut off or overlaps at two turns of office 225, at 1366 by 768 and at 340 pixels wide.
 - That nothing on the Rivals and Canisters pages is cut off or overlaps, at 1366 by 768 and at 340 pixels wide. That's tried at two turns, one of them the wordiest in 300 games. The toolbar, the Week page, a day's ending and the question about a saved week are tried at the same sizes.

@@ -4,8 +4,8 @@ import json
 import test_tabs { BrowserTab, css, wait }
 import ./rules/saved { SavedGame, drawn_game, greedy_save }
 import ./walkthrough {
-  after_moves, expect_saved, make_move, office_seven_after, open_saved, play, send, shown,
-  wait_for_turn,
+  agree_to_replace, after_moves, expect_saved, make_move, office_seven_after, open_saved, play,
+  send, shown, wait_for_turn,
 }
 
 with test_tabs
@@ -85,7 +85,7 @@ test "a move in a linked office asks once, and is made only if you agree" {
   expect_saved(tab, yours)
 
   make_move(tab, moves[0])
-  tab.click("Replace it")
+  agree_to_replace(tab)
   wait_for_turn(tab)
   make_move(tab, moves[1])
   expect_saved(tab, SavedGame { ..linked, moves: moves[..2].list() })
@@ -96,7 +96,7 @@ test "a finished game's buttons replace another tab's game if you agree" {
   finished = game_at(:finished, 2)
   tab = open_with(finished, game_at(:under_way, 1))
   tab.click(button)
-  tab.click("Replace it")
+  agree_to_replace(tab)
   tab.reload()
   expect shown(tab, ".clerk-you .held") == "0 parcels"
   expect (shown(tab, ".share") == "No. {finished.office}") == is_same_office
@@ -126,7 +126,7 @@ test "agreeing to replace one game doesn't replace another that's saved meanwhil
   // It's in a third office, or in the one on the screen.
   newer = game_at(:under_way, each(3, 2))
   tab.store(:local, "game", json.encode(newer))
-  tab.click("Replace it")
+  agree_to_replace(tab)
   tab.press("escape")
   expect_saved(tab, newer)
 }
@@ -135,7 +135,7 @@ test "a second question in a row has the focus on keeping that game" {
   tab = open_with(game_at(:unstarted, 2), game_at(:under_way, 1))
   tab.click("New game")
   tab.store(:local, "game", json.encode(office_seven_after(2)))
-  tab.click("Replace it")
+  agree_to_replace(tab)
   expect tab.name_of(css("dialog")) == "Replace your unfinished game in office 7?"
   expect tab.is_focused("Keep that game")
 }

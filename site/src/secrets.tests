@@ -528,6 +528,7 @@ fn raise(tab: BrowserTab, overlay: Overlay, known: Known) -> (Text, List<Label>)
         [
           label("dialog", "aria-labelledby", "question-title"),
           label("dialog", "aria-describedby", "question-detail"),
+          label("dialog .primary", "aria-disabled", "true"),
         ],
       )
     }

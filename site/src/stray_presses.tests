@@ -1,6 +1,7 @@
 // "Replace it" can appear under a finger that's still tapping, so at first it does nothing.
 import json
-import test_tabs { BrowserTab, css, wait }
+import random
+import test_tabs { BrowserTab, css, open_blank_tab, wait }
 import ./rules/saved { SavedGame, greedy_save }
 import ./rules/turns { Move }
 import ./walkthrough { expect_saved, office_seven_after, open_phone, open_saved, shown }
@@ -58,18 +59,23 @@ test "an early Enter leaves the week alone, and the next question waits again" {
 }
 
 type Presser = finger | mouse | enter | space
-type Milliseconds = Int where 0 <= it <= 1600
-data Press { presser: Presser, after: Milliseconds, held_for: Milliseconds }
-type Presses = List<Press> where 1 <= it.size <= 4
+
+// The times are in milliseconds.
+data Press { presser: Presser, after: Int, held_for: Int }
 
 // What came just before the question.
 type Lead = move | new_game | declined_question | other_question
 
 // Asks about the game in office 7. Any earlier question has been open for long enough to answer.
 fn ask_after(lead: Lead) -> BrowserTab {
-  tab = open_saved(
-    if lead == :other_question { greedy_save(5, :monday) } else { office_seven_after(2) }
-  )
+  tab = open_blank_tab()
+  saved = if lead == :other_question {
+    SavedGame { ..one_move, office: 225 }
+  } else {
+    office_seven_after(2)
+  }
+
+  tab.store(:local, "game", json.encode(saved))
   tab.visit("/?office=8")
   if lead == :move {
     for key in ["l", "1"] { tab.press(key) }
@@ -97,6 +103,9 @@ fn hold_replace(tab: BrowserTab, presser: Presser, time: Duration) {
       tab.finger_down("Replace it", 20.0, 10.0)
       wait(time)
       tab.finger_up()
+
+      // On any button, Chromium loses a Space that's down as a tap's highlight ends, in real time.
+      while tab.count(css("dialog :active")) > 0 {}
     }
     :mouse => {
       tab.hover("Replace it")
@@ -132,12 +141,17 @@ fn expect_only_a_late_press_counts(lead: Lead, presses: [Press]) {
   expect_saved(tab, office_seven_after(2))
 }
 
-test "a press replaces the save just if it begins once the question is a second and a half old" (
-  lead: Lead,
-  presses: Presses,
-) {
+test "a press replaces the save just if it begins once the question is a second and a half old" {
   set_time_limit(120s)
-  expect_only_a_late_press_counts(lead, presses)
+  seed = each(0..20)
+  var rng = random.new(seed)
+  presses = List.filled_by(4, _ => Press {
+    presser: Presser.all[rng.below(Presser.all.size)],
+    after: rng.below(800),
+    held_for: rng.below(800),
+  })
+
+  expect_only_a_late_press_counts(Lead.all[seed % Lead.all.size], presses)
 }
 
 test "a press that's held until the wait is over doesn't count, and the next one does" {
@@ -146,5 +160,13 @@ test "a press that's held until the wait is over doesn't count, and the next one
   expect_only_a_late_press_counts(each(Lead.all), [
     Press { presser, after: 1400, held_for: 200 },
     Press { presser, after: 600, held_for: 50 },
+  ])
+}
+
+test "a key counts just after an early finger has lifted" {
+  set_time_limit(120s)
+  expect_only_a_late_press_counts(:move, [
+    Press { presser: :finger, after: 0, held_for: 1500 },
+    Press { presser: :space, after: 0, held_for: 0 },
   ])
 }

@@ -1,7 +1,7 @@
 // Most of the page tests play office 1, and follow this game. Their figures were worked out by
 // hand from its fifty turns.
 import json
-import test_tabs { BrowserTab, becomes_true, css, open_blank_tab, open_tab }
+import test_tabs { BrowserTab, becomes_true, css, open_blank_tab, open_tab, wait }
 import ./rules/saved { SavedGame }
 import ./rules/turns { Move }
 
@@ -62,6 +62,11 @@ pub fn open_saved(game: SavedGame) -> BrowserTab {
 
 pub fn expect_saved(tab: BrowserTab, game: SavedGame) {
   expect tab.stored(:local, "game") == json.encode(game)
+}
+
+pub fn agree_to_replace(tab: BrowserTab) {
+  wait(1500ms)
+  tab.click("Replace it")
 }
 
 pub fn make_move(tab: BrowserTab, move: Move) {

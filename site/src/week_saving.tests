@@ -4,8 +4,8 @@ import test_tabs { BrowserTab, css, open_blank_tab, open_tab, wait }
 import ./rules/saved { SavedGame, greedy_save, with_damaged_tuesday }
 import ./rules/week { Day }
 import ./walkthrough {
-  expect_saved, office_seven_after, open_saved, open_week, play_greedily, send, shown,
-  wait_for_turn,
+  agree_to_replace, expect_saved, office_seven_after, open_saved, open_week, play_greedily, send,
+  shown, wait_for_turn,
 }
 
 with test_tabs
@@ -69,7 +69,7 @@ test "a week's first move asks before it replaces a game, even one in Monday's o
   expect shown(tab, question)
     == "Replace your unfinished game in office {game.office}? | Only one game can be saved. | Go to that game | Keep that game | Replace it"
   expect_saved(tab, game)
-  tab.click("Replace it")
+  agree_to_replace(tab)
   expect_saved(tab, greedy_save(5, :monday, moves: 1))
 }
 
@@ -129,7 +129,7 @@ test "a move in a linked office asks before it replaces a week that's between da
   tab.visit("/?office=22")
   tab.set_frame_rate(4)
   send(tab, "gem", "return_loop")
-  tab.click("Replace it")
+  agree_to_replace(tab)
   wait_for_turn(tab)
   play_greedily(tab)
   expect shown(tab, ".share, .results .who")
@@ -146,7 +146,7 @@ test "going on asks before it replaces what another tab has saved" {
   expect shown(tab, ".share, .results h2") == mondays_ending
   expect_saved(tab, other)
   tab.click("On to Tuesday")
-  tab.click("Replace it")
+  agree_to_replace(tab)
   expect_saved(tab, greedy_save(5, :tuesday, moves: 0))
 }
 
