@@ -1,6 +1,8 @@
 // The notice that says why a move was refused is in view, and in nobody's way.
 import test_tabs { BrowserTab, css, wait }
-import ./walkthrough { open_phone, play_greedily, shown }
+import ./rules/saved { SavedGame }
+import ./rules/turns { Move }
+import ./walkthrough { office_seven_after, open_phone, open_saved, play_greedily, scrolled, shown }
 
 with test_tabs
 
@@ -52,4 +54,58 @@ test "the loop's key says when there are no loops left" {
   play_greedily(tab, count: 2)
   for key in ["g", "4"] { tab.press(key) }
   expect_in_the_clear(tab, no_loops)
+}
+
+// Every move that the page can refuse, with the keys that try it.
+table Mistake | reason: Str | keys: Str {
+  no_parcel   | pick_first  | "1"
+  third_loop  | no_loops    | "g 4"
+  last_parcel | "That's the last parcel, so there's nothing to send." | "1"
+}
+
+table game_for(mistake: Mistake) -> SavedGame {
+  :no_parcel   => office_seven_after(0)
+  :third_loop  => SavedGame { office: 225, moves: [Move { keep: :clock, lane: :return_loop }; 2].list() }
+  :last_parcel => office_seven_after(7)
+}
+
+fn make(tab: BrowserTab, mistake: Mistake) {
+  for key in mistake.keys.words() { tab.press(key) }
+}
+
+test "in any window, however it's scrolled, every refusal is in view and covers no control" {
+  set_time_limit(120s)
+  mistake = each(Mistake.all)
+  size = each((390, 664), (320, 568), (568, 260), (900, 400), (1366, 768))
+  tab = open_phone("/", game: game_for(mistake))
+  tab.resize(size.0, size.1)
+  loop {
+    make(tab, mistake)
+    expect_in_the_clear(tab, mistake.reason, size: size)
+
+    // It also has to keep clear as the page moves under it.
+    before = scrolled(tab)
+    tab.scroll_by(css("html"), 0.0, 25.0)
+    wait(100ms)
+    expect_in_the_clear(tab, mistake.reason, size: size)
+    if scrolled(tab) == before { break }
+  }
+
+  expect scrolled(tab) + F64(size.1) > tab.bounding_box(css("main")).height - 1.0
+}
+
+test "no refusal moves a control, or takes a press that's meant for a pipe behind it" {
+  set_time_limit(120s)
+  mistake = each(Mistake.all)
+  tab = open_saved(game_for(mistake))
+  tab.resize(390, 664)
+  if mistake == :third_loop { tab.press("g") }
+  wait(1s)
+  before = tab.bounding_boxes(css(controls))
+  make(tab, mistake)
+  expect tab.bounding_boxes(css(controls)) == before
+
+  box = tab.bounding_box(notice(mistake.reason))
+  tab.point_at(css("html"), box.x + box.width / 2.0, box.y + box.height / 2.0)
+  expect tab.count(css("main:hover")) == 1 and tab.count(css("[popover]:hover")) == 0
 }
