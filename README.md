@@ -22,6 +22,8 @@ The spec doesn't settle these.
 
 When a canister reaches you, pick a parcel to keep, and then a tube for the rest. Point at a tube, or give it the keyboard's focus, to light its way back. The keys are L, T, B, P, C and G for the parcels, and 1 to 4 for the tubes. A canister's last parcel is kept at once by its own key, and 1 to 4 answer that there's nothing to send.
 
+When a move is refused, a notice says why for three seconds, and a screen reader announces it. It appears beside the parcels or the tubes, or at the window's edge if they're out of sight. It covers none of them, and a press goes through it to a pipe on the map. It goes sooner if you make a move, and "Pick a parcel to keep first" goes as soon as you pick one.
+
 - **Tubes.** Each desk has three one-way tubes to other clerks, of 1 to 5 ticks. It also has a loop of 7 to 9 ticks, which brings a canister back untouched. In a single game, a clerk may use their loop twice.
 - **Ways back.** Every rival who opens a canister keeps a parcel, so a way back counts only if at least one would be left for you. "Back in 7 at best" gives the ticks of the quickest way that counts, beginning with that tube. Late in a game that can be a slower way, past fewer rivals. Of two equally quick ways, it's the one past fewer rivals. The rivals may still send it elsewhere. If no way counts, the tube says "Won't come back" and lights only itself, and you can still use it. While you hold a canister's last parcel, each of your pipes lights only itself.
 - **Sets.** A kind's first parcel is worth 1, 2 or 3, and each further one is worth one more, up to 5. Your best three sets score, and any other parcel costs 1. Equal scores share a place.
@@ -87,12 +89,13 @@ These are **only tested**, on drawn games unless it says otherwise:
 - The rivals' balance and all four of their habits, on a few dozen fixed games. When they have the choice, Wren follows hers at least nine times in ten, and Otto his at least seven.
 - That a replay passes through the same states as its game, and that a save comes back from JSON as the very same game or week, rivals and all.
 - That no pipe is drawn over another.
-- That the page plays the rules' game, and hides what you haven't seen. At every step of four games and one day of a week, its text, the parcels that it pictures, its tooltips and its labels and descriptions for screen readers are compared with what follows from your notebook and from watching the office. The dialogs, the toasts and pointing at each part of the page are tried at a turn or two of office 7. Any text, tooltip or label that's added to the page has to be added to secrets.tests too. A secret that's told only by a color, a position or a sound wouldn't be noticed.
+- That the page plays the rules' game, and hides what you haven't seen. At every step of four games and one day of a week, its text, the parcels that it pictures, its tooltips and its labels and descriptions for screen readers are compared with what follows from your notebook and from watching the office. The dialogs, the toasts, the notices and pointing at each part of the page are tried at a turn or two of office 7. Any text, tooltip or label that's added to the page has to be added to secrets.tests too. A secret that's told only by a color, a position or a sound wouldn't be noticed.
 - That the page saves each move and shows the same after a reload, on ten games, and that its scores, chart and replay match the record, on four.
 - That a whole game can be played by the keys, on four games, and so can the whole of week 5. All of the page's drawn games are from fixed seeds.
 - That a reload shows the same office, with each kind of address and save, and with the storage full.
 - That an unfinished saved game is replaced only if you agree. The page's buttons, pipes and keys are tried at four stages of one game, and so is "Go to that game". They're tried against a saved week too, from a game and from three stages of another week.
 - That "Replace it" takes a press just if it begins once the question is a second and a half old. Presses by finger, mouse, Enter and Space are drawn, at any time and of any length.
+- That a refused move's notice is in view and covers or moves no parcel or tube. Each of the three is tried in five windows, at every 25 pixels of scrolling.
 - That a week is unfinished from your first move until Friday ends, that its links and questions are as described, and that going on, reloading, looking at an earlier day or using a second tab changes no finished day on the page. Those tests play weeks 5 and 16 with the owner's figures, and include a tab that was frozen and a storage that's full.
 - That the shelf words each figure and crosses out the right boxes, with the owner's figures for four offices and week 20, and that nothing on it is cut off or overlaps at two turns of office 225, at 1366 by 768 and at 340 pixels wide.
 - That nothing on the Rivals and Canisters pages is cut off or overlaps, at 1366 by 768 and at 340 pixels wide. That's tried at two turns, one of them the wordiest in 300 games. The toolbar, the Week page, a day's ending and the question about a saved week are tried at the same sizes.
@@ -104,4 +107,4 @@ Nothing checks how the bell sounds, and the page hasn't been tried with a real s
 
 In site/src, rules/ is the game, with its longest proof in rules/proofs, map/ lays out the pipes, session.stet holds the game or week in progress and views/ draws it.
 
-The page uses Stet's look, icons, data table, dialogs, tabs, toasts, tooltips and shortcuts. It leaves out extra/zoomable, since the map always fits its frame, and a double click to zoom would also send a canister down the pipe under it. The shelf is a plain list, since each row is a picture of a set and not cells of data.
+The page uses Stet's look, icons, data table, dialogs, tabs, toasts, floating panel, tooltips and shortcuts. A refused move's notice isn't a toast, since a toast can't keep clear of the tray as the page scrolls, or be taken back when you pick a parcel. It leaves out extra/zoomable, since the map always fits its frame, and a double click to zoom would also send a canister down the pipe under it. The shelf is a plain list, since each row is a picture of a set and not cells of data.

@@ -10,6 +10,7 @@ import ./keys
 import ./pace
 import ./sound
 import ./views/ending { Ending }
+import ./views/notice { Notice }
 import ./views/office_map { OfficeMap }
 import ./views/question { Question }
 import ./views/toolbar { Toolbar }
@@ -26,6 +27,7 @@ view Page() {
     if session.draft.is_over() { <Ended key={session.games_opened}/> } else { <Playing/> }
     <dialog.ConfirmDialog/>
     <Question/>
+    <Notice/>
     <toasts.ToastList/>
     <tooltips.Tooltips/>
   </main>

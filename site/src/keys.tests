@@ -47,7 +47,7 @@ test "a click on a last parcel only picks it, and the tubes' keys are still refu
 test "each tube's key says that there's nothing to send, before a last parcel is picked too" {
   tab = open_saved(office_seven_after(7))
   tab.press(each("1", "2", "3", "4"))
-  expect shown(tab, ".toast [id]") == "That's the last parcel, so there's nothing to send."
+  expect shown(tab, ".notice") == "That's the last parcel, so there's nothing to send."
   expect shown(tab, ".clerk-you .held, .parcel[aria-pressed=true] .count") == "7 parcels"
 }
 

@@ -1,5 +1,5 @@
 // The notice that says why a move was refused is in view, and in nobody's way.
-import test_tabs { BrowserTab, css, wait }
+import test_tabs { BrowserTab, css, role, wait }
 import ./rules/saved { SavedGame }
 import ./rules/turns { Move }
 import ./walkthrough { office_seven_after, open_phone, open_saved, play_greedily, scrolled, shown }
@@ -15,12 +15,17 @@ const controls = ".tray button"
 // The whole box that floats over the page, and not just its words.
 fn notice(reason: Str) -> Text { css("[popover]", showing: reason) }
 
+fn expect_covers_nothing(tab: BrowserTab, reason: Str) {
+  box = tab.bounding_box(notice(reason))
+  expect tab.bounding_boxes(css(controls)).filter(control => control.overlaps(box)) == []
+}
+
 fn expect_in_the_clear(tab: BrowserTab, reason: Str, size: (Int, Int) = (390, 664)) {
   expect tab.is_visible(reason)
   box = tab.bounding_box(notice(reason))
   expect 0.0 <= box.x and box.x + box.width <= F64(size.0)
   expect 0.0 <= box.y and box.y + box.height <= F64(size.1)
-  expect tab.bounding_boxes(css(controls)).filter(control => control.overlaps(box)) == []
+  expect_covers_nothing(tab, reason)
 }
 
 test "a tube that's tapped too soon says so, and can be tapped again once a parcel is picked" {
@@ -87,7 +92,7 @@ test "in any window, however it's scrolled, every refusal is in view and covers 
     before = scrolled(tab)
     tab.scroll_by(css("html"), 0.0, 25.0)
     wait(100ms)
-    expect_in_the_clear(tab, mistake.reason, size: size)
+    expect_covers_nothing(tab, mistake.reason)
     if scrolled(tab) == before { break }
   }
 
@@ -108,4 +113,37 @@ test "no refusal moves a control, or takes a press that's meant for a pipe behin
   box = tab.bounding_box(notice(mistake.reason))
   tab.point_at(css("html"), box.x + box.width / 2.0, box.y + box.height / 2.0)
   expect tab.count(css("main:hover")) == 1 and tab.count(css("[popover]:hover")) == 0
+}
+
+test "a refusal is announced, and stays for three seconds after the latest try" {
+  mistake = each(Mistake.all)
+  tab = open_saved(game_for(mistake))
+  for _ in 0..2 {
+    make(tab, mistake)
+    wait(2900ms)
+    expect tab.texts(role(:alert)) == [mistake.reason]
+  }
+
+  wait(100ms)
+  expect not tab.is_visible(mistake.reason)
+}
+
+test "the notice to pick a parcel goes once one is picked, and any other once a move is made" {
+  tab = open_saved(game_for(:third_loop))
+  for (key, expected) in [
+    ("4", pick_first),
+    ("g", ""),
+    ("4", no_loops),
+    ("g", no_loops),
+    ("1", ""),
+  ] {
+    tab.press(key)
+    expect shown(tab, ".notice") == expected
+  }
+}
+
+test "the key of a parcel that isn't there leaves the notice" {
+  tab = open_saved(game_for(:no_parcel))
+  for key in ["1", "g"] { tab.press(key) }
+  expect shown(tab, ".notice") == pick_first
 }

@@ -483,7 +483,7 @@ test "no tooltip or label tells what's in an unopened canister, a rival's kinds 
 
 type Overlay = rules | leaving | replacing | copied | refused
 
-test "a dialog, a toast or a picked parcel tells no more" {
+test "a dialog, a toast, a notice or a picked parcel tells no more" {
   set_time_limit(120s)
 
   // The second of these turns is a last parcel.
@@ -494,7 +494,7 @@ test "a dialog, a toast or a picked parcel tells no more" {
   picked: Kind? = if overlay == :refused { none } else { :tea }
   if picked is some(kind) { tab.click("Keep a {kind.one}") }
   (text, over) = raise(tab, overlay, known)
-  expect_texts(tab, if overlay is :copied | :refused { ".toast" } else { "dialog" }, [text])
+  expect_texts(tab, "dialog, .toast, .notice", [text])
   check_labels(tab, :canisters, known, picked: picked, over: over)
 }
 
@@ -544,7 +544,7 @@ fn raise(tab: BrowserTab, overlay: Overlay, known: Known) -> (Text, List<Label>)
         "Pick a parcel to keep first."
       }
 
-      ("{reason} ×", toast_labels(tab))
+      (reason, [])
     }
   }
 }

@@ -2,7 +2,6 @@
 import browser
 import router
 import storage
-import widgets/toasts
 import ./sound
 import ./map/floor_plan { FloorPlan }
 import ./pace
@@ -14,9 +13,11 @@ import ./rules/parcels { Kind, count_of, kind_of }
 import ./rules/saved { Contest, OfficeNumber, SavedGame, Sitting, office_count }
 import ./rules/turns { Move }
 import ./rules/week { WeekNumber, week_count }
+import ./views/notice
 import ./views/question
 
 const thinking_time = 300ms
+const pick_first = "Pick a parcel to keep first."
 
 live saved_game = storage.slot<SavedGame?>("game", none, on.outside_change: follow_other_tab())
 
@@ -54,7 +55,10 @@ task run_office {
 }
 
 pub fn choose(kind: Kind) {
-  if @notes.open is some(opening) and count_of(kind, opening.cards) > 0 { @chosen = kind }
+  if @notes.open is some(opening) and count_of(kind, opening.cards) > 0 {
+    @chosen = kind
+    if notice.reason == pick_first { notice.clear() }
+  }
 }
 
 // A last parcel has no tube to be chosen, so its key is the whole move.
@@ -67,11 +71,8 @@ pub fn aim(lane: Lane?) { @aimed = lane }
 
 pub fn send(lane: Lane) {
   opening = @notes.open else return
-  if opening.cards.size == 1 {
-    return toasts.show(Refusal.nothing_to_send.reason, duration: 3s)
-  }
-
-  keep = @chosen else return toasts.show("Pick a parcel to keep first.", duration: 3s)
+  if opening.cards.size == 1 { return notice.show(Refusal.nothing_to_send.reason) }
+  keep = @chosen else return notice.show(pick_first)
   play(Move { keep, lane })
 }
 
@@ -84,11 +85,12 @@ action play(move: Move) {
   skip if running
 
   var next = @draft
-  next.play(move) catch refusal { return toasts.show(refusal.reason, duration: 3s) }
+  next.play(move) catch refusal { return notice.show(refusal.reason) }
   if not await may_save() { return }
   @draft = next
   @chosen = none
   @aimed = none
+  notice.clear()
   save()
   if move.lane is not none { sound.whistle() }
 }
@@ -166,6 +168,7 @@ fn open(next: Sitting) {
   @draft = next.game
   @chosen = none
   @aimed = none
+  notice.clear()
   pace.rewind()
 }
 
