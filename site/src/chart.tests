@@ -1,8 +1,9 @@
 // Where "Who took what" doesn't fit, it scrolls sideways to keep up with the replay.
-import test_tabs { BrowserTab, css }
+import random
+import test_tabs { BrowserTab, css, wait }
 import ./rules/game { Game }
-import ./rules/saved { SavedGame, Sitting }
-import ./rules/week { played_greedily }
+import ./rules/saved { SavedGame, Sitting, drawn_game, greedy_save }
+import ./rules/week { Day, played_greedily }
 import ./walkthrough { open_phone, scrolled, shown }
 
 with test_tabs
@@ -39,4 +40,81 @@ test "a phone's chart shows the last turn, and then each one that you step back 
 
   tab.resize(1366, 768)
   expect not tab.overflows_horizontally(css(".scroller"))
+}
+
+// Before the first turn, the chart shows its start.
+fn expect_shows_turn(tab: BrowserTab) {
+  is_start = shown(tab, ".caption h3") == "Turn 0 of 50"
+  expect_shows(tab, if is_start { ".pick[transform='translate(76 20)']" } else { ".pick.current" })
+}
+
+fn scroll_chart(tab: BrowserTab, pixels: Int) { tab.scroll_by(css(".scroller"), F64(pixels), 0.0) }
+
+type Change = slide | previous | next | watch
+
+test "however the turn changes, the chart shows it and the names, and the page stays still" {
+  set_time_limit(120s)
+  width = each(320, 390, 664, 900)
+  var rng = random.new(width)
+  tab = open_phone("/", game: drawn_game(width))
+  tab.set_frame_rate(4)
+  tab.resize(width, 664)
+  expect_shows_turn(tab)
+
+  // At its very end, the page would move if anything on it got shorter.
+  tab.scroll_by(css("html"), 0.0, 5000.0)
+  before = (scrolled(tab), tab.bounding_box(css(".scroller")))
+  for _ in 0..30 {
+    scroll_chart(tab, rng.between(-700, 700))
+    match Change.all[rng.below(Change.all.size)] {
+      :previous if tab.is_enabled("Previous turn") => tab.click("Previous turn")
+      :next if tab.is_enabled("Next turn") => tab.click("Next turn")
+      :watch => {
+        tab.click("Watch")
+        for _ in 0..4 {
+          expect_shows_turn(tab)
+          wait(1s)
+        }
+
+        if tab.is_visible("Pause") { tab.click("Pause") }
+      }
+      else => {
+        turn = tab.value("Turn").to_int() else panic("the slider has no number")
+        tab.type("Turn", "{(turn + rng.between(1, 50)) % 51}")
+      }
+    }
+
+    expect_shows_turn(tab)
+    expect (scrolled(tab), tab.bounding_box(css(".scroller"))) == before
+  }
+}
+
+test "each day's chart opens on its last turn, with the page where it was" {
+  set_time_limit(120s)
+  tab = open_phone("/", game: greedy_save(5, :wednesday))
+  expect_shows_turn(tab)
+  for day in [Day.monday, :wednesday, :tuesday] {
+    tab.type("Turn", "3")
+    tab.hover(day.title)
+    before = scrolled(tab)
+    tab.click(day.title)
+    expect shown(tab, ".caption h3") == "Turn 50 of 50" and scrolled(tab) == before
+    expect_shows_turn(tab)
+  }
+}
+
+test "the chart stays where it's scrolled by hand, and when a parcel in view is picked" {
+  set_time_limit(120s)
+  tab = open_phone("/", game: greedy_office_seven())
+  (last, plant) = (css(".pick.current"), css(".pick.clerk-you.kind-plant"))
+  at_first = tab.bounding_box(last).x
+  scroll_chart(tab, -300)
+  wait(5s)
+  expect (tab.bounding_box(last).x - at_first).round() == 300.0
+  expect_shows(tab, ".pick.clerk-you.kind-plant")
+
+  before = tab.bounding_box(css(".timeline"))
+  tab.tap(plant)
+  expect shown(tab, ".caption h3") == "Turn 25 of 50"
+  expect tab.bounding_box(css(".timeline")) == before
 }
