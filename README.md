@@ -33,6 +33,8 @@ When a move is refused, a notice says why for three seconds, and a screen reader
 - **What's still to be had.** Each row of your shelf says how many more of its kind you could get at best, such as "Up to 4 more" or "None left", whatever the tubes and turns. After your filled boxes that many stay open, and the rest are crossed out. A figure never rises during a game, and a crossed-out box can never be filled.
 - **The shelf keeps the secrets too,** so it counts from what you know, and fewer may really be left. A canister that you've opened counts for what you last saw in it, up to the number of parcels that it has now. Those that you haven't opened count for the parcels that you've never seen, up to the number that they have between them. A seal that has gone to a rival means that at least three of its kind are gone. The shelf doesn't try to work out which rival took what.
 
+When a game ends, the chart "Who took what" follows the replay. If it doesn't fit, it scrolls sideways just far enough to show the selected turn, and the clerks' names stay beside their rows. You can scroll it by hand, and it stays there until the turn, the day or the window's width changes, or you press Watch.
+
 Your game is saved in the browser after each move. A first visit's office is saved at once, so it stays until you choose another. If the storage is full, or holds a save that can't be read, the office is kept in the address instead. The office's number copies a link to the same tubes and deal. There's one saved game or week, and opening a link leaves it alone. If it's unfinished, you're asked before a move in another office or a new game replaces it, whichever tab that's in. For the first second and a half of each such question, "Replace it" is dimmed and does nothing. A press that begins in that time never counts, however long it's held.
 
 ## A working week
@@ -96,6 +98,7 @@ These are **only tested**, on drawn games unless it says otherwise:
 - That an unfinished saved game is replaced only if you agree. The page's buttons, pipes and keys are tried at four stages of one game, and so is "Go to that game". They're tried against a saved week too, from a game and from three stages of another week.
 - That "Replace it" takes a press just if it begins once the question is a second and a half old. Presses by finger, mouse, Enter and Space are drawn, at any time and of any length.
 - That a refused move's notice is in view and covers or moves no parcel or tube. Each of the three is tried in five windows, at every 25 pixels of scrolling.
+- That the chart shows the replay's turn and the names, and that the page stays still as the turn changes. That's tried with drawn steps at four widths.
 - That a week is unfinished from your first move until Friday ends, that its links and questions are as described, and that going on, reloading, looking at an earlier day or using a second tab changes no finished day on the page. Those tests play weeks 5 and 16 with the owner's figures, and include a tab that was frozen and a storage that's full.
 - That the shelf words each figure and crosses out the right boxes, with the owner's figures for four offices and week 20, and that nothing on it is cut off or overlaps at two turns of office 225, at 1366 by 768 and at 340 pixels wide.
 - That nothing on the Rivals and Canisters pages is cut off or overlaps, at 1366 by 768 and at 340 pixels wide. That's tried at two turns, one of them the wordiest in 300 games. The toolbar, the Week page, a day's ending and the question about a saved week are tried at the same sizes.

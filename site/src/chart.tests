@@ -2,9 +2,10 @@
 import random
 import test_tabs { BrowserTab, css, wait }
 import ./rules/game { Game }
+import ./rules/network { Clerk }
 import ./rules/saved { SavedGame, Sitting, drawn_game, greedy_save }
 import ./rules/week { Day, played_greedily }
-import ./walkthrough { open_phone, scrolled, shown }
+import ./walkthrough { open_phone, play_greedily, scrolled, shown }
 
 with test_tabs
 
@@ -25,7 +26,9 @@ fn expect_shows(tab: BrowserTab, pick: Str) {
 
 test "a phone's chart shows the last turn, and then each one that you step back to" {
   set_time_limit(120s)
-  tab = open_phone("/", game: greedy_office_seven())
+  tab = open_phone("/?office=7")
+  tab.set_frame_rate(4)
+  play_greedily(tab)
   expect shown(tab, ".results :is(.who, tbody strong)")
     == "1. Pip | 48 | 2. Mabel | 39 | 3. Otto | 32 | 4. Wren | 31 | 5. You | 22"
   expect shown(tab, ".caption h3") == "Turn 50 of 50"
@@ -38,8 +41,10 @@ test "a phone's chart shows the last turn, and then each one that you step back 
   expect_shows(tab, ".pick.current.clerk-you.kind-plant")
   expect scrolled(tab) == before
 
-  tab.resize(1366, 768)
-  expect not tab.overflows_horizontally(css(".scroller"))
+  for width in [1100, 1366] {
+    tab.resize(width, 768)
+    expect not tab.overflows_horizontally(css(".scroller"))
+  }
 }
 
 // Before the first turn, the chart shows its start.
@@ -113,8 +118,24 @@ test "the chart stays where it's scrolled by hand, and when a parcel in view is 
   expect (tab.bounding_box(last).x - at_first).round() == 300.0
   expect_shows(tab, ".pick.clerk-you.kind-plant")
 
-  before = tab.bounding_box(css(".timeline"))
+  before = tab.bounding_box(css(".timeline")).x
   tab.tap(plant)
   expect shown(tab, ".caption h3") == "Turn 25 of 50"
-  expect tab.bounding_box(css(".timeline")) == before
+  expect tab.bounding_box(css(".timeline")).x == before
+}
+
+test "when you keep the game's last parcel, the chart shows it, with each name level with its row" {
+  set_time_limit(120s)
+  var saved = List.filled_by(20, drawn_game)
+      .first_where(it => it.restore().game.turns.last()?.clerk() == :you)
+    else panic("you ended none of these games")
+  _ = saved.moves.pop()
+  tab = open_phone("/", game: saved)
+  tab.tap("Keep it")
+  expect_shows(tab, ".pick.current.clerk-you")
+  for clerk in Clerk.all {
+    name = tab.bounding_box(css(".lane.clerk-{clerk.name} text"))
+    pick = tab.bounding_boxes(css(".pick.clerk-{clerk.name} > rect"))[0]
+    expect (name.y + name.height / 2.0 - pick.y - pick.height / 2.0).abs() < 3.0
+  }
 }

@@ -113,6 +113,6 @@ pub view Ending(
         </div>
       </section>
     </div>
-    <Timeline record={@record} position={@position} on.seek={seek(value)}/>
+    <Timeline record={@record} position={@position} is_playing={@is_playing} on.seek={seek(value)}/>
   </div>
 }

@@ -1,9 +1,16 @@
 header { display: flex; flex-wrap: wrap; align-items: baseline; justify-content: space-between; gap: 0 16px; }
 .scroller { overflow-x: auto; }
-.timeline { display: block; width: 100%; min-width: 980px; }
+
+/* With the page's margins, this has to fit `roomy_window`. */
+.sheet { display: flex; min-width: 980px; }
+
+/* These two share the width as their drawings do, which keeps the names level with their rows. */
+.names, .timeline { width: 0; }
+.names { position: sticky; left: 0; background: var(--card); }
+.names svg { display: block; width: 100%; overflow: visible; }
 
 .lane text { fill: var(--clerk); font: 700 16px var(--font-heading); }
-.lane path { stroke: var(--clerk); stroke-width: 24; opacity: 0.07; }
+path.lane { stroke: var(--clerk); stroke-width: 24; opacity: 0.07; }
 .axis { fill: var(--muted-foreground); font-size: 12px; }
 .tick { text-anchor: middle; }
 
