@@ -1,0 +1,140 @@
+#!/usr/bin/env python3
+"""Reads the shelf's boxes from pictures of the built site, in a light and a dark high-contrast theme.
+
+A page test can't force colors, so this drives Chromium itself.
+"""
+import functools
+import http.server
+import json
+import os
+import shutil
+import subprocess
+import sys
+import tempfile
+import threading
+import time
+
+
+class Chromium:
+    """One tab, driven by the DevTools protocol, which Chromium speaks on files 3 and 4."""
+
+    def __init__(self, profile):
+        program = os.environ.get("CHROME_PATH") or shutil.which("chromium") or "google-chrome"
+        flags = ["--headless", "--no-sandbox", "--remote-debugging-pipe", f"--user-data-dir={profile}"]
+        self.process = subprocess.Popen(
+            ["sh", "-c", 'exec "$@" 3<&0 4>&1 </dev/null >/dev/null 2>&1', "sh", program, *flags],
+            stdin=subprocess.PIPE,
+            stdout=subprocess.PIPE,
+        )
+        self.unread, self.session = b"", {}
+        target = self.call("Target.createTarget", url="about:blank")
+        self.session = self.call("Target.attachToTarget", flatten=True, **target)
+
+    def call(self, method, **params):
+        request = {"id": 1, "method": method, "params": params, **self.session}
+        self.process.stdin.write(json.dumps(request).encode() + b"\0")
+        self.process.stdin.flush()
+        while True:
+            while b"\0" not in self.unread:
+                self.unread += self.process.stdout.read1() or sys.exit("Chromium has stopped")
+            message, self.unread = self.unread.split(b"\0", 1)
+            reply = json.loads(message)
+            if "id" in reply:
+                assert "error" not in reply, reply
+                return reply["result"]
+
+    def run(self, script):
+        reply = self.call("Runtime.evaluate", expression=script, returnByValue=True, awaitPromise=True)
+        assert "exceptionDetails" not in reply, reply
+        return reply["result"].get("value")
+
+    def visit(self, address, selector):
+        self.run("window.isOld = true")
+        self.call("Page.navigate", url=address)
+        deadline = time.monotonic() + 60
+        while not self.run(f"!window.isOld && !!document.querySelector('{selector}')"):
+            assert time.monotonic() < deadline, f"{address} never showed {selector}"
+            time.sleep(0.05)
+
+    def close(self):
+        self.session = {}
+        self.call("Browser.close")
+        self.process.wait()
+
+
+# Rubs out the numbers, so that only the boxes themselves can tell one sort from another.
+PREPARE = """
+for (const slot of document.querySelectorAll(".slot")) slot.textContent = "\\u00a0";
+document.querySelector(".shelf").scrollIntoView();
+Promise.all(document.querySelector(".shelf").getAnimations({ subtree: true }).map(it => it.finished))
+"""
+
+# Gives each row as it looks: # is solid, o is an empty frame, x has a cross and ? shows nothing.
+# A pixel counts as ink if it has a contrast of 3 to 1 with the shelf behind it.
+READ = """async png => {
+  const picture = await createImageBitmap(new Blob([Uint8Array.from(atob(png), it => it.charCodeAt())]));
+  const pen = new OffscreenCanvas(picture.width, picture.height).getContext("2d");
+  pen.drawImage(picture, 0, 0);
+  const light = (x, y) => {
+    const [r, g, b] = [...pen.getImageData(x * devicePixelRatio, y * devicePixelRatio, 1, 1).data]
+      .map(it => (it / 255) ** 2.2);
+    return 0.2126 * r + 0.7152 * g + 0.0722 * b + 0.05;
+  };
+  const shelf = document.querySelector(".shelf").getBoundingClientRect();
+  const paper = light(shelf.x + 5, shelf.y + shelf.height / 2);
+  const isInk = (x, y) => Math.max(light(x, y) / paper, paper / light(x, y)) >= 3;
+  const look = slot => {
+    const { left, right, top, bottom } = slot.getBoundingClientRect();
+    const [x, y] = [(left + right) / 2, (top + bottom) / 2];
+    const nearInk = (x, y) => [-0.75, -0.25, 0.25, 0.75].some(by => isInk(x + by, y) || isInk(x, y + by));
+    if (isInk(x, y - 7) && isInk(x, y + 7) && isInk(x, y)) return "#";
+    if ([-4, 4].every(across => [-4, 4].every(down => nearInk(x + across, y + down)))) return "x";
+    return nearInk(left, y) && nearInk(right, y) && nearInk(x, top) && nearInk(x, bottom) ? "o" : "?";
+  };
+  return [...document.querySelectorAll(".slots")].map(row => [...row.children].map(look).join(""));
+}"""
+
+
+def read_shelf(tab, site, save, scheme, size):
+    theme = {"forced-colors": "active", "prefers-color-scheme": scheme}
+    tab.call("Emulation.setEmulatedMedia", features=[{"name": n, "value": v} for n, v in theme.items()])
+    tab.call("Emulation.setDeviceMetricsOverride", width=size[0], height=size[1], deviceScaleFactor=2, mobile=False)
+    tab.visit(f"{site}/icon.svg", "svg")
+    tab.run(f"localStorage.game = {json.dumps(json.dumps(save))}")
+    tab.visit(site, ".slot")
+    tab.run(PREPARE)
+    return tab.run(f"({READ})('{tab.call('Page.captureScreenshot')['data']}')")
+
+
+def game(office, moves):
+    return {"office": office, "moves": [{"keep": keep, "lane": lane} for keep, lane in moves]}
+
+
+# Office 225, played greedily until your sixth turn.
+SIXTH_TURN = game(225, [("clock", "return_loop")] * 2 + [("gem", "short")] * 2 + [("book", "short")])
+
+
+def check(tab, site):
+    for scheme in ["light", "dark"]:
+        rows = read_shelf(tab, site, SIXTH_TURN, scheme, (1366, 768))
+        assert (rows[2], rows[5]) == ("#ooooooo", "##oooxx"), (scheme, rows)
+
+
+class QuietFiles(http.server.SimpleHTTPRequestHandler):
+    def log_message(self, *_):
+        pass
+
+
+def main():
+    files = functools.partial(QuietFiles, directory=os.environ["SITE"])
+    server = http.server.ThreadingHTTPServer(("127.0.0.1", 0), files)
+    threading.Thread(target=server.serve_forever, daemon=True).start()
+    with tempfile.TemporaryDirectory(ignore_cleanup_errors=True) as profile:
+        tab = Chromium(profile)
+        try:
+            check(tab, f"http://127.0.0.1:{server.server_port}")
+        finally:
+            tab.close()
+
+
+main()
