@@ -94,6 +94,9 @@ READ = """async png => {
   return [...document.querySelectorAll(".slots")].map(row => [...row.children].map(look).join(""));
 }"""
 
+WORDS = """[...document.querySelectorAll(".shelf li")]
+  .map(row => [row.querySelector(".slots").ariaLabel, row.querySelector(".more").textContent])"""
+
 
 def read_shelf(tab, site, save, scheme, size):
     theme = {"forced-colors": "active", "prefers-color-scheme": scheme}
@@ -113,11 +116,29 @@ def game(office, moves):
 # Office 225, played greedily until your sixth turn.
 SIXTH_TURN = game(225, [("clock", "return_loop")] * 2 + [("gem", "short")] * 2 + [("book", "short")])
 
+# In office 1 the tea tin is a stray, whose box is drawn fainter.
+WITH_A_STRAY = game(1, [(keep, "short") for keep in ["letter", "book", "gem", "tea"]])
+
+
+def told_in_words(tab):
+    """Each row as it should look, from what it says to a screen reader and what's still to be had."""
+    rows = []
+    for label, words in tab.run(WORDS):
+        filled, boxes = map(int, label.split(" of "))
+        more = 0 if words == "None left" else int(words.split()[2])
+        rows.append(("#" * filled + "o" * more).ljust(boxes, "x"))
+    return rows
+
 
 def check(tab, site):
     for scheme in ["light", "dark"]:
         rows = read_shelf(tab, site, SIXTH_TURN, scheme, (1366, 768))
         assert (rows[2], rows[5]) == ("#ooooooo", "##oooxx"), (scheme, rows)
+
+        for save in [game(7, []), SIXTH_TURN, WITH_A_STRAY]:
+            for size in [(1366, 768), (390, 664), (340, 700)]:
+                rows = read_shelf(tab, site, save, scheme, size)
+                assert len(rows) == 6 and rows == told_in_words(tab), (scheme, save, size, rows)
 
 
 class QuietFiles(http.server.SimpleHTTPRequestHandler):
