@@ -6,7 +6,7 @@ It's a web page of HTML and SVG, written in Stet. Stet's pages are experimental,
 
     stet run --watch    # serves the page, and prints its address (needs Node 22.15 or later)
     stet prove          # proves the claims
-    stet test           # runs the tests
+    stet test --scripts # runs the tests (needs Chromium, and Python for the one script)
     stet release        # writes the site to site/dist, to be served at the top of a site
 
 ## What the owner has decided
@@ -30,7 +30,7 @@ When a move is refused, a notice says why for three seconds, and a screen reader
 - **Seals.** The first clerk to hold three of a kind gets 5 more, so a slow tube can cost someone the race.
 - **Turns** go to whoever is sent a canister, so some clerks get more than others.
 - **Secrets.** Collections are hidden, but everyone signs each canister that they open. Your notebook works out what it can from the missing parcels, and so does each rival's. You're also told when a seal has gone, and can watch the canisters travel. The rivals use neither.
-- **What's still to be had.** Each row of your shelf says how many more of its kind you could get at best, such as "Up to 4 more" or "None left", whatever the tubes and turns. After your filled boxes that many stay open, and the rest are crossed out. A figure never rises during a game, and a crossed-out box can never be filled.
+- **What's still to be had.** Each row of your shelf says how many more of its kind you could get at best, such as "Up to 4 more" or "None left", whatever the tubes and turns. After your filled boxes that many stay open, and the rest are crossed out. A figure never rises during a game, and a crossed-out box can never be filled. In a high-contrast theme, a filled box is solid and an open one is a frame.
 - **The shelf keeps the secrets too,** so it counts from what you know, and fewer may really be left. A canister that you've opened counts for what you last saw in it, up to the number of parcels that it has now. Those that you haven't opened count for the parcels that you've never seen, up to the number that they have between them. A seal that has gone to a rival means that at least three of its kind are gone. The shelf doesn't try to work out which rival took what.
 
 When a game ends, the chart "Who took what" follows the replay. If it doesn't fit, it scrolls sideways just far enough to show the selected turn, and the clerks' names stay beside their rows. You can scroll it by hand, and it stays there until the turn, the day or the window's width changes, or you press Watch.
@@ -101,6 +101,7 @@ These are **only tested**, on drawn games unless it says otherwise:
 - That the chart shows the replay's turn and the names, and that the page stays still as the turn changes. That's tried with drawn steps at four widths.
 - That a week is unfinished from your first move until Friday ends, that its links and questions are as described, and that going on, reloading, looking at an earlier day or using a second tab changes no finished day on the page. Those tests play weeks 5 and 16 with the owner's figures, and include a tab that was frozen and a storage that's full.
 - That the shelf words each figure and crosses out the right boxes, with the owner's figures for four offices and week 20, and that nothing on it is cut off or overlaps at two turns of office 225, at 1366 by 768 and at 340 pixels wide.
+- That filled, open and crossed-out boxes look different with forced colors, light and dark. test/forced_colors.py reads them from pictures of three shelves, in three windows.
 - That nothing on the Rivals and Canisters pages is cut off or overlaps, at 1366 by 768 and at 340 pixels wide. That's tried at two turns, one of them the wordiest in 300 games. The toolbar, the Week page, a day's ending and the question about a saved week are tried at the same sizes.
 - The rest of what the page shows and does, including how it words and lights a way back. Those tests play offices 1 and 7, and a few others for the ways back, and compare them with figures worked out by hand or given by the owner, so retuning the rivals means working those out again.
 

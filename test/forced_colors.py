@@ -62,9 +62,12 @@ class Chromium:
         self.process.wait()
 
 
-# Rubs out the numbers, so that only the boxes themselves can tell one sort from another.
+# Rubs out the numbers and any line through them, so that only the boxes tell the sorts apart.
 PREPARE = """
-for (const slot of document.querySelectorAll(".slot")) slot.textContent = "\\u00a0";
+for (const slot of document.querySelectorAll(".slot")) {
+  slot.textContent = "\\u00a0";
+  slot.style.textDecoration = "none";
+}
 document.querySelector(".shelf").scrollIntoView();
 Promise.all(document.querySelector(".shelf").getAnimations({ subtree: true }).map(it => it.finished))
 """

@@ -34,7 +34,6 @@ p { margin: 0; font-size: 13px; line-height: 1.35; }
 .stray .slot.filled { opacity: 0.6; text-decoration: line-through; }
 .slot.crossed { background: none; box-shadow: inset 0 0 0 1px var(--border); color: transparent; }
 
-/* The cross is made of borders, which a high-contrast theme keeps. */
 .crossed::before, .crossed::after {
   content: "";
   position: absolute;
@@ -52,6 +51,14 @@ p { margin: 0; font-size: 13px; line-height: 1.35; }
 .seal { grid-area: seal; justify-self: center; }
 .seal-won { outline: 2px solid var(--brass); font-size: 12px; font-weight: 700; }
 .seal-gone { background: none; box-shadow: none; color: #86a096; font-size: 11px; }
+
+/* A high-contrast theme would drop the backgrounds, so the boxes use its own colors. */
+@media (forced-colors: active) {
+  .slot { forced-color-adjust: none; background: none; box-shadow: inset 0 0 0 1px CanvasText; color: CanvasText; }
+  .slot.filled { background: CanvasText; box-shadow: none; color: Canvas; }
+  .slot.crossed { box-shadow: inset 0 0 0 1px GrayText; }
+  .crossed::before, .crossed::after { border-color: CanvasText; }
+}
 
 @media (max-height: 770px) {
   ul { gap: 3px; margin-block: 4px; }

@@ -23,3 +23,8 @@ path.lane { stroke: var(--clerk); stroke-width: 24; opacity: 0.07; }
 .pick.on-thread rect { stroke: var(--brass); stroke-width: 2; }
 .pick:hover rect, .pick.current rect { stroke: var(--paper); stroke-width: 2.5; }
 .star { fill: #ffd866; stroke: var(--ink); stroke-width: 2; paint-order: stroke; font-size: 16px; }
+
+/* Like the map, the chart keeps its colors in a high-contrast theme, so it needs its own backdrop. */
+@media (forced-colors: active) {
+  .scroller { forced-color-adjust: none; background: var(--card); }
+}
