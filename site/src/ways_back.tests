@@ -102,3 +102,21 @@ test "of two equally quick ways, the one past fewer rivals is lit" {
   tab.hover(css(".mouth.lane-short"))
   expect lit(tab) == "You → Otto: 2 ticks | Pip → You: 2 ticks | Otto → Pip: 3 ticks"
 }
+
+test "a tube stays lit while it has the focus or the pointer, whichever the other does" {
+  tab = open_office(7)
+  mabels = "You → Mabel: 4 ticks | Mabel → Wren: 1 tick | Wren → You: 3 ticks"
+  pips = "You → Pip: 1 tick | Pip → You: 3 ticks"
+  tab.focus(css(".mouth", showing: "Mabel"))
+  expect lit(tab) == mabels
+  tab.hover(css(".mouth", showing: "Pip"))
+  expect lit(tab) == pips
+  for place in ["h1", ".pipe.clerk-otto.lane-return_loop text", "h1"] {
+    tab.hover(css(place))
+    expect lit(tab) == mabels
+  }
+
+  tab.hover(css(".mouth", showing: "Pip"))
+  tab.focus("Rules")
+  expect lit(tab) == pips
+}
