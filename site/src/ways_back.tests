@@ -120,3 +120,53 @@ test "a tube stays lit while it has the focus or the pointer, whichever the othe
   tab.focus("Rules")
   expect lit(tab) == pips
 }
+
+type Step =
+  | point_at_tube(Lane)
+  | point_at_pipe(Lane)
+  | point_at_rival
+  | point_away
+  | focus(Lane)
+  | focus_away
+
+// In office 7, what each of your tubes lights on your first turn.
+table way_of(lane: Lane?) -> Str {
+  none               => ""
+  some(:short)       => "You → Pip: 1 tick | Pip → You: 3 ticks"
+  some(:middle)      => "You → Mabel: 4 ticks | Mabel → Wren: 1 tick | Wren → You: 3 ticks"
+  some(:long)        => "You → Wren: 5 ticks | Wren → You: 3 ticks"
+  some(:return_loop) => "You → You: 8 ticks"
+}
+
+table place_of(step: Step) -> Text {
+  :point_at_tube(lane) or :focus(lane) => css(".mouth.lane-{lane.name}")
+  :point_at_pipe(lane)                 => css(".pipe.clerk-you.lane-{lane.name} text")
+  :point_at_rival                      => css(".pipe.clerk-otto.lane-return_loop text")
+  :point_away                          => css("h1")
+  :focus_away                          => "Rules"
+}
+
+test "of the tubes that have the pointer and the focus, the one that got it last is lit" (
+  steps: List<Step>,
+) {
+  set_time_limit(120s)
+  tab = open_office(7)
+
+  // The steps that put the pointer and the focus where they are, oldest first.
+  var standing = List<Step>()
+  for step in steps {
+    is_focus = step is :focus(_) | :focus_away
+    if is_focus { tab.focus(place_of(step)) } else { tab.hover(place_of(step)) }
+    if not standing.has(step) {
+      standing.retain(earlier => (earlier is :focus(_) | :focus_away) != is_focus)
+      standing.push(step)
+    }
+
+    lanes = standing.filter_map(it => match it {
+      :point_at_tube(lane) | :point_at_pipe(lane) | :focus(lane) => some(lane)
+      else => none
+    })
+
+    expect lit(tab) == way_of(lanes.last())
+  }
+}
