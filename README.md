@@ -20,7 +20,7 @@ The spec doesn't settle these.
 
 ## How to play
 
-When a canister reaches you, pick a parcel to keep, and then a tube for the rest. Point at a tube, or give it the keyboard's focus, to light its way back. The keys are L, T, B, P, C and G for the parcels, and 1 to 4 for the tubes. A canister's last parcel is kept at once by its own key, and 1 to 4 answer that there's nothing to send.
+When a canister reaches you, pick a parcel to keep, and then a tube for the rest. Point at a tube, or give it the keyboard's focus, to light its way back. If one tube has the pointer and another the focus, the one that got it last is lit, and when either leaves, the other is. The keys are L, T, B, P, C and G for the parcels, and 1 to 4 for the tubes. A canister's last parcel is kept at once by its own key, and 1 to 4 answer that there's nothing to send.
 
 When a move is refused, a notice says why for three seconds, and a screen reader announces it. It appears beside the parcels or the tubes, or at the window's edge if they're out of sight. It covers none of them, and a press goes through it to a pipe on the map. It goes sooner if you make a move, and "Pick a parcel to keep first" goes as soon as you pick one.
 
@@ -103,7 +103,7 @@ These are **only tested**, on drawn games unless it says otherwise:
 - That the shelf words each figure and crosses out the right boxes, with the owner's figures for four offices and week 20, and that nothing on it is cut off or overlaps at two turns of office 225, at 1366 by 768 and at 340 pixels wide.
 - That filled, open and crossed-out boxes look different with forced colors, light and dark. test/forced_colors.py reads them from pictures of three shelves, in three windows.
 - That nothing on the Rivals and Canisters pages is cut off or overlaps, at 1366 by 768 and at 340 pixels wide. That's tried at two turns, one of them the wordiest in 300 games. The toolbar, the Week page, a day's ending and the question about a saved week are tried at the same sizes.
-- The rest of what the page shows and does, including how it words and lights a way back. Those tests play offices 1 and 7, and a few others for the ways back, and compare them with figures worked out by hand or given by the owner, so retuning the rivals means working those out again.
+- The rest of what the page shows and does, including how it words and lights a way back, and which is lit after drawn steps of the pointer and the focus. Those tests play offices 1 and 7, and a few others for the ways back, and compare them with figures worked out by hand or given by the owner, so retuning the rivals means working those out again.
 
 Nothing checks how the bell sounds, and the page hasn't been tried with a real screen reader.
 

@@ -51,7 +51,7 @@ view Playing() {
       progress={pace.progress}
       ledges={Clerk.all.map(clerk => chips.inferred(clerk, session.notes))}
       route={session.aimed_route}
-      on.aim={session.aim(value)}
+      on.aim={session.aim(:map_pointer, value)}
       on.send={session.send(value)}
     />
     <div class="beside"><Tray/><Shelf/></div>

@@ -27,8 +27,13 @@ pub var games_opened = 0
 
 pub var draft = @opened.game
 
-// The kind that you've picked up but not yet kept, and the tube that you're pointing at.
+// The kind that you've picked up but not yet kept.
 pub var chosen: Kind? = none
+
+pub type Aimer = map_pointer | tray_pointer | focus
+
+// The tubes that have the pointer or the focus, and the one that's lit.
+var aims = Map<Aimer, Lane>()
 pub var aimed: Lane? = none
 
 pub live sitting = Sitting { ..@opened, game: @draft }
@@ -67,7 +72,11 @@ pub fn choose_by_key(kind: Kind) {
   if opening.cards is [last] and kind_of(last) == kind { keep_last() } else { choose(kind) }
 }
 
-pub fn aim(lane: Lane?) { @aimed = lane }
+// A tube is lit when the pointer or the focus comes to it, or when the other one leaves its own.
+pub fn aim(aimer: Aimer, lane: Lane?) {
+  if lane is some(entered) { @aims[aimer] = entered } else { _ = @aims.swap_remove(aimer) }
+  @aimed = lane else @aims.values().last()
+}
 
 pub fn send(lane: Lane) {
   opening = @notes.open else return
@@ -89,8 +98,11 @@ action play(move: Move) {
   if not await may_save() { return }
   @draft = next
   @chosen = none
-  @aimed = none
   notice.clear()
+
+  // The tray's buttons go now, with no word that the pointer or the focus has left them.
+  @aims.retain((aimer, _) => aimer == :map_pointer)
+  @aimed = none
   save()
   if move.lane is not none { sound.whistle() }
 }
@@ -167,8 +179,9 @@ fn open(next: Sitting) {
   @games_opened += 1
   @draft = next.game
   @chosen = none
-  @aimed = none
   notice.clear()
+  @aims = Map()
+  @aimed = none
   pace.rewind()
 }
 

@@ -1,4 +1,5 @@
 // What the tubes say and light when a canister may run out of parcels on its way back.
+import random
 import test_tabs { BrowserTab, becomes_true, css }
 import ./rules/network { Clerk, Lane }
 import ./walkthrough { open_office, shown, wait_for_turn }
@@ -146,10 +147,15 @@ table place_of(step: Step) -> Text {
   :focus_away                          => "Rules"
 }
 
-test "of the tubes that have the pointer and the focus, the one that got it last is lit" (
-  steps: List<Step>,
-) {
+test "of the tubes that have the pointer and the focus, the one that got it last is lit" {
   set_time_limit(120s)
+  choices = Lane.all.flat_map(lane => [
+    Step.point_at_tube(lane),
+    :point_at_pipe(lane),
+    :focus(lane),
+  ]) + [Step.point_at_rival, :point_away, :focus_away, :focus_away]
+  var rng = random.new(each(0..4))
+  steps = List.filled_by(80, _ => choices[rng.below(choices.size)])
   tab = open_office(7)
 
   // The steps that put the pointer and the focus where they are, oldest first.
@@ -169,4 +175,19 @@ test "of the tubes that have the pointer and the focus, the one that got it last
 
     expect lit(tab) == way_of(lanes.last())
   }
+}
+
+test "after a move, a button that has gone isn't lit again, but a pipe that's still pointed at is" {
+  tab = open_office(7)
+  (pointed, is_still_there) =
+    each((Step.point_at_tube(:short), false), (Step.point_at_pipe(:short), true))
+  tab.focus(place_of(:focus(:middle)))
+  tab.hover(place_of(pointed))
+  for key in ["c", "1"] { tab.press(key) }
+  if not is_still_there { tab.hover(css("h1")) }
+  wait_for_turn(tab)
+  expect lit(tab) == ""
+  tab.focus(place_of(:focus(:long)))
+  tab.focus("Rules")
+  expect lit(tab).starts_with("You → Pip") == is_still_there and (lit(tab) != "") == is_still_there
 }

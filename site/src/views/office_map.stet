@@ -33,7 +33,7 @@ pub view OfficeMap(
         pipe={pipe}
         class.lit={route.has(pipe.tube)}
         on.pointerenter={if is_yours { on.aim(pipe.tube.lane) }}
-        on.pointerleave={on.aim(none)}
+        on.pointerleave={if is_yours { on.aim(none) }}
         on.click={if is_yours { on.send(pipe.tube.lane) }}
       />
     }

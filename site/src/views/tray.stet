@@ -80,10 +80,10 @@ view Mouth(tube: Tube) {
     class="plain mouth lane-{tube.lane.name}"
     disabled={@is_loop and @loops == 0}
     on.click={session.send(tube.lane)}
-    on.pointerenter={session.aim(tube.lane)}
-    on.pointerleave={session.aim(none)}
-    on.focus={session.aim(tube.lane)}
-    on.blur={session.aim(none)}
+    on.pointerenter={session.aim(:tray_pointer, tube.lane)}
+    on.pointerleave={session.aim(:tray_pointer, none)}
+    on.focus={session.aim(:focus, tube.lane)}
+    on.blur={session.aim(:focus, none)}
   >
     <Portrait clerk={tube.to}/>
     <span>
