@@ -14,9 +14,12 @@ It's a web page of HTML and SVG, written in Stet. Stet's pages are experimental,
 The spec doesn't settle these.
 
 - **One saved game is enough.** When you're asked whether to replace it, "Go to that game" opens the newest save where it was left, and drops the move or new game that raised the question. A reload stays there.
-- **A save needn't outlast a retuning of the rivals.** Only your own moves are saved. So if the rivals are retuned, an old game plays out differently, and goes back without a word to just before the first of your moves that's no longer legal.
+- **A save needn't outlast a retuning of the rivals.** Only your own moves are saved. So if the rivals are retuned, an old game plays out differently, and goes back without a word to just before the first of your moves that's no longer legal. A saved week needn't outlast one either.
 - **Turns stay unequal.** Steering them is the game.
 - **A screen reader is told the rivals' tubes.** The map is one picture to it, so the notebook stands in for the map, in text that everyone can see. Its Rivals page gives each rival's number of parcels, and then their tubes, quickest first and the loop last. No two of a desk's tubes take the same time, so that order is fixed. Its Canisters page says where each canister is due, and in how many ticks.
+- **The shelf counts only from what you know.**
+- **The page doesn't name a seal's winner during a game,** but working it out by watching the desks is fair play.
+- **The shortcuts go by the character typed,** so the letter keys need a Latin layout. Tab and Enter work on any.
 
 ## How to play
 
