@@ -23,7 +23,7 @@ The spec doesn't settle these.
 
 ## How to play
 
-When a canister reaches you, pick a parcel to keep, and then a tube for the rest. Point at a tube, or give it the keyboard's focus, to light its way back. If one tube has the pointer and another the focus, the one that got it last is lit, and when either leaves, the other is. The keys are L, T, B, P, C and G for the parcels, and 1 to 4 for the tubes. A canister's last parcel is kept at once by its own key, and 1 to 4 answer that there's nothing to send.
+When a canister reaches you, pick a parcel to keep, and then a tube for the rest. Point at a tube, or give it the keyboard's focus, to light its way back. If one tube has the pointer and another the focus, the one that got it last is lit, and when either leaves, the tube that has the other is. The keys are L, T, B, P, C and G for the parcels, and 1 to 4 for the tubes. A canister's last parcel is kept at once by its own key, and 1 to 4 answer that there's nothing to send.
 
 When a move is refused, a notice says why for three seconds, and a screen reader announces it. It appears beside the parcels or the tubes, or at the window's edge if they're out of sight. It covers none of them, and a press goes through it to a pipe on the map. It goes sooner if you make a move, and "Pick a parcel to keep first" goes as soon as you pick one.
 
@@ -99,7 +99,7 @@ These are **only tested**, on drawn games unless it says otherwise:
 - That a whole game can be played by the keys, on four games, and so can the whole of week 5. All of the page's drawn games are from fixed seeds.
 - That a reload shows the same office, with each kind of address and save, and with the storage full.
 - That an unfinished saved game is replaced only if you agree. The page's buttons, pipes and keys are tried at four stages of one game, and so is "Go to that game". They're tried against a saved week too, from a game and from three stages of another week.
-- That "Replace it" takes a press just if it begins once the question is a second and a half old. Presses by finger, mouse, Enter and Space are drawn, at any time and of any length.
+- That "Replace it" takes a press just if it begins once the question is a second and a half old. Presses by finger, mouse, Enter and Space are drawn, of up to 0.8 seconds each, and some are held past the end of the wait.
 - That a refused move's notice is in view and covers or moves no parcel or tube. Each of the three is tried in five windows, at every 25 pixels of scrolling.
 - That the chart shows the replay's turn and the names, and that the page stays still as the turn changes. That's tried with drawn steps at four widths.
 - That a week is unfinished from your first move until Friday ends, that its links and questions are as described, and that going on, reloading, looking at an earlier day or using a second tab changes no finished day on the page. Those tests play weeks 5 and 16 with the owner's figures, and include a tab that was frozen and a storage that's full.
@@ -114,4 +114,4 @@ Nothing checks how the bell sounds, and the page hasn't been tried with a real s
 
 In site/src, rules/ is the game, with its longest proof in rules/proofs, map/ lays out the pipes, session.stet holds the game or week in progress and views/ draws it.
 
-The page uses Stet's look, icons, data table, dialogs, tabs, toasts, floating panel, tooltips and shortcuts. A refused move's notice isn't a toast, since a toast can't keep clear of the tray as the page scrolls, or be taken back when you pick a parcel. It leaves out extra/zoomable, since the map always fits its frame, and a double click to zoom would also send a canister down the pipe under it. The shelf is a plain list, since each row is a picture of a set and not cells of data.
+The page uses Stet's look, icons, data table, dialogs, tabs, toasts, floating panel, tooltips and shortcuts. It leaves out extra/zoomable, since the map always fits its frame, and a double click to zoom would also send a canister down the pipe under it. The shelf is a plain list, since each row is a picture of a set and not cells of data. A refused move's notice isn't a toast, since a toast can't keep clear of the tray as the page scrolls, or be taken back when you pick a parcel.
