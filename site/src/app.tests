@@ -1,5 +1,5 @@
-import test_tabs { css, open_tab, wait }
-import ./walkthrough { after_moves, open_office, send, shown, wait_for_turn }
+import test_tabs { BrowserTab, css, open_tab, wait }
+import ./walkthrough { after_moves, open_office, play_greedily, send, shown, wait_for_turn }
 import ./rules/game
 
 with test_tabs
@@ -81,4 +81,26 @@ test "later in a game, a journey and a forecast both count from the present tick
   send(tab, "letter", "short")
   expect tab.attribute(css(".canister-d"), "transform") == "translate(432 434)"
   expect shown(tab, ".wall-clock, .forecast") == "Tick 4 | Canister C reaches you in 1 tick."
+}
+
+test "canisters in one pipe are drawn in the order that they'll be opened" {
+  tab = open_office(225)
+  play_greedily(tab, count: 5)
+  expect shown(tab, ".wall-clock, .mouth.lane-short strong") == "Tick 9 | Otto · 3 ticks"
+  expect shown(tab, ".whereabouts strong")
+    == "Otto in 2 ticks | Otto in 1 tick | With you | Otto in 2 ticks | You in 1 tick"
+
+  // Your tube to Otto runs to the right, with one step up. So D is last, and B is first.
+  expect tab.attribute(css(".clerk-you.lane-short .bore"), "d")
+    == "M528 480 L636 480 Q648 480 648 468 L648 468 Q648 456 660 456 L744 456"
+  expect ["d", "a", "b"].map(canister => drawn_at(tab, canister))
+    == [(601.0, 480.0), (642.0, 478.0), (657.0, 456.0)]
+}
+
+// A canister's place on the map, to the nearest unit.
+fn drawn_at(tab: BrowserTab, canister: Str) -> (F64, F64) {
+  transform = tab.attribute(css(".canister-{canister}"), "transform") else panic("it has no place")
+  numbers = transform.replace("translate(", "").replace(")", "").words().list()
+  [x, y] = numbers.filter_map(number => number.to_float()) else panic("that isn't a place")
+  (x.round(), y.round())
 }

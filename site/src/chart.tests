@@ -139,3 +139,19 @@ test "when you keep the game's last parcel, the chart shows it, with each name l
     expect (name.y + name.height / 2.0 - pick.y - pick.height / 2.0).abs() < 3.0
   }
 }
+
+test "a chart that's scrolled by hand stays put as the window's height changes, but not its width" {
+  set_time_limit(120s)
+  tab = open_phone("/", game: greedy_office_seven())
+  scroll_chart(tab, -5000)
+  wait(1s)
+  tab.resize(390, 720)
+  wait(1s)
+  expect tab.bounding_box(css(".sheet")).x == tab.bounding_box(css(".scroller")).x
+
+  tab.resize(664, 390)
+  wait(1s)
+  expect shown(tab, ".caption h3") == "Turn 50 of 50"
+  expect tab.overflows_horizontally(css(".scroller"))
+  expect_shows_turn(tab)
+}

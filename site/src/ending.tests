@@ -3,7 +3,7 @@ import ./rules/network { Clerk }
 import ./rules/parcels { Kind, kind_of }
 import ./rules/saved { drawn_game }
 import ./rules/standings { plain_score }
-import ./walkthrough { after_moves, open_saved, shown }
+import ./walkthrough { after_moves, lit, open_office, open_saved, play_greedily, shown }
 
 with test_tabs
 
@@ -99,4 +99,20 @@ test "the scores, the chart and the replay of drawn games all match the record" 
         == if held == 0 { "" } else { "{held}" }
     }
   }
+}
+
+test "the replay lights the tube that a turn used, and shows what was passed over" {
+  set_time_limit(120s)
+  tab = open_office(7)
+  play_greedily(tab)
+  expect shown(tab, ".caption h3") == "Turn 50 of 50"
+  expect lit(tab) == "" and not tab.has_text(css(".caption"), "Passed over")
+
+  tab.type("Turn", "25")
+  expect lit(tab) == "You → Pip: 1 tick" and tab.has_text(css(".caption"), "Passed over")
+  expect tab.attribute(css(".caption .tokens"), "aria-label") == "2 tea tins and 3 plants"
+  tab.type("Turn", "1")
+  expect lit(tab) == "You → You: 8 ticks"
+  tab.type("Turn", "0")
+  expect lit(tab) == "" and shown(tab, ".caption p") == "Each clerk is dealt a canister."
 }

@@ -2,7 +2,9 @@
 import test_tabs { BrowserTab, css, role, wait }
 import ./rules/saved { SavedGame }
 import ./rules/turns { Move }
-import ./walkthrough { office_seven_after, open_phone, open_saved, play_greedily, scrolled, shown }
+import ./walkthrough {
+  office_seven_after, open_office, open_phone, open_saved, play_greedily, scrolled, shown,
+}
 
 with test_tabs
 
@@ -146,4 +148,13 @@ test "the key of a parcel that isn't there leaves the notice" {
   tab = open_saved(game_for(:no_parcel))
   for key in ["1", "g"] { tab.press(key) }
   expect shown(tab, ".notice") == pick_first
+}
+
+test "a new game takes the notice away at once" {
+  tab = open_office(7)
+  tab.press("1")
+  expect tab.is_visible(pick_first)
+  tab.click("New game")
+  expect tab.count(css("dialog")) == 0 and shown(tab, ".share") != "No. 7"
+  expect not tab.is_visible(pick_first)
 }

@@ -1,8 +1,8 @@
 // What the tubes say and light when a canister may run out of parcels on its way back.
 import random
 import test_tabs { BrowserTab, becomes_true, css }
-import ./rules/network { Clerk, Lane }
-import ./walkthrough { open_office, shown, wait_for_turn }
+import ./rules/network { Lane }
+import ./walkthrough { lit, open_office, shown, wait_for_turn }
 
 with test_tabs
 
@@ -20,15 +20,6 @@ fn office_after(number: Int, moves: [(Str, Str)]) -> BrowserTab {
   }
 
   tab
-}
-
-// The pipes that are lit, in the order of their senders' desks.
-fn lit(tab: BrowserTab) -> Text {
-  Clerk.all
-    .flat_map(clerk => Lane.all.map(lane => css(".pipe.lit.clerk-{clerk.name}.lane-{lane.name}")))
-    .filter(pipe => tab.count(pipe) > 0)
-    .map(pipe => tab.name_of(pipe))
-    .join(" | ")
 }
 
 test "a single parcel won't come back from a rival, but can still be sent" {

@@ -23,6 +23,7 @@ test "a week's link opens Monday in its first office, and the toolbar copies it"
   expect shown(tab, ".lane-return_loop small") == "Untouched · 2 left"
   tab.click("Week {number} · Monday")
   expect tab.copied()?.ends_with("/?week={number}") == true
+  expect tab.is_visible("Link copied. It gives a friend the same five offices and deals.")
 }
 
 test "a bad week number is ignored, a good one beats an office, and neither touches the save" {
@@ -206,4 +207,28 @@ test "a week goes on while the storage is full, and is saved whole once there's 
   tab.set_storage_full(false)
   play_greedily(tab, count: 1)
   expect_saved(tab, greedy_save(5, :tuesday, moves: 2))
+}
+
+test "a week's first move is saved in just this form" {
+  tab = open_week(5)
+  for key in ["g", "4"] { tab.press(key) }
+  expect tab.stored(:local, "game")
+    == `{"office":21,"moves":[{"keep":"gem","lane":"return_loop"}],"week":{"number":5,"earlier_days":[]}}`
+}
+
+test "a saved week needs no list of earlier days" {
+  tab = open_blank_tab()
+  save = `{"office":21,"moves":[{"keep":"gem","lane":"return_loop"}],"week":{"number":5}}`
+  tab.store(:local, "game", save)
+  tab.visit("/")
+  expect shown(tab, ".share, .wall-clock, .clerk-you .held")
+    == "Week 5 · Monday | Tick 2 | 1 parcel"
+}
+
+test "a saved week needs no moves, and is played in its own office whatever the save says" {
+  tab = open_blank_tab()
+  tab.store(:local, "game", `{"office":1,"week":{"number":5}}`)
+  tab.visit("/")
+  expect shown(tab, ".share, .wall-clock, .parcel .count")
+    == "Week 5 · Monday | Tick 0 | 4 letters | 3 tea tins | 2 books | 1 gem"
 }
