@@ -271,6 +271,12 @@ fn other_text(tab: BrowserTab) -> Text {
   other + rest
 }
 
+// A style gives each row a capital, which Chromium reads out and the simulated browser doesn't. So
+// this undoes it. A target's `text` also matches a name as it's written, which is checked that way.
+fn shelf_rows(tab: BrowserTab) -> List<Text> {
+  tab.texts(css(".shelf li")).map(row => without_spaces(row[..1].lower_ascii() + row[1..]))
+}
+
 fn check_page(tab: BrowserTab, section: Section, known: Known) {
   total = score(known.notes.collection(), known.your_seals.size).total()
   (name, last_tab) = match known.week {
@@ -285,8 +291,9 @@ fn check_page(tab: BrowserTab, section: Section, known: Known) {
   expect_texts(tab, ".capsule", known.stops.filter_map(stop => "{(try stop).canister.letter}"))
   expect_texts(tab, ".tray", [tray(known)])
   expect_texts(tab, ".shelf .total", [total.with_noun("point", "points")])
-  expect_texts(tab, ".shelf li", Kind.all.map(kind => shelf_row(kind, known)))
+  expect shelf_rows(tab) == Kind.all.map(kind => without_spaces(shelf_row(kind, known)))
   for kind in Kind.all {
+    expect tab.count(css(".shelf .kind-{kind.name} .name", text: kind.many)) == 1
     expect tab.count(css(".shelf .kind-{kind.name} .crossed"))
       == kind.copies - count_of(kind, known.notes.collection()) - most_left(kind, known)
   }
