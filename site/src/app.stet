@@ -24,7 +24,7 @@ claim never uses Storage.set except [session.save, pace.toggle_speed, sound.togg
 view Page() {
   <main class="dark" on.keydown={keys.press(event)}>
     <header><h1>"Draft " <em>"by"</em> " Pneumatic Tube"</h1><Toolbar/></header>
-    if session.draft.is_over() { <Ended key={session.games_opened}/> } else { <Playing/> }
+    if session.game.is_over() { <Ended key={session.games_opened}/> } else { <Playing/> }
     <dialog.ConfirmDialog/>
     <Question/>
     <Notice/>
@@ -35,9 +35,9 @@ view Page() {
 
 view Ended() {
   if session.week is some(week) {
-    <WeekEnding week={week} today={session.draft}/>
+    <WeekEnding week={week} today={session.game}/>
   } else {
-    <Ending office={session.office_number} played={session.draft} plan={session.plan}>
+    <Ending office={session.office_number} played={session.game} plan={session.plan}>
       <button class="small" on.click={session.start_over()}>"Same deal again"</button>
     </Ending>
   }
@@ -46,7 +46,7 @@ view Ended() {
 view Playing() {
   <div class="office">
     <OfficeMap
-      game={session.draft}
+      game={session.game}
       plan={session.plan}
       progress={pace.progress}
       ledges={Clerk.all.map(clerk => chips.inferred(clerk, session.notes))}

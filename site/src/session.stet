@@ -21,11 +21,10 @@ const pick_first = "Pick a parcel to keep first."
 
 live saved_game = storage.slot<SavedGame?>("game", none, on.outside_change: follow_other_tab())
 
-// The game as it was when it was opened, and how many have been opened since the page was.
-var opened = first_game(@saved_game.value)
-pub var games_opened = 0
+pub var sitting = first_game(@saved_game.value)
 
-pub var draft = @opened.game
+// This changes whenever the game on the screen is replaced, even by the same one.
+pub var games_opened = 0
 
 // The kind that you've picked up but not yet kept.
 pub var chosen: Kind? = none
@@ -36,26 +35,26 @@ pub type Aimer = map_pointer | tray_pointer | focus
 var aims = Map<Aimer, Lane>()
 pub var aimed: Lane? = none
 
-pub live sitting = Sitting { ..@opened, game: @draft }
-pub live contest = @opened.contest()
-pub live week = @opened.week
-pub live office_number = @opened.office
+pub live game = @sitting.game
+pub live contest = @sitting.contest()
+pub live week = @sitting.week
+pub live office_number = @sitting.office
 pub live plan = FloorPlan(Game(@office_number).network, @office_number)
-pub live notes = Notebook(:you, @draft)
+pub live notes = Notebook(:you, @game)
 
 pub live aimed_route = if @notes.open is not none and @aimed is some(lane) {
-  @draft.way_back(lane) else [@draft.network.tube(:you, lane)]
+  @game.way_back(lane) else [@game.network.tube(:you, lane)]
 } else {
   List<Tube>()
 }
 
 task run_office {
-  run while not office.is_your_turn(@draft) and not @draft.is_over()
+  run while not office.is_your_turn(@game) and not @game.is_over()
 
-  while not office.is_your_turn(@draft) and not @draft.is_over() {
-    if @draft.waiting() is none { await pace.glide() } else { await pace.linger(thinking_time) }
-    office.advance(edit @draft)
-    if office.is_your_turn(@draft) { sound.ring() }
+  while not office.is_your_turn(@game) and not @game.is_over() {
+    if @game.waiting() is none { await pace.glide() } else { await pace.linger(thinking_time) }
+    office.advance(edit @sitting.game)
+    if office.is_your_turn(@game) { sound.ring() }
   }
 }
 
@@ -93,10 +92,10 @@ pub fn keep_last() {
 action play(move: Move) {
   skip if running
 
-  var next = @draft
+  var next = @game
   next.play(move) catch refusal { return notice.show(refusal.reason) }
   if not await may_save() { return }
-  @draft = next
+  @sitting.game = next
   @chosen = none
   notice.clear()
 
@@ -175,9 +174,8 @@ pub fn random_game() -> Contest { :game(1 + Random.below(office_count)) }
 pub fn random_week() -> Contest { :week(1 + Random.below(week_count)) }
 
 fn open(next: Sitting) {
-  @opened = next
+  @sitting = next
   @games_opened += 1
-  @draft = next.game
   @chosen = none
   notice.clear()
   @aims = Map()
@@ -207,7 +205,7 @@ pub action go_on() {
   skip if running
 
   if not await may_save() { return }
-  tomorrow = @week?.after(@draft) else return
+  tomorrow = @week?.after(@game) else return
   open(Sitting.morning(tomorrow))
   save()
 }

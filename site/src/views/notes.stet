@@ -51,19 +51,19 @@ pub view Notes() {
         :rivals => <ul class="across rivals">
           for clerk in Clerk.all if clerk != :you { <Rival clerk={clerk}/> }
         </ul>
-        :week => if session.week is some(week) { <WeekTable week={week} today={session.draft}/> }
+        :week => if session.week is some(week) { <WeekTable week={week} today={session.game}/> }
       }
     </tabs.Panel>
   </section>
 }
 
 view Whereabouts(canister: Canister) {
-  live inside = session.draft.cards_at(:inside(canister)).size
+  live inside = session.game.cards_at(:inside(canister)).size
 
   <li class="whereabouts" class.emptied={@inside == 0}>
     <div class="heading">
       <span class="tag">{canister.letter}</span>
-      <strong>{words.whereabouts(canister, session.draft)}</strong>
+      <strong>{words.whereabouts(canister, session.game)}</strong>
     </div>
     if @inside > 0 and session.notes.last_seen_in(canister) is some(seen) {
       <small>
@@ -101,14 +101,14 @@ view Clues() {
 }
 
 view Rival(clerk: Clerk) {
-  live parcels = session.draft.cards_at(:held_by(clerk)).size
+  live parcels = session.game.cards_at(:held_by(clerk)).size
 
   <li class="rival">
     <div class="heading">
       <Portrait clerk={clerk}/><strong>{clerk.title}</strong><small>{habit(clerk)}</small>
     </div>
     <p class="tubes">
-      "{@parcels.with_noun("parcel", "parcels")}. {words.tubes(clerk, session.draft.network)}"
+      "{@parcels.with_noun("parcel", "parcels")}. {words.tubes(clerk, session.game.network)}"
     </p>
     <span class="verdict">{verdict(leanings(session.notes.clues(), clerk))}</span>
   </li>

@@ -10,7 +10,7 @@ import ./words { signed }
 
 pub view Shelf() {
   live cards = session.notes.collection()
-  live score = score_of(:you, session.draft)
+  live score = score_of(:you, session.game)
 
   <section class="panel shelf" aria-label="Your shelf">
     <header>
@@ -20,7 +20,7 @@ pub view Shelf() {
     <ul>
       for kind in Kind.all {
         pile = Pile { kind, count: count_of(kind, @cards) }
-        more = still_to_be_had(kind, session.draft)
+        more = still_to_be_had(kind, session.game)
         <Row pile={pile} more={more} is_stray={scoring.strays(@cards).has(pile)}/>
       }
     </ul>
@@ -64,7 +64,7 @@ table SealState | mark: Str        | tip: Str {
 }
 
 view Seal(kind: Kind) {
-  live state: SealState = match sealing_turn(kind, session.draft.turns)?.clerk() {
+  live state: SealState = match sealing_turn(kind, session.game.turns)?.clerk() {
     none => :open
     some(:you) => :won
     some(_) => :gone

@@ -17,15 +17,15 @@ pub view Tray() {
     aria-label="Your tray"
   >
     <div role="status">
-      <h2>{words.headline(session.draft)}</h2>
+      <h2>{words.headline(session.game)}</h2>
       <p class="news">{words.news(session.notes)}</p>
     </div>
     if session.notes.open is some(opening) {
-      <Hand opening={opening} key={session.draft.turns.size}/>
+      <Hand opening={opening} key={session.game.turns.size}/>
     } else {
       <div class="waiting">
         <div class="whoosh"></div>
-        <p class="forecast">{words.forecast(session.draft)}</p>
+        <p class="forecast">{words.forecast(session.game)}</p>
       </div>
     }
   </section>
@@ -45,7 +45,7 @@ view Hand(opening: Opening) {
   } else {
     <h3>"Send the other {opening.cards.size - 1} down a tube"</h3>
     <div class="mouths" class.ready={session.chosen is not none}>
-      for tube in session.draft.network.tubes_from(:you) key tube.lane { <Mouth tube={tube}/> }
+      for tube in session.game.network.tubes_from(:you) key tube.lane { <Mouth tube={tube}/> }
     </div>
   }
 }
@@ -53,7 +53,7 @@ view Hand(opening: Opening) {
 // All the cards of one kind, with `card` on top.
 view Stack(card: Card, count: Int) {
   live kind = kind_of(card)
-  live gain = words.signed(standings.gain_for(:you, card, session.draft))
+  live gain = words.signed(standings.gain_for(:you, card, session.game))
 
   <button
     class="plain parcel kind-{@kind.name} depth-{min(count, 3)}"
@@ -63,7 +63,7 @@ view Stack(card: Card, count: Int) {
     on.click={session.choose(@kind)}
   >
     <span class="gain" class.loss={@gain.starts_with("−")}>{@gain}</span>
-    if standings.would_win_seal(:you, @kind, session.draft) {
+    if standings.would_win_seal(:you, @kind, session.game) {
       <span class="seal" data-tip="This wins the seal">"★"</span>
     }
     <span class="stamp"><Icon name={picture(@kind)}/></span>
@@ -74,7 +74,7 @@ view Stack(card: Card, count: Int) {
 view Mouth(tube: Tube) {
   live is_loop = tube.lane == :return_loop
   live loops = session.notes.loops_left()
-  live way_back = session.draft.way_back(tube.lane)
+  live way_back = session.game.way_back(tube.lane)
 
   <button
     class="plain mouth lane-{tube.lane.name}"
