@@ -6,6 +6,7 @@ import ./views/chips
 import ./rules/network { Clerk }
 import ./views/shelf { Shelf }
 import ./session
+import ./choice
 import ./keys
 import ./pace
 import ./sound
@@ -44,14 +45,16 @@ view Ended() {
 }
 
 view Playing() {
+  live route = choice.lit_route(session.game)
+
   <div class="office">
     <OfficeMap
       game={session.game}
       plan={session.plan}
       progress={pace.progress}
       ledges={Clerk.all.map(clerk => chips.inferred(clerk, session.notes))}
-      route={session.aimed_route}
-      on.aim={session.aim(:map_pointer, value)}
+      route={@route}
+      on.aim={choice.aim(:map_pointer, value)}
       on.send={session.send(value)}
     />
     <div class="beside"><Tray/><Shelf/></div>

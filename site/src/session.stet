@@ -2,11 +2,12 @@
 import browser
 import router
 import storage
+import ./choice
 import ./sound
 import ./map/floor_plan { FloorPlan }
 import ./pace
-import ./rules/game { Game, Refusal }
-import ./rules/network { Lane, Tube }
+import ./rules/game { Game }
+import ./rules/network { Lane }
 import ./rules/notebook { Notebook }
 import ./rules/office
 import ./rules/parcels { Kind, count_of, kind_of }
@@ -17,7 +18,6 @@ import ./views/notice
 import ./views/question
 
 const thinking_time = 300ms
-const pick_first = "Pick a parcel to keep first."
 
 live saved_game = storage.slot<SavedGame?>("game", none, on.outside_change: follow_other_tab())
 
@@ -26,27 +26,12 @@ pub var sitting = first_game(@saved_game.value)
 // This changes whenever the game on the screen is replaced, even by the same one.
 pub var games_opened = 0
 
-// The kind that you've picked up but not yet kept.
-pub var chosen: Kind? = none
-
-pub type Aimer = map_pointer | tray_pointer | focus
-
-// The tubes that have the pointer or the focus, and the one that's lit.
-var aims = Map<Aimer, Lane>()
-pub var aimed: Lane? = none
-
 pub live game = @sitting.game
 pub live contest = @sitting.contest()
 pub live week = @sitting.week
 pub live office_number = @sitting.office
 pub live plan = FloorPlan(Game(@office_number).network, @office_number)
 pub live notes = Notebook(:you, @game)
-
-pub live aimed_route = if @notes.open is not none and @aimed is some(lane) {
-  @game.way_back(lane) else [@game.network.tube(:you, lane)]
-} else {
-  List<Tube>()
-}
 
 task run_office {
   run while not office.is_your_turn(@game) and not @game.is_over()
@@ -59,10 +44,7 @@ task run_office {
 }
 
 pub fn choose(kind: Kind) {
-  if @notes.open is some(opening) and count_of(kind, opening.cards) > 0 {
-    @chosen = kind
-    if notice.reason == pick_first { notice.clear() }
-  }
+  if @notes.open is some(opening) and count_of(kind, opening.cards) > 0 { choice.pick(kind) }
 }
 
 // A last parcel has no tube to be chosen, so its key is the whole move.
@@ -71,16 +53,10 @@ pub fn choose_by_key(kind: Kind) {
   if opening.cards is [last] and kind_of(last) == kind { keep_last() } else { choose(kind) }
 }
 
-// A tube is lit when the pointer or the focus comes to it, or when the other one leaves its own.
-pub fn aim(aimer: Aimer, lane: Lane?) {
-  if lane is some(entered) { @aims[aimer] = entered } else { _ = @aims.swap_remove(aimer) }
-  @aimed = lane else @aims.values().last()
-}
-
 pub fn send(lane: Lane) {
   opening = @notes.open else return
-  if opening.cards.size == 1 { return notice.show(Refusal.nothing_to_send.reason) }
-  keep = @chosen else return notice.show(pick_first)
+  if opening.cards.size == 1 { return notice.show(:illegal(:nothing_to_send)) }
+  keep = choice.picked else return notice.show(:nothing_picked)
   play(Move { keep, lane })
 }
 
@@ -93,15 +69,10 @@ action play(move: Move) {
   skip if running
 
   var next = @game
-  next.play(move) catch refusal { return notice.show(refusal.reason) }
+  next.play(move) catch refusal { return notice.show(:illegal(refusal)) }
   if not await may_save() { return }
   @sitting.game = next
-  @chosen = none
-  notice.clear()
-
-  // The tray's buttons go now, with no word that the pointer or the focus has left them.
-  @aims.retain((aimer, _) => aimer == :map_pointer)
-  @aimed = none
+  choice.reset_for_next_turn()
   save()
   if move.lane is not none { sound.whistle() }
 }
@@ -176,10 +147,7 @@ pub fn random_week() -> Contest { :week(1 + Random.below(week_count)) }
 fn open(next: Sitting) {
   @sitting = next
   @games_opened += 1
-  @chosen = none
-  notice.clear()
-  @aims = Map()
-  @aimed = none
+  choice.reset_for_next_game()
   pace.rewind()
 }
 

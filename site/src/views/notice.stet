@@ -2,16 +2,25 @@
 // of the window when they're out of sight.
 import page
 import widgets/floating { Placement, Side }
+import ../rules/game { Refusal }
 
 const reading_time = 3s
 
 // The most room that a notice takes, in pixels.
 const two_lines = 48.0
 
-pub var reason: Text? = none
+// You chose a tube before a parcel, or made a move that the rules refuse.
+pub type Reason = nothing_picked | illegal(Refusal)
+
+table wording(why: Reason) -> Str {
+  :nothing_picked   => "Pick a parcel to keep first."
+  :illegal(refusal) => refusal.reason
+}
+
+pub var reason: Reason? = none
 var times_shown = 0
 
-pub action show(why: Text) {
+pub action show(why: Reason) {
   restart if running
 
   @reason = why
@@ -25,7 +34,7 @@ pub fn clear() { @reason = none }
 pub view Notice() {
   <div role="alert">
     // With the key, a screen reader announces the same words again.
-    if @reason is some(words) { <Bubble key={@times_shown} words={words}/> }
+    if @reason is some(why) { <Bubble key={@times_shown} words={wording(why)}/> }
   </div>
 }
 

@@ -1,5 +1,6 @@
 // Your desk's tray, where you open a canister, keep a parcel and choose a tube.
 import icons { Icon }
+import ../choice
 import ../rules/network { Tube, travel_time }
 import ../rules/parcels { Card, Kind, count_of, kind_of }
 import ../rules/standings
@@ -44,7 +45,7 @@ view Hand(opening: Opening) {
     <button class="primary" on.click={session.keep_last()}>"Keep it"</button>
   } else {
     <h3>"Send the other {opening.cards.size - 1} down a tube"</h3>
-    <div class="mouths" class.ready={session.chosen is not none}>
+    <div class="mouths" class.ready={choice.picked is not none}>
       for tube in session.game.network.tubes_from(:you) key tube.lane { <Mouth tube={tube}/> }
     </div>
   }
@@ -59,7 +60,7 @@ view Stack(card: Card, count: Int) {
     class="plain parcel kind-{@kind.name} depth-{min(count, 3)}"
     aria-label="Keep a {@kind.one}"
     aria-description="{@gain} points. There are {count} here."
-    aria-pressed={session.chosen == @kind}
+    aria-pressed={choice.picked == @kind}
     on.click={session.choose(@kind)}
   >
     <span class="gain" class.loss={@gain.starts_with("−")}>{@gain}</span>
@@ -80,10 +81,10 @@ view Mouth(tube: Tube) {
     class="plain mouth lane-{tube.lane.name}"
     disabled={@is_loop and @loops == 0}
     on.click={session.send(tube.lane)}
-    on.pointerenter={session.aim(:tray_pointer, tube.lane)}
-    on.pointerleave={session.aim(:tray_pointer, none)}
-    on.focus={session.aim(:focus, tube.lane)}
-    on.blur={session.aim(:focus, none)}
+    on.pointerenter={choice.aim(:tray_pointer, tube.lane)}
+    on.pointerleave={choice.aim(:tray_pointer, none)}
+    on.focus={choice.aim(:focus, tube.lane)}
+    on.blur={choice.aim(:focus, none)}
   >
     <Portrait clerk={tube.to}/>
     <span>
