@@ -3,7 +3,8 @@ import random
 import test_tabs { BrowserTab, css, wait }
 import ./rules/game { Game }
 import ./rules/network { Clerk }
-import ./rules/saved { SavedGame, Sitting, drawn_game, greedy_save }
+import ./rules/saved { SavedGame, drawn_game, greedy_save }
+import ./rules/sitting { Sitting }
 import ./rules/week { Day, played_greedily }
 import ./walkthrough { open_phone, play_greedily, scrolled, shown }
 

@@ -8,7 +8,8 @@ import ./rules/network { Clerk, Lane, Network, travel_time }
 import ./rules/notebook { Notebook, leanings }
 import ./rules/office { advance, is_your_turn }
 import ./rules/parcels { Card, Kind, count_of, kind_of }
-import ./rules/saved { SavedGame, Sitting, drawn_game, greedy_save }
+import ./rules/saved { SavedGame, drawn_game, greedy_save }
+import ./rules/sitting { Sitting }
 import ./rules/scoring { Pile, gain, score, strays }
 import ./rules/standings { sealing_turn, seals_of }
 import ./rules/turns { Arrival, Canister, Move, loops_left }

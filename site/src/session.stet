@@ -11,7 +11,8 @@ import ./rules/network { Lane }
 import ./rules/notebook { Notebook }
 import ./rules/office
 import ./rules/parcels { Kind, count_of, kind_of }
-import ./rules/saved { Contest, OfficeNumber, SavedGame, Sitting, office_count }
+import ./rules/saved { SavedGame }
+import ./rules/sitting { Contest, OfficeNumber, Sitting, office_count }
 import ./rules/turns { Move }
 import ./rules/week { WeekNumber, week_count }
 import ./views/notice

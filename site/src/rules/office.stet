@@ -1,7 +1,8 @@
-// A whole game, in which the rivals take their turns and stop for yours.
+// How a game goes on by itself: the clock ticks, and each clerk moves as rivals.stet chooses.
 import ./game { Game }
 import ./network { Clerk }
 import ./notebook { Notebook }
+import ./parcels { deck_size }
 import ./rivals
 import ./turns { Move }
 
@@ -33,7 +34,8 @@ pub proof fn rivals_never_peek(clerk: Clerk, game: Game, other: Game) {
 
 pub fn is_your_turn(game: Game) -> Bool { game.waiting()?.clerk == :you }
 
-// Makes the move of the clerk at the head of the queue, or ticks if nobody is waiting.
+// Makes the move of the clerk at the head of the queue, or ticks if nobody is waiting. That clerk
+// may be you, so to leave you your turn, a caller has to check `is_your_turn` first.
 pub fn advance(edit game: Game) {
   claim never panics
   claim terminates
@@ -56,4 +58,21 @@ pub fn advance(edit game: Game) {
   arrival = game.waiting() else return game.tick()
   move = move_of(arrival.clerk, game) else panic("a rival found no move")
   game.play(move) catch _ { panic("a rival broke the rules") }
+}
+
+pub spec fn your_moves(draft: Game) -> [Move] {
+  draft.turns.filter(turn => turn.opening.arrival.clerk == :you).map(turn => turn.move())
+}
+
+// Advances until it's your turn or the game is over, and makes no move for you.
+pub fn run_to_your_turn(edit draft: Game) {
+  claim terminates
+  claim is_your_turn(draft) or draft.is_over()
+  claim your_moves(draft) == your_moves(old draft) and draft.loops == old draft.loops
+
+  while not is_your_turn(draft) and not draft.is_over() {
+    decreases (deck_size - draft.turns.size, 9 * deck_size - draft.now)
+
+    advance(edit draft)
+  }
 }

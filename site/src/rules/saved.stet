@@ -2,56 +2,16 @@
 // deal, and the rivals never roll dice, so your own moves are enough to rebuild the rest.
 import json { Json }
 import ./game { Game }
-import ./office { advance, is_your_turn }
-import ./parcels { deck_size }
+import ./office { is_your_turn, run_to_your_turn, your_moves }
+import ./sitting { Contest, OfficeNumber, Sitting }
 import ./turns { Move }
 import ./week { Week, WeekNumber }
-
-pub const office_count = 99_999
-
-pub type OfficeNumber = Int where 1 <= it <= office_count
-
-// What a link names. A day of a week is never the single game in the same office.
-pub type Contest = game(OfficeNumber) | week(WeekNumber)
-
-// A game, and the week that it's the latest day of, if any.
-pub data Sitting { office: OfficeNumber, game: Game, week: Week? = none }
-
-pub fn Sitting.start(contest: Contest) -> Sitting {
-  match contest {
-    :game(office) => Sitting { office, game: Game(office) }
-    :week(number) => Sitting.morning(Week(number))
-  }
-}
-
-pub fn Sitting.morning(week: Week) -> Sitting {
-  Sitting { office: week.office(), game: week.deal(), week }
-}
-
-pub fn Sitting.contest(self) -> Contest {
-  if @week is some(week) { :week(week.number) } else { :game(@office) }
-}
-
-pub fn Sitting.is_over(self) -> Bool {
-  if @week is some(week) { week.is_over(@game) } else { @game.is_over() }
-}
-
-// It's unfinished from your first move until its last game ends.
-pub fn Sitting.is_unfinished(self) -> Bool {
-  has_begun =
-    @game.turns.any(turn => turn.clerk() == :you) or (@week?.day() else :monday) != :monday
-  has_begun and not @is_over()
-}
 
 // No score is saved, so there's none to count twice. The table is worked out from the moves.
 pub data SavedWeek is Json { number: WeekNumber, earlier_days: List<List<Move>> = [] }
 
 // In a week, `office` and `moves` are those of its latest day.
 pub data SavedGame is Json { office: OfficeNumber, moves: List<Move> = [], week: SavedWeek? = none }
-
-spec fn your_moves(draft: Game) -> [Move] {
-  draft.turns.filter(turn => turn.opening.arrival.clerk == :you).map(turn => turn.move())
-}
 
 fn moves_in(draft: Game) -> List<Move> {
   claim result == your_moves(draft)
@@ -168,16 +128,4 @@ fn SavedGame.continues(self, earlier: SavedGame) -> Bool {
 fn SavedGame.all_moves(self) -> List<Move> {
   week = @week else return @moves
   week.earlier_days.flat_map(moves => moves) + @moves
-}
-
-fn run_to_your_turn(edit draft: Game) {
-  claim terminates
-  claim is_your_turn(draft) or draft.is_over()
-  claim your_moves(draft) == your_moves(old draft) and draft.loops == old draft.loops
-
-  while not is_your_turn(draft) and not draft.is_over() {
-    decreases (deck_size - draft.turns.size, 9 * deck_size - draft.now)
-
-    advance(edit draft)
-  }
 }

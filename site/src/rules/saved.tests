@@ -1,7 +1,9 @@
 import random
 import ./network { Lane }
 import ./notebook { Notebook }
-import ./parcels { kind_of }
+import ./office { advance }
+import ./parcels { deck_size, kind_of }
+import ./sitting { office_count }
 import ./week { Day, greedy_week, played_greedily }
 
 // A way to choose a move that suits any canister.

@@ -1,7 +1,7 @@
 // The question that's asked before an unfinished game or week is replaced. It has three answers,
 // which is one too many for `dialog.confirm`.
 import widgets/dialog
-import ../rules/saved { Contest }
+import ../rules/sitting { Contest }
 import ./words { noun }
 
 pub type Answer = replace | keep | go_there

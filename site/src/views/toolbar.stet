@@ -3,7 +3,7 @@ import widgets/dialog
 import widgets/toasts
 import ./help { Help }
 import ../pace
-import ../rules/saved { Contest }
+import ../rules/sitting { Contest }
 import ../session
 import ../sound
 import ./words

@@ -3,7 +3,7 @@ import ../rules/game { Game }
 import ../rules/network { Clerk, Network }
 import ../rules/notebook { Clue, Notebook }
 import ../rules/parcels { kind_of }
-import ../rules/saved { Contest }
+import ../rules/sitting { Contest }
 import ../rules/turns { Canister, Opening, Turn }
 import ./parcel { describe, in_words }
 
