@@ -7,8 +7,10 @@ import ./rules/network { Clerk }
 import ./views/shelf { Shelf }
 import ./session
 import ./choice
+import ./clock  // Nothing calls it. The import starts its task.
 import ./keys
 import ./pace
+import ./saving
 import ./sound
 import ./views/ending { Ending }
 import ./views/notice { Notice }
@@ -19,8 +21,8 @@ import ./views/tray { Tray }
 import ./views/week_ending { WeekEnding }
 
 // These cover every handler, so none that's added later can save a game without the check.
-claim before session.save() { session.may_save returned true }
-claim never uses Storage.set except [session.save, pace.toggle_speed, sound.toggle]
+claim before saving.save() { saving.may_save returned true }
+claim never uses Storage.set except [saving.save, pace.toggle_speed, sound.toggle]
 
 view Page() {
   <main class="dark" on.keydown={keys.press(event)}>

@@ -156,3 +156,11 @@ test "however you came to an office, a reload shows it again, and opening it rep
     tab.click("New game")
   }
 }
+
+test "the same deal again keeps the link that you came by, and a new game drops it" {
+  (button, address) = each(("Same deal again", "/?office=7"), ("New game", "/"))
+  tab = open_saved(office_seven_after(9))
+  tab.visit("/?office=7")
+  tab.click(button)
+  expect shown(tab, ".clerk-you .held") == "0 parcels" and tab.address() == address
+}

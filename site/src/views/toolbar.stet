@@ -2,6 +2,7 @@ import icons { Icon }
 import widgets/dialog
 import widgets/toasts
 import ./help { Help }
+import ../links
 import ../pace
 import ../rules/sitting { Contest }
 import ../session
@@ -13,7 +14,7 @@ live linked_place = if session.week is none { "office" } else { "week" }
 action copy_link() {
   skip if running
 
-  (link, place) = (session.link_to(session.contest), @linked_place)
+  (link, place) = (links.link_to(session.contest), @linked_place)
   same = if session.week is none { "tubes and the same deal" } else { "five offices and deals" }
   if await Clipboard.write(link) {
     toasts.show("Link copied. It gives a friend the same {same}.")
