@@ -119,10 +119,10 @@ test "the chart stays where it's scrolled by hand, and when a parcel in view is 
   expect (tab.bounding_box(last).x - at_first).round() == 300.0
   expect_shows(tab, ".pick.clerk-you.kind-plant")
 
-  before = tab.bounding_box(css(".timeline")).x
+  before = tab.bounding_box(css(".plot")).x
   tab.tap(plant)
   expect shown(tab, ".caption h3") == "Turn 25 of 50"
-  expect tab.bounding_box(css(".timeline")).x == before
+  expect tab.bounding_box(css(".plot")).x == before
 }
 
 test "when you keep the game's last parcel, the chart shows it, with each name level with its row" {

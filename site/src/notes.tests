@@ -40,7 +40,7 @@ test "the rivals' parcels stay hidden until a canister comes back from them" {
   // Pip signed twice and Wren once for two clocks and a book, so Pip must have a clock.
   expect shown(tab, ".desk.clerk-pip .kind-clock, .desk.clerk-wren .kind-clock") == "1 | ?"
   tab.click("Rivals")
-  expect tab.texts(css(".verdict")) == [
+  expect tab.texts(css(".inference")) == [
     "Has at least 1 clock. May have books.",
     "Nothing to go on yet.",
     "May have clocks.",
@@ -67,7 +67,7 @@ test "the Rivals page gives each rival's parcels and tubes, as well as their hab
     "2 parcels. Tubes, in ticks: Mabel 1, Otto 2, you 3, loop 8.",
     "4 parcels. Tubes, in ticks: you 2, Mabel 3, Pip 5, loop 8.",
   ]
-  expect shown(tab, ".rival:first-child :is(strong, small, .verdict)")
+  expect shown(tab, ".rival:first-child :is(strong, small, .inference)")
     == "Pip | Favors his quickest tube. | Nothing to go on yet."
 }
 
@@ -84,7 +84,7 @@ test "nothing in the notebook is cut off or overlaps, on a laptop or a narrow ph
       tab.click(section)
       expect not tab.overflows_horizontally(css("html, .page, .page li, .page .heading"))
       pieces =
-        tab.bounding_boxes(css(".page :is(.tag, .portrait, strong, small, p, .verdict, .tokens)"))
+        tab.bounding_boxes(css(".page :is(.tag, .portrait, strong, small, p, .inference, .tokens)"))
       for at, piece in pieces {
         expect not pieces[..at].any(earlier => earlier.overlaps(piece))
 

@@ -36,18 +36,18 @@ data Known {
 }
 
 fn known_of(sitting: Sitting) -> Known {
-  draft = sitting.game
+  game = sitting.game
   Known {
     office: sitting.office,
     week: sitting.week,
-    notes: Notebook(:you, draft),
-    network: draft.network,
-    now: draft.now,
-    stops: Canister.all.map(canister => draft.next_stop(canister)),
-    parcels_inside: Canister.all.map(canister => draft.cards_at(:inside(canister)).size),
-    parcels_held: Clerk.all.map(clerk => draft.cards_at(:held_by(clerk)).size),
-    your_seals: seals_of(:you, draft.turns),
-    open_seals: Kind.all.filter(kind => sealing_turn(kind, draft.turns) is none),
+    notes: Notebook(:you, game),
+    network: game.network,
+    now: game.now,
+    stops: Canister.all.map(canister => game.next_stop(canister)),
+    parcels_inside: Canister.all.map(canister => game.cards_at(:inside(canister)).size),
+    parcels_held: Clerk.all.map(clerk => game.cards_at(:held_by(clerk)).size),
+    your_seals: seals_of(:you, game.turns),
+    open_seals: Kind.all.filter(kind => sealing_turn(kind, game.turns) is none),
   }
 }
 
@@ -198,8 +198,8 @@ fn rival(clerk: Clerk, known: Known) -> Text {
     .filter(tube => tube.from == clerk)
     .sorted_by(tube => (tube.to == clerk, tube.ticks))
     .map(tube => "{if tube.to == clerk { "loop" } else { words.as_object(tube.to) }} {tube.ticks}")
-  verdict = notes.verdict(leanings(known.notes.clues(), clerk))
-  "{clerk.title} {notes.habit(clerk)} {parcels}. Tubes, in ticks: {tubes.join(", ")}. {verdict}"
+  inference = notes.inference(leanings(known.notes.clues(), clerk))
+  "{clerk.title} {notes.habit(clerk)} {parcels}. Tubes, in ticks: {tubes.join(", ")}. {inference}"
 }
 
 const week_columns: List<Text> = [
@@ -446,21 +446,21 @@ fn check_every_step(whole: SavedGame) {
   unstarted = SavedGame { ..whole, moves: [] }
   tab = open_saved(unstarted)
   start = unstarted.restore()
-  var draft = start.game, step = 0
-  while not draft.is_over() {
-    known = known_of(Sitting { ..start, game: draft })
+  var game = start.game, step = 0
+  while not game.is_over() {
+    known = known_of(Sitting { ..start, game: game })
     wait_until_shown(tab, known)
     section = sections(known)[step % sections(known).size]
     tab.click(css(tab_for(section)))
     check_page(tab, section, known)
     check_labels(tab, section, known)
 
-    if is_your_turn(draft) {
+    if is_your_turn(game) {
       move = whole.moves[known.notes.turns.size]
       make_move(tab, move)
-      draft.play(move)
+      game.play(move)
     } else {
-      advance(edit draft)
+      advance(edit game)
     }
 
     step += 1
@@ -469,11 +469,11 @@ fn check_every_step(whole: SavedGame) {
 
 test "no tooltip or label tells what's in an unopened canister, a rival's kinds or who won a seal" {
   saved = office_seven_after(2)
-  draft = saved.restore().game
+  game = saved.restore().game
   known = known_of(saved.restore())
   expect known.notes.last_seen_in(:d) is none and known.notes.last_seen_in(:e) is none
-  expect describe(draft.cards_at(:held_by(:pip))) == "2 books and 4 clocks"
-  expect sealing_turn(:letter, draft.turns)?.clerk() == :mabel
+  expect describe(game.cards_at(:held_by(:pip))) == "2 books and 4 clocks"
+  expect sealing_turn(:letter, game.turns)?.clerk() == :mabel
 
   tab = open_saved(saved)
   for section in sections(known) {

@@ -70,7 +70,7 @@ test "a whole week can be played by the keys alone" {
 
 // A day's results, chart and pipes, and then the caption and the desks at each turn of its replay.
 fn whole_ending(tab: BrowserTab) -> List<Text> {
-  var seen = [shown(tab, ".results tr, .timeline text, .pipe")].list()
+  var seen = [shown(tab, ".results tr, .plot text, .pipe")].list()
   seen.push(tab.attribute(css(".clerk-you.lane-long .bore"), "d") else panic("there's no pipe"))
   seen.push(tab.attribute(css(".followed"), "points") else panic("there's no thread"))
   for turn in 1..=50 {

@@ -1,4 +1,4 @@
-// The state of a draft, and the two things that change it: a tick of the clock, and a clerk's move.
+// The state of a game, and the two things that change it: a tick of the clock, and a clerk's move.
 import random
 import ./network { Clerk, Lane, Network, Tube, beats }
 import ./parcels { Card, Kind, deck_size, kind_of, whole_deck }

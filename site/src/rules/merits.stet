@@ -2,7 +2,7 @@
 import ./game { Game }
 import ./network { Clerk }
 import ./standings { score_of }
-import ./turns { LoopCount, Loops, loops_each }
+import ./turns { LoopCount, Loops, usual_loop_count }
 
 // No game's score is outside these bounds, which is proved. So a week's sums can't overflow.
 pub type Points = Int where -1000 <= it <= 1000
@@ -78,7 +78,7 @@ pub fn ranks(days: [DayPoints]) -> List<Rank> {
 table loops_for(is_first: Bool, is_last: Bool) -> LoopCount {
   true  | false => 1
   false | true  => 3
-  _     | _     => loops_each
+  _     | _     => usual_loop_count
 }
 
 pub fn loops_after(days: [DayPoints]) -> Loops {

@@ -60,19 +60,19 @@ pub fn advance(edit game: Game) {
   game.play(move) catch _ { panic("a rival broke the rules") }
 }
 
-pub spec fn your_moves(draft: Game) -> [Move] {
-  draft.turns.filter(turn => turn.opening.arrival.clerk == :you).map(turn => turn.move())
+pub spec fn your_moves(game: Game) -> [Move] {
+  game.turns.filter(turn => turn.opening.arrival.clerk == :you).map(turn => turn.move())
 }
 
 // Advances until it's your turn or the game is over, and makes no move for you.
-pub fn run_to_your_turn(edit draft: Game) {
+pub fn run_to_your_turn(edit game: Game) {
   claim terminates
-  claim is_your_turn(draft) or draft.is_over()
-  claim your_moves(draft) == your_moves(old draft) and draft.loops == old draft.loops
+  claim is_your_turn(game) or game.is_over()
+  claim your_moves(game) == your_moves(old game) and game.loops == old game.loops
 
-  while not is_your_turn(draft) and not draft.is_over() {
-    decreases (deck_size - draft.turns.size, 9 * deck_size - draft.now)
+  while not is_your_turn(game) and not game.is_over() {
+    decreases (deck_size - game.turns.size, 9 * deck_size - game.now)
 
-    advance(edit draft)
+    advance(edit game)
   }
 }

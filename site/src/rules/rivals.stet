@@ -49,14 +49,14 @@ pub fn choose(notes: Notebook, network: Network) -> Move? {
   clues = notes.clues()
   mine = notes.collection()
   hope = habits(notes.owner).hope
-  kept = try opening.cards.max_by(card => appeal(card, mine, clues, hope).sort_key())
+  kept = try opening.cards.max_by(card => card_appeal(card, mine, clues, hope).sort_key())
   leftovers = opening.cards.filter(card => card != kept)
   Move { keep: kind_of(kept), lane: choose_lane(notes, network, mine + [kept], leftovers) }
 }
 
 // What a card scores now, a guess at what it will lead to, and a little for keeping it from someone
 // else. The weights were tuned in simulated games against players who always take one kind.
-fn appeal(card: Card, mine: [Card], clues: [Clue], hope: F64) -> F64 {
+fn card_appeal(card: Card, mine: [Card], clues: [Clue], hope: F64) -> F64 {
   kind = kind_of(card)
   held = count_of(kind, mine) + 1
   others = Clerk.all.map(clerk => hunch(clues, clerk, kind).expected)
@@ -83,10 +83,13 @@ fn choose_lane(notes: Notebook, network: Network, mine: [Card], leftovers: [Card
   if second_choice >= worth_a_loop and notes.loops_left() > 0 { return :return_loop }
 
   lanes: List<Lane> = [:short, :middle, :long]
-  lanes.max_by(lane => merit(network.tube(notes.owner, lane), notes, network, leftovers).sort_key())
+  lanes.max_by(lane => {
+    tube_appeal(network.tube(notes.owner, lane), notes, network, leftovers).sort_key()
+  })
 }
 
-fn merit(tube: Tube, notes: Notebook, network: Network, leftovers: [Card]) -> F64 {
+// How much a rival's habits draw them to send the leftovers down this tube.
+fn tube_appeal(tube: Tube, notes: Notebook, network: Network, leftovers: [Card]) -> F64 {
   Habits { haste, spite, homing, .. } = habits(notes.owner)
   leads_back = network.tubes_from(tube.to).any(next => next.to == notes.owner)
   return_bonus = if leads_back and leftovers.size > 1 { homing } else { 0.0 }

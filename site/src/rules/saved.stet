@@ -13,10 +13,10 @@ pub data SavedWeek is Json { number: WeekNumber, earlier_days: List<List<Move>> 
 // In a week, `office` and `moves` are those of its latest day.
 pub data SavedGame is Json { office: OfficeNumber, moves: List<Move> = [], week: SavedWeek? = none }
 
-fn moves_in(draft: Game) -> List<Move> {
-  claim result == your_moves(draft)
+fn moves_in(game: Game) -> List<Move> {
+  claim result == your_moves(game)
 
-  draft.turns.filter(turn => turn.clerk() == :you).map(turn => turn.move())
+  game.turns.filter(turn => turn.clerk() == :you).map(turn => turn.move())
 }
 
 pub fn SavedGame.of(sitting: Sitting) -> SavedGame {
@@ -98,16 +98,16 @@ fn resume(deal: Game, moves: [Move]) -> Game {
   claim is_your_turn(result) or result.is_over()
   claim follows(result, moves) and result.loops == deal.loops
 
-  var draft = deal
+  var game = deal
   for at, move in moves {
-    invariant is_your_turn(draft) or draft.is_over()
-    invariant your_moves(draft) == moves[..at]
+    invariant is_your_turn(game) or game.is_over()
+    invariant your_moves(game) == moves[..at]
 
-    draft.play(move) catch _ { break }
-    run_to_your_turn(edit draft)
+    game.play(move) catch _ { break }
+    run_to_your_turn(edit game)
   }
 
-  draft
+  game
 }
 
 // Whether this game or week is unfinished, and has a move that `other` doesn't.

@@ -10,13 +10,13 @@ import ./week { Day, greedy_week, played_greedily }
 data Choice { position: u8, lane: Lane }
 
 // Once the choices run out, you keep the first card and use the short tube.
-fn chosen_move(draft: Game, choices: [Choice]) -> Move {
-  cards = (draft.opening() else panic("nothing is open")).cards
-  made = draft.turns.count(turn => turn.clerk() == :you)
+fn chosen_move(game: Game, choices: [Choice]) -> Move {
+  cards = (game.opening() else panic("nothing is open")).cards
+  made = game.turns.count(turn => turn.clerk() == :you)
   Choice { position, lane } = (choices.get(made) else Choice { position: 0, lane: :short })
   keep = kind_of(cards[Int(position) % cards.size])
   if cards.size == 1 { return Move { keep, lane: none } }
-  is_refused = lane == :return_loop and Notebook(:you, draft).loops_left() == 0
+  is_refused = lane == :return_loop and Notebook(:you, game).loops_left() == 0
   Move { keep, lane: if is_refused { :long } else { lane } }
 }
 
@@ -30,12 +30,12 @@ pub fn drawn_game(seed: Int) -> SavedGame {
     lane: Lane.all[rng.below(Lane.all.size)],
   })
 
-  var draft = Game(office)
-  while not draft.is_over() {
-    if is_your_turn(draft) { draft.play(chosen_move(draft, choices)) } else { advance(edit draft) }
+  var game = Game(office)
+  while not game.is_over() {
+    if is_your_turn(game) { game.play(chosen_move(game, choices)) } else { advance(edit game) }
   }
 
-  SavedGame.of(Sitting { office, game: draft })
+  SavedGame.of(Sitting { office, game: game })
 }
 
 fn reloaded(saved: SavedGame) -> Game { json.decode<SavedGame>(json.encode(saved)).restore().game }
@@ -44,14 +44,14 @@ test "a game that's saved after any move comes back as it stands at your next tu
   office: OfficeNumber,
   choices: List<Choice>,
 ) {
-  var draft = Game(office)
-  expect reloaded(SavedGame.of(Sitting { office, game: draft })) == draft
-  while not draft.is_over() {
-    draft.play(chosen_move(draft, choices))
-    saved = SavedGame.of(Sitting { office, game: draft })
-    while not is_your_turn(draft) and not draft.is_over() { advance(edit draft) }
+  var game = Game(office)
+  expect reloaded(SavedGame.of(Sitting { office, game: game })) == game
+  while not game.is_over() {
+    game.play(chosen_move(game, choices))
+    saved = SavedGame.of(Sitting { office, game: game })
+    while not is_your_turn(game) and not game.is_over() { advance(edit game) }
 
-    expect reloaded(saved) == draft
+    expect reloaded(saved) == game
   }
 }
 

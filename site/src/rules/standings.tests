@@ -33,12 +33,12 @@ test "a better score has a better place, and a tie shares one" (seed: u32, lanes
 }
 
 test "a card changes the score by just what was promised" (seed: u32, lanes: List<Lane>) {
-  var draft = Game(seed)
+  var game = Game(seed)
   for at in 0..50 {
-    before = copy draft
-    _ = step(edit draft, lanes.get(at) else :short)
-    (clerk, kept) = (draft.turns[at].clerk(), draft.turns[at].kept)
-    change = score_of(clerk, draft).total() - score_of(clerk, before).total()
+    before = copy game
+    _ = step(edit game, lanes.get(at) else :short)
+    (clerk, kept) = (game.turns[at].clerk(), game.turns[at].kept)
+    change = score_of(clerk, game).total() - score_of(clerk, before).total()
     expect change == gain_for(clerk, kept, before)
   }
 }
@@ -69,8 +69,8 @@ pub fn plain_score(clerk: Clerk, record: [Turn]) -> Int {
 }
 
 test "every total is what the record adds up to" (seed: u32, lanes: List<Lane>) {
-  draft = played(seed, lanes)
-  for row in standings(draft) {
-    expect row.score.total() == plain_score(row.clerk, draft.turns)
+  game = played(seed, lanes)
+  for row in standings(game) {
+    expect row.score.total() == plain_score(row.clerk, game.turns)
   }
 }

@@ -44,15 +44,16 @@ pub fn Turn.move(self) -> Move {
 
 pub fn Turn.leftovers(self) -> List<Card> { @opening.cards.filter(card => card != @kept) }
 
+// What each clerk has in a single game. In a week, `merits.loops_after` may give one more or fewer.
 // Without a limit, a clerk could loop one canister until they had all of it.
-pub const loops_each = 2
+pub const usual_loop_count = 2
 
 pub type LoopCount = Int where 1 <= it <= 3
 
 // How many loops each clerk begins a game with, in the order of the desks.
 pub type Loops = List<LoopCount> where it.size == Clerk.all.size
 
-pub const usual_loops: Loops = Clerk.all.map(_ => loops_each)
+pub const usual_loops: Loops = Clerk.all.map(_ => usual_loop_count)
 
 pub spec fn loops_used(clerk: Clerk, turns: [Turn]) -> Int {
   turns.count(turn => turn.opening.arrival.clerk == clerk and turn.tube?.lane == :return_loop)

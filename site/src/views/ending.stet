@@ -6,11 +6,11 @@ import ../rules/game { Game }
 import ../rules/network { Clerk }
 import ../rules/replay
 import ../rules/standings { standings }
+import ./chart { Chart }
 import ./chips
 import ./office_map { OfficeMap }
 import ./parcel { Tokens }
 import ./results { Results }
-import ./timeline { Timeline }
 import ./words
 
 const reading_time = 1100ms
@@ -113,6 +113,6 @@ pub view Ending(
         </div>
       </section>
     </div>
-    <Timeline record={@record} position={@position} is_playing={@is_playing} on.seek={seek(value)}/>
+    <Chart record={@record} position={@position} is_playing={@is_playing} on.seek={seek(value)}/>
   </div>
 }

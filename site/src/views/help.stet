@@ -4,7 +4,7 @@ import ../keys
 import ../rules/merits { merits_for }
 import ../rules/parcels { Kind }
 import ../rules/scoring { seal_points, seal_size, stray_penalty, top_worth }
-import ../rules/turns { loops_each }
+import ../rules/turns { usual_loop_count }
 import ./parcel { Token, in_words }
 
 pub view Help(on.close) {
@@ -19,7 +19,7 @@ pub view Help(on.close) {
     <p>
       "A tube runs one way, has its sender's color, and takes just as many ticks as its number. "
       "Canisters that arrive on the same tick are opened from A to E. Your loop is slow, but brings "
-      "a canister back untouched. In a single game, each clerk may use theirs {loops_each} times."
+      "a canister back untouched. In a single game, each clerk may use theirs {usual_loop_count} times."
     </p>
     <h3>"Scoring"</h3>
     <p>

@@ -110,11 +110,12 @@ view Rival(clerk: Clerk) {
     <p class="tubes">
       "{@parcels.with_noun("parcel", "parcels")}. {words.tubes(clerk, session.game.network)}"
     </p>
-    <span class="verdict">{verdict(leanings(session.notes.clues(), clerk))}</span>
+    <span class="inference">{inference(leanings(session.notes.clues(), clerk))}</span>
   </li>
 }
 
-pub fn verdict(hunches: [Hunch]) -> Text {
+// What your clues prove or suggest about one rival's collection.
+pub fn inference(hunches: [Hunch]) -> Text {
   known = hunches.filter(it => it.certain > 0).map(it => it.kind.counted(it.certain))
   guessed = hunches.filter(it => it.certain == 0).map(it => "{it.kind.many}")
   var sentences = List<Text>()

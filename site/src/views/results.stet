@@ -44,7 +44,7 @@ pub view Results(standings: [Standing], takes_focus: Bool, children: view()) {
 
   <section class="panel results" aria-label="Results">
     <header>
-      <h2 tabindex="-1" autofocus={takes_focus}>{verdict(standings)}</h2>
+      <h2 tabindex="-1" autofocus={takes_focus}>{who_won_game(standings)}</h2>
       children()
     </header>
     <data_table.Table table={@table} label="Final scores" cards={false}>
@@ -62,7 +62,7 @@ pub view Results(standings: [Standing], takes_focus: Bool, children: view()) {
   </section>
 }
 
-fn verdict(standings: [Standing]) -> Text {
+fn who_won_game(standings: [Standing]) -> Text {
   winners = standings.filter(row => row.place == 1).map(row => "{row.clerk.title}")
   points = standings[0].score.total()
   if winners.size > 1 { return "{in_words(winners)} tie on {points} points" }

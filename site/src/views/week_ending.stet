@@ -33,7 +33,7 @@ pub view WeekEnding(week: Week, today: Game) {
         <p>{loops_ahead(tomorrow, loops_after(@points))}</p>
         <button class="primary" on.click={session.go_on()}>"On to {tomorrow.title}"</button>
       } else {
-        <h2 tabindex="-1" autofocus>{verdict(ranks(@points))}</h2>
+        <h2 tabindex="-1" autofocus>{who_won_week(ranks(@points))}</h2>
         <p>"The table ranks by merits, and then by total points."</p>
         <button on.click={session.start_over()}>"Same week again"</button>
       }
@@ -74,7 +74,7 @@ fn clerks_with(count: LoopCount, loops: Loops) -> Text {
   in_words(clerks.map(clerk => "{words.as_object(clerk)}"))
 }
 
-fn verdict(rows: [Rank]) -> Text {
+fn who_won_week(rows: [Rank]) -> Text {
   winners = rows.filter(row => row.place == 1).map(row => "{row.clerk.title}")
   if winners.size > 1 { return "{in_words(winners)} share the week" }
   if rows[0].clerk == :you { "You win the week!" } else { "{winners[0]} wins the week" }

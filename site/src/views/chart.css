@@ -5,7 +5,7 @@ header { display: flex; flex-wrap: wrap; align-items: baseline; justify-content:
 .sheet { display: flex; min-width: 980px; }
 
 /* These two share the width as their drawings do, which keeps the names level with their rows. */
-.names, .timeline { width: 0; }
+.names, .plot { width: 0; }
 .names { position: sticky; left: 0; background: var(--card); }
 .names svg { display: block; width: 100%; overflow: visible; }
 

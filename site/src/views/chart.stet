@@ -38,14 +38,18 @@ fn show_current_pick() {
   sheet = page.rect("#chart .sheet") else return
   names = page.rect("#chart .names") else return
   pick = page.rect("#chart .current") else return Window.scroll("chart", 0, 0)
-  most = pick.x - pick.width - names.width - sheet.x
-  least = pick.x + 2.0 * pick.width - frame.width - sheet.x
-  left = max(least, min(frame.x - sheet.x, most))
+
+  // These say how far the sheet is scrolled, in pixels. Less than the least would cut off the
+  // column after the pick, and more than the most would slide the one before it under the names.
+  least_scroll = pick.x + 2.0 * pick.width - frame.width - sheet.x
+  most_scroll = pick.x - pick.width - names.width - sheet.x
+  present_scroll = frame.x - sheet.x
+  left = max(least_scroll, min(present_scroll, most_scroll))
   Window.scroll("chart", left.round().to_int() else panic("a box has no size"), 0)
 }
 
 // `position` and the value of `on.seek` are counts of turns played.
-pub view Timeline(record: [Turn], position: Int, is_playing: Bool, on.seek: Int) {
+pub view Chart(record: [Turn], position: Int, is_playing: Bool, on.seek: Int) {
   live followed = record.get(position - 1)?.canister()
   live width = x_of(record.size)
   live axis = Clerk.all.size * row_height + 20
@@ -86,7 +90,7 @@ pub view Timeline(record: [Turn], position: Int, is_playing: Bool, on.seek: Int)
           </svg>
         </div>
         <svg
-          class="timeline"
+          class="plot"
           style.flex-grow={@width - lanes_start}
           viewBox="{lanes_start} 0 {@width - lanes_start} {@axis + 4}"
           role="img"
