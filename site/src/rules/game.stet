@@ -64,7 +64,8 @@ pub type Game {
       }
     }
   }
-  // Each parcel of a kind has either been kept once or is left.
+  // Each parcel of a kind has either been kept once or is left. The shelf's proof needs this to
+  // tell how many can be left once a seal has gone (`seal_is_covered`, in proofs/).
   claim every kind: Kind {
     @turns.count(turn => kind_of(turn.kept) == kind) + left_of(kind, @places) == kind.copies
   }
@@ -90,6 +91,8 @@ pub type Game {
       <= @loops[Int(clerk)]
   }
 
+// How many of a kind are in the canisters. It takes the places and not a Game, so that Game's own
+// claim can use it, and `play` can while the game is half changed.
 spec fn left_of(kind: Kind, places: [Place]) -> Int {
   whole_deck.count(card => is_left(card, kind, places))
 }
@@ -98,6 +101,7 @@ spec fn is_left(card: Card, kind: Kind, places: [Place]) -> Bool {
   kind_of(card) == kind and places.get(card) is some(:inside(_))
 }
 
+// `play` uses this to keep Game's claim that each parcel is kept or left.
 proof fn keeping_leaves_one_fewer(kind: Kind, places: [Place], kept: Card, clerk: Clerk) {
   require places.size == deck_size and places[kept] is :inside(_)
 
@@ -112,7 +116,8 @@ proof fn keeping_leaves_one_fewer(kind: Kind, places: [Place], kept: Card, clerk
   )
 }
 
-// How many of a kind are really in the canisters.
+// How many of a kind are really in the canisters. This and the next two are for the claims and
+// proofs of supply.stet, which can't read `places`.
 pub spec fn Game.left(self, kind: Kind) -> Int { left_of(kind, @places) }
 
 pub spec fn Game.is_inside(self, card: Card, canister: Canister) -> Bool {

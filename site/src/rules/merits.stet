@@ -4,7 +4,7 @@ import ./network { Clerk }
 import ./standings { score_of }
 import ./turns { LoopCount, Loops, usual_loop_count }
 
-// No game's score is outside these bounds, which is proved. So a week's sums can't overflow.
+// No game's score is outside these bounds, as `score_of` claims. So a week's sums can't overflow.
 pub type Points = Int where -1000 <= it <= 1000
 
 // What each clerk scored on one day, in the order of the desks.

@@ -47,6 +47,9 @@ pub fn strays(cards: [Card]) -> List<Pile> {
 
 pub fn score(cards: [Card], seal_count: Size) -> Score {
   claim never panics
+
+  // These lead to the bounds that `standings.score_of` claims for a week's table. Of fifty cards,
+  // the sets score at most 750, and the strays cost at most 150.
   claim 0 <= result.sets <= sets_that_score * top_worth * cards.size
   claim -3 * cards.size <= result.strays <= 0
 

@@ -83,7 +83,11 @@ pub fn seals_of(clerk: Clerk, turns: [Turn]) -> List<Kind> {
 
 pub fn score_of(clerk: Clerk, game: Game) -> Score {
   claim never panics
+
+  // `merits.points_in` stores a total as `Points`, which has these bounds so that a week's sums
+  // can't overflow. The proof that restoring a saved week never panics relies on both.
   claim -1000 <= result.sets + result.seals + result.strays <= 1000
+
   claim result.seals
     == 5 * Kind.all.count(kind => sealing_turn(kind, game.turns)?.opening.arrival.clerk == clerk)
 

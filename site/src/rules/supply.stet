@@ -8,7 +8,8 @@ import ./scoring { seal_size }
 import ./standings { kept_by, seal_stays_won, sealing_turn }
 import ./turns { Canister, Move, Turn }
 
-part proofs/supply
+part proofs/never_too_low
+part proofs/never_rises
 
 pub fn still_to_be_had(kind: Kind, game: Game) -> Int {
   // It never tells you to give up on a parcel that's still there.
@@ -19,6 +20,8 @@ pub fn still_to_be_had(kind: Kind, game: Game) -> Int {
   sizes = sizes_in(game)
   with_rivals = if has_seal_gone(kind, game) { seal_size } else { 0 }
   prove count_of(kind, notes.collection()) == kept_by(:you, kind, game.turns)
+
+  // proofs/never_too_low.stet shows that each of the two bounds covers what's left.
   proof canisters_are_covered(kind, game, notes, sizes)
   proof seal_is_covered(kind, game)
   min(
@@ -51,6 +54,7 @@ fn after(take game: Game, move: Move?) -> Game {
   game
 }
 
+// proofs/never_rises.stet has the argument.
 pub proof fn never_rises(kind: Kind, game: Game, move: Move?) {
   spec later = after(game, move)
   claim still_to_be_had(kind, later) <= still_to_be_had(kind, game)

@@ -1,152 +1,16 @@
-// Why a figure is never too low, and then why it never rises.
+// Why a figure never rises, as `never_rises` claims.
+//
+// This compares a `game` with the `later` one that a tick or a move leads to. Your notebook is
+// `notes` before that and `next` after it. A figure is the smaller of two bounds, so it's enough
+// that neither rises, and that both fall by one when you keep a parcel of that kind.
+// - `canisters_fall` shows that for the bound from the canisters, in steps 1 to 4.
+// - `figure_falls` adds the bound from the seal, in step 5.
+//
+// The hard case is a canister that you open for the first time, since it then counts for what you
+// find there. Step 3 shows that the unopened ones count for at least that much less.
 part of supply
 
-proof fn part_is_no_more(kind: Kind, cards: [Card], whole: [Card]) {
-  require cards.all_distinct(card => card), every card in cards { whole.has(card) }
-  claim cards.size <= whole.size and count_of(kind, cards) <= count_of(kind, whole)
-
-  pigeonhole(cards, card => card, whole)
-  pigeonhole(
-    cards.filter(card => kind_of(card) == kind),
-    card => card,
-    whole.filter(card => kind_of(card) == kind),
-  )
-}
-
-proof fn ascending_is_distinct(cards: [Card]) {
-  require every at in 1..cards.size { cards[at - 1] < cards[at] }
-  claim cards.all_distinct(card => card)
-}
-
-proof fn distinct_inside(game: Game, canister: Canister, cards: [Card]) {
-  require cards.all_distinct(card => card)
-  claim cards.filter(card => game.is_inside(card, canister)).all_distinct(card => card)
-}
-
-// What's in a canister was there when you last saw it. If you never have, you've seen none of it.
-proof fn notes_are_true(game: Game, notes: Notebook, canister: Canister, card: Card) {
-  require notes == Notebook(:you, game) and game.is_inside(card, canister)
-  claim if notes.last_seen_in(canister) is some(seen) { seen.has(card) }
-  claim if notes.last_seen_in(canister) is none { not notes.has_seen(card) }
-
-  prove every turn in notes.turns {
-    turn.opening.cards.has(card) == (turn.canister() == canister)
-  }
-
-  prove every turn in notes.turns {
-    if turn.canister() == canister { turn.leftovers().has(card) }
-  }
-}
-
-spec fn really_in(canister: Canister, kind: Kind, game: Game, cards: [Card]) -> Int {
-  cards.count(card => kind_of(card) == kind and game.is_inside(card, canister))
-}
-
-proof fn left_is_inside(kind: Kind, game: Game, cards: [Card]) {
-  claim cards.count(card => game.is_left(card, kind))
-    == Canister.all.sum(canister => really_in(canister, kind, game, cards))
-}
-
-proof fn listed_are_inside(kind: Kind, game: Game, canister: Canister, listed: [Card]) {
-  require listed == game.cards_at(:inside(canister))
-  claim count_of(kind, listed) == really_in(canister, kind, game, whole_deck)
-
-  spec inside = whole_deck.filter(card => game.is_inside(card, canister))
-  deck_is_in_order()
-  ascending_is_distinct(whole_deck)
-  ascending_is_distinct(listed)
-  distinct_inside(game, canister, whole_deck)
-  filter_is(whole_deck, card => game.is_inside(card, canister))
-  prove every card: Card { whole_deck[card] == card and whole_deck.has(card) }
-  part_is_no_more(kind, listed, inside)
-  part_is_no_more(kind, inside, listed)
-  prove count_of(kind, inside) == really_in(canister, kind, game, whole_deck)
-}
-
-spec fn are_sizes(sizes: [Size], game: Game) -> Bool {
-  sizes.size == 5 and every canister: Canister {
-    sizes[Int(canister)] == game.cards_at(:inside(canister)).size
-  }
-}
-
-proof fn canister_is_covered(
-  kind: Kind,
-  game: Game,
-  notes: Notebook,
-  sizes: [Size],
-  canister: Canister,
-) {
-  require notes == Notebook(:you, game) and are_sizes(sizes, game)
-  claim really_in(canister, kind, game, whole_deck)
-    <= most_in(canister, kind, notes, sizes) + unopened_in(canister, notes, sizes)
-
-  spec listed = game.cards_at(:inside(canister))
-  listed_are_inside(kind, game, canister, listed)
-  ascending_is_distinct(listed)
-  if notes.last_seen_in(canister) is some(seen) {
-    prove every card in listed { seen.has(card) } by { notes_are_true(game, notes, canister, card) }
-    part_is_no_more(kind, listed, seen)
-  }
-}
-
-spec fn unseen_among(kind: Kind, notes: Notebook, cards: [Card]) -> Int {
-  cards.count(card => kind_of(card) == kind and not notes.has_seen(card))
-}
-
-spec fn is_unopened(canister: Canister, notes: Notebook) -> Bool {
-  notes.last_seen_in(canister) is none
-}
-
-// The canisters that you haven't opened share the cards that you've never seen.
-proof fn unopened_are_unseen(kind: Kind, game: Game, notes: Notebook, cards: [Card]) {
-  require notes == Notebook(:you, game)
-  claim Canister.all.sum(canister => if is_unopened(canister, notes) {
-    really_in(canister, kind, game, cards)
-  } else {
-    0
-  }) <= unseen_among(kind, notes, cards)
-
-  if cards.last() is some(card) {
-    unopened_are_unseen(kind, game, notes, cards[..cards.size - 1])
-    prove every canister: Canister {
-      if game.is_inside(card, canister) and is_unopened(canister, notes) {
-        not notes.has_seen(card)
-      }
-    } by {
-      if game.is_inside(card, canister) { notes_are_true(game, notes, canister, card) }
-    }
-  }
-}
-
-proof fn canisters_are_covered(kind: Kind, game: Game, notes: Notebook, sizes: [Size]) {
-  require notes == Notebook(:you, game) and are_sizes(sizes, game)
-  claim game.left(kind) <= most_inside(kind, notes, sizes)
-
-  left_is_inside(kind, game, whole_deck)
-  unopened_are_unseen(kind, game, notes, whole_deck)
-  prove every canister: Canister {
-    really_in(canister, kind, game, whole_deck)
-      <= most_in(canister, kind, notes, sizes) + unopened_in(canister, notes, sizes)
-  } by {
-    canister_is_covered(kind, game, notes, sizes, canister)
-  }
-}
-
-proof fn two_clerks_kept(kind: Kind, rival: Clerk, turns: [Turn]) {
-  require rival != :you
-  claim kept_by(:you, kind, turns) + kept_by(rival, kind, turns)
-    <= turns.count(turn => kind_of(turn.kept) == kind)
-}
-
-proof fn seal_is_covered(kind: Kind, game: Game) {
-  claim game.left(kind)
-    <= kind.copies - kept_by(:you, kind, game.turns) - if has_seal_gone(kind, game) { 3 } else { 0 }
-
-  if sealing_turn(kind, game.turns) is some(won) and won.clerk() != :you {
-    prove kept_by(won.clerk(), kind, game.turns) >= 3
-    two_clerks_kept(kind, won.clerk(), game.turns)
-  }
-}
+// Step 1. A tick or a move takes at most one card out of a canister, and puts none in.
 
 spec fn is_moved(game: Game, later: Game, turn: Turn) -> Bool {
   later.turns == game.turns + [turn]
@@ -174,7 +38,7 @@ spec fn follows(game: Game, later: Game) -> Bool {
   is_unmoved(game, later) or (later.turns.last() is some(turn) and is_moved(game, later, turn))
 }
 
-// Whether the step was one on which you kept this kind from this canister.
+// Whether it was a move of yours, on which you kept this kind from this canister.
 spec fn you_took(canister: Canister, kind: Kind, game: Game, later: Game) -> Bool {
   later.turns.size > game.turns.size
     and later.turns.last() is some(turn)
@@ -206,6 +70,9 @@ proof fn inside_shrinks(kind: Kind, game: Game, later: Game, canister: Canister)
     part_is_no_more(kind, now + [turn.kept], before)
   }
 }
+
+// Step 2. Your notebook forgets nothing. What it says of a canister either stays as it was, or
+// becomes just what's in it.
 
 // Your notebook gains the turn if it was yours, and nothing else that you've finished with.
 spec fn notes_follow(notes: Notebook, next: Notebook, game: Game, later: Game) -> Bool {
@@ -243,6 +110,7 @@ proof fn distinct_leftovers(cards: [Card], kept: Card) {
   claim cards.filter(card => card != kept).all_distinct(card => card)
 }
 
+// You know what's in a canister that you've just sent.
 proof fn sent_is_fresh(game: Game, later: Game, next: Notebook, turn: Turn) {
   require is_moved(game, later, turn),
     next.turns.last() == turn,
@@ -279,6 +147,9 @@ proof fn is_fresh_or_as_it_was(
     sent_is_fresh(game, later, next, turn)
   }
 }
+
+// Step 3. A canister is found when you first open it. Its cards then leave those that you've never
+// seen.
 
 spec fn is_found(canister: Canister, notes: Notebook, next: Notebook) -> Bool {
   is_unopened(canister, notes) and not is_unopened(canister, next)
@@ -336,6 +207,9 @@ proof fn unseen_shrinks(kind: Kind, later: Game, notes: Notebook, next: Notebook
     unseen_shrinks(kind, later, notes, next, cards[..cards.size - 1])
   }
 }
+
+// Step 4. Each canister counts for no more than before, but for what was found in it. Added up with
+// step 3, that keeps `most_inside` from rising.
 
 // What's found in a canister is paid for by the room that it took among the unopened.
 spec fn is_no_fuller(
@@ -418,6 +292,9 @@ proof fn canisters_fall(
     canister_falls(canister, kind, game, later, notes, next, sizes, next_sizes)
   }
 }
+
+// Step 5. A seal that has gone stays gone, and your count of a kind rises only when you keep one.
+// So the bound from the seal falls along with the other.
 
 proof fn seal_stays_gone(kind: Kind, game: Game, later: Game) {
   require follows(game, later)
