@@ -1,6 +1,6 @@
 import test_tabs { BrowserTab, css, open_tab, wait }
-import ./walkthrough { after_moves, open_office, play_greedily, send, shown, wait_for_turn }
 import ./rules/game
+import ./walkthrough { after_moves, open_office, play_greedily, send, shown, wait_for_turn }
 
 with test_tabs
 

@@ -3,9 +3,11 @@ import random
 import test_tabs { BrowserTab, css, wait }
 import ./rules/game { Game }
 import ./rules/network { Clerk }
-import ./rules/saved { SavedGame, drawn_game, greedy_save }
+import ./rules/saved { SavedGame }
 import ./rules/sitting { Sitting }
-import ./rules/week { Day, played_greedily }
+import ./rules/week { Day }
+import ./testing/players { played_greedily }
+import ./testing/saves { drawn_game, greedy_save }
 import ./walkthrough { open_phone, play_greedily, scrolled, shown }
 
 with test_tabs

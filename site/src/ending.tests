@@ -1,8 +1,8 @@
 import test_tabs { css, wait }
 import ./rules/network { Clerk }
 import ./rules/parcels { Kind, kind_of }
-import ./rules/saved { drawn_game }
-import ./rules/standings { plain_score }
+import ./testing/saves { drawn_game }
+import ./testing/score_model { plain_score }
 import ./walkthrough { after_moves, lit, open_office, open_saved, play_greedily, shown }
 
 with test_tabs

@@ -1,7 +1,8 @@
 import json
 import test_tabs { css }
 import ./rules/parcels { Kind }
-import ./rules/saved { SavedGame, drawn_game }
+import ./rules/saved { SavedGame }
+import ./testing/saves { drawn_game }
 import ./walkthrough { office_seven_after, open_saved, shown, wait_for_turn }
 
 with test_tabs

@@ -1,6 +1,7 @@
 import test_tabs { BrowserTab, css }
-import ./rules/saved { SavedGame, drawn_game }
+import ./rules/saved { SavedGame }
 import ./rules/turns { Canister }
+import ./testing/saves { drawn_game }
 import ./walkthrough { after_moves, office_seven_after, open_office, open_saved, play, shown }
 
 with test_tabs

@@ -2,9 +2,10 @@
 // office, or another tab may have saved since. An unfinished one is only replaced if you agree.
 import json
 import test_tabs { BrowserTab, css, wait }
-import ./rules/saved { SavedGame, drawn_game, greedy_save }
+import ./rules/saved { SavedGame }
+import ./testing/saves { drawn_game, greedy_save }
 import ./walkthrough {
-  agree_to_replace, after_moves, expect_saved, make_move, office_seven_after, open_saved, play,
+  after_moves, agree_to_replace, expect_saved, make_move, office_seven_after, open_saved, play,
   send, shown, wait_for_turn,
 }
 

@@ -1,6 +1,7 @@
 import json
 import test_tabs { css, open_blank_tab, open_tab, wait }
-import ./rules/saved { SavedGame, drawn_game }
+import ./rules/saved { SavedGame }
+import ./testing/saves { drawn_game }
 import ./walkthrough {
   after_moves, make_move, office_seven_after, open_office, open_saved, play, send, shown,
   wait_for_turn,

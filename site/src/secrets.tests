@@ -4,16 +4,17 @@ import json
 import test_tabs { BrowserTab, becomes_true, css, open_tab, role, wait }
 import ./labels { Label, expect_labels, label, tip }
 import ./rules/merits { points_in, ranks }
-import ./rules/network { Clerk, Lane, Network, travel_time }
+import ./rules/network { Clerk, Network, travel_time }
 import ./rules/notebook { Notebook, leanings }
 import ./rules/office { advance, is_your_turn }
 import ./rules/parcels { Card, Kind, count_of, kind_of }
-import ./rules/saved { SavedGame, drawn_game, greedy_save }
-import ./rules/sitting { Sitting }
+import ./rules/saved { SavedGame }
 import ./rules/scoring { Pile, gain, score, strays }
+import ./rules/sitting { Sitting }
 import ./rules/standings { sealing_turn, seals_of }
 import ./rules/turns { Arrival, Canister, Move, loops_left }
 import ./rules/week { Week }
+import ./testing/saves { drawn_game, greedy_save }
 import ./views/notes
 import ./views/parcel { describe }
 import ./views/words { signed }

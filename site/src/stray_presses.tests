@@ -2,8 +2,9 @@
 import json
 import random
 import test_tabs { BrowserTab, css, open_blank_tab, wait }
-import ./rules/saved { SavedGame, greedy_save }
+import ./rules/saved { SavedGame }
 import ./rules/turns { Move }
+import ./testing/saves { greedy_save }
 import ./walkthrough { expect_saved, office_seven_after, open_phone, open_saved, shown }
 
 with test_tabs

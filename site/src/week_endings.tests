@@ -1,7 +1,7 @@
 // How each day of a week ends, and looking back at the days before it.
 import test_tabs { BrowserTab, css, wait }
-import ./rules/saved { greedy_save }
 import ./rules/week { Day }
+import ./testing/saves { greedy_save }
 import ./walkthrough { expect_saved, open_saved, open_week, play_greedily, shown, week_table }
 
 with test_tabs

@@ -1,8 +1,8 @@
 // Nothing that a week adds is cut off or overlaps, on a laptop or a narrow phone.
 import json
 import test_tabs { BrowserTab, css }
-import ./rules/saved { greedy_save }
 import ./rules/week { Day }
+import ./testing/saves { greedy_save }
 import ./walkthrough { open_saved }
 
 with test_tabs

@@ -1,6 +1,6 @@
 // The notebook's Week page, and the loops that each day allows.
 import test_tabs { BrowserTab, css, open_tab }
-import ./rules/saved { greedy_save, with_damaged_tuesday }
+import ./testing/saves { greedy_save, with_damaged_tuesday }
 import ./walkthrough {
   open_saved, open_week, play_greedily, send, shown, wait_for_turn, week_table,
 }

@@ -1,8 +1,9 @@
 // Starting, linking to and saving a week, in one tab or several.
 import json
 import test_tabs { BrowserTab, css, open_blank_tab, open_tab, wait }
-import ./rules/saved { SavedGame, greedy_save, with_damaged_tuesday }
+import ./rules/saved { SavedGame }
 import ./rules/week { Day }
+import ./testing/saves { greedy_save, with_damaged_tuesday }
 import ./walkthrough {
   agree_to_replace, expect_saved, office_seven_after, open_saved, open_week, play_greedily, send,
   shown, wait_for_turn,

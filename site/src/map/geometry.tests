@@ -1,5 +1,5 @@
-import ../rules/game { step }
 import ../rules/network { Tube }
+import ../testing/players { step }
 
 test "a pipe's outline rounds its bend" {
   cells: List<Cell> = [

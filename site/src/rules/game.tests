@@ -1,25 +1,6 @@
 import ./network { travel_time }
 import ./parcels { Kind }
-
-// Runs the clock to the next opening, and keeps its first card. Returns false if the game is over.
-pub fn step(edit game: Game, wanted: Lane) -> Bool {
-  while game.waiting() is none and not game.is_over() { game.tick() }
-
-  opening = game.opening() else return false
-  clerk = opening.arrival.clerk
-  can_use = wanted != :return_loop or loops_left(clerk, game.loops[Int(clerk)], game.turns) > 0
-  lane: Lane? = if opening.cards.size == 1 { none } else if can_use { wanted } else { :long }
-  game.play(Move { keep: kind_of(opening.cards[0]), lane })
-  true
-}
-
-// Plays a whole game, using the given lanes and then the short ones.
-pub fn played(seed: Int, lanes: [Lane], loops: Loops = usual_loops) -> Game {
-  var game = Game(seed, loops: loops)
-  while step(edit game, lanes.get(game.turns.size) else :short) {}
-
-  game
-}
+import ../testing/players { played, step }
 
 fn all_cards(game: Game) -> List<Card> {
   inside = Canister.all.flat_map(canister => game.cards_at(:inside(canister)))

@@ -1,11 +1,7 @@
-import ./game { played }
 import ./network { Lane }
 import ./standings { standings }
-
-// Each row is a place, a clerk, their merits and their total points.
-pub fn written(rows: [Rank]) -> Text {
-  rows.map(row => "{row.place} {row.clerk.title} {row.merits} {row.total}").join(", ")
-}
+import ../testing/players { played }
+import ../testing/shorthand { written }
 
 test "before any day has ended, all five are level and have two loops" {
   expect written(ranks([])) == "1 You 0 0, 1 Pip 0 0, 1 Mabel 0 0, 1 Wren 0 0, 1 Otto 0 0"

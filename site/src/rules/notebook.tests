@@ -1,7 +1,7 @@
-import ./game { played, step }
 import ./network { Lane }
-import ./scoring { cards_of }
 import ./turns { Arrival }
+import ../testing/players { played, step }
+import ../testing/shorthand { cards_of }
 
 test "a missing card is shared among the signatures, unless the others can't account for it" {
   clues = [

@@ -3,8 +3,8 @@ import ./network { Lane, Network }
 import ./notebook { Clue, leanings }
 import ./parcels { Card, kind_of }
 import ./standings { score_of, standings }
-import ./game { step }
 import ./turns { Loops, usual_loops }
+import ../testing/players { legal_move, played_against_rivals }
 
 fn played_by_rivals(seed: Int, loops: Loops = usual_loops) -> Game {
   var game = Game(seed, loops: loops)
@@ -15,15 +15,11 @@ fn played_by_rivals(seed: Int, loops: Loops = usual_loops) -> Game {
 
 fn sample_games() -> List<Game> { List.filled_by(30, seed => played_by_rivals(seed)) }
 
-// `step` keeps a canister's first card, which is of its commonest kind.
+// You keep a canister's first card, which is of its commonest kind.
 fn played_for_letters(seed: Int, lanes: [Lane]) -> Game {
-  var game = Game(seed)
-  while not game.is_over() {
-    lane = lanes.get(game.cards_at(:held_by(:you)).size) else :middle
-    if is_your_turn(game) { _ = step(edit game, lane) } else { advance(edit game) }
-  }
-
-  game
+  played_against_rivals(Game(seed), game => {
+    legal_move(game, 0, lanes.get(game.cards_at(:held_by(:you)).size) else :middle)
+  })
 }
 
 test "the rivals always have a legal move, wherever you send things" (
@@ -149,17 +145,14 @@ test "always keeping the commonest kind doesn't win most games" {
   expect games.count(game => standings(game)[0].clerk == :you) * 2 < games.size
 }
 
+// You keep any card, and send the rest where a rival in your seat would.
 fn played_at_random(seed: Int) -> Game {
-  var game = Game(seed), rng = random.new(seed)
-  while not game.is_over() {
-    if move_of(:you, game) is some(move) and game.opening() is some(opening) {
-      game.play(Move { ..move, keep: kind_of(opening.cards[rng.below(opening.cards.size)]) })
-    } else {
-      advance(edit game)
-    }
-  }
-
-  game
+  var rng = random.new(seed)
+  played_against_rivals(Game(seed), game => {
+    cards = (game.opening() else panic("nothing is open")).cards
+    move = move_of(:you, game) else panic("it isn't your turn")
+    Move { ..move, keep: kind_of(cards[rng.below(cards.size)]) }
+  })
 }
 
 test "every rival outscores a clerk who keeps cards at random" {

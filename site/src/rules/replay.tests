@@ -1,6 +1,6 @@
-import ./game { played, step }
 import ./network { Lane }
 import ./turns { LoopCount, Loops }
+import ../testing/players { played, step }
 
 type TurnCount = Int where 0 <= it <= 50
 

@@ -1,41 +1,11 @@
-import random
-import ./network { Lane }
-import ./notebook { Notebook }
 import ./office { advance }
-import ./parcels { deck_size, kind_of }
 import ./sitting { office_count }
-import ./week { Day, greedy_week, played_greedily }
+import ../testing/players { Choice, chosen_move }
+import ../testing/saves { cut_to, drawn_game, greedy_save, with_damaged_tuesday }
 
-// A way to choose a move that suits any canister.
-data Choice { position: u8, lane: Lane }
-
-// Once the choices run out, you keep the first card and use the short tube.
-fn chosen_move(game: Game, choices: [Choice]) -> Move {
-  cards = (game.opening() else panic("nothing is open")).cards
-  made = game.turns.count(turn => turn.clerk() == :you)
-  Choice { position, lane } = (choices.get(made) else Choice { position: 0, lane: :short })
-  keep = kind_of(cards[Int(position) % cards.size])
-  if cards.size == 1 { return Move { keep, lane: none } }
-  is_refused = lane == :return_loop and Notebook(:you, game).loops_left() == 0
-  Move { keep, lane: if is_refused { :long } else { lane } }
-}
-
-// A whole game, in an office and with moves that are drawn from `seed`. The page tests take a few
-// of these, since they're too slow for hundreds of generated inputs.
-pub fn drawn_game(seed: Int) -> SavedGame {
-  var rng = random.new(seed)
-  office: OfficeNumber = rng.between(1, office_count)
-  choices = List.filled_by(deck_size, _ => Choice {
-    position: u8(rng.below(256)),
-    lane: Lane.all[rng.below(Lane.all.size)],
-  })
-
-  var game = Game(office)
-  while not game.is_over() {
-    if is_your_turn(game) { game.play(chosen_move(game, choices)) } else { advance(edit game) }
-  }
-
-  SavedGame.of(Sitting { office, game: game })
+// Restoring uses `run_to_your_turn`, so the games that it's compared with don't.
+fn let_rivals_play(edit game: Game) {
+  while not is_your_turn(game) and not game.is_over() { advance(edit game) }
 }
 
 fn reloaded(saved: SavedGame) -> Game { json.decode<SavedGame>(json.encode(saved)).restore().game }
@@ -49,8 +19,7 @@ test "a game that's saved after any move comes back as it stands at your next tu
   while not game.is_over() {
     game.play(chosen_move(game, choices))
     saved = SavedGame.of(Sitting { office, game: game })
-    while not is_your_turn(game) and not game.is_over() { advance(edit game) }
-
+    let_rivals_play(edit game)
     expect reloaded(saved) == game
   }
 }
@@ -60,7 +29,7 @@ test "an unfinished game is lost by any save but itself or a later one of the sa
 ) {
   whole = drawn_game(seed)
   (office, moves) = (whole.office, whole.moves)
-  saves = List.filled_by(moves.size + 1, made => SavedGame { office, moves: moves[..made].list() })
+  saves = List.filled_by(moves.size + 1, made => cut_to(whole, made))
   made = Int(seed) % saves.size
   is_under_way = 0 < made < moves.size
   for other_made, other in saves {
@@ -89,14 +58,6 @@ test "a single game is saved just as it was before there were weeks" {
   expect json.encode(SavedGame.of(sitting)) == text
 }
 
-// A week that's been played greedily, up to the end of `day` or else to that many moves into it.
-pub fn greedy_save(number: WeekNumber, day: Day, moves: Int? = none) -> SavedGame {
-  morning = Sitting.morning(greedy_week(number, day))
-  var saved = SavedGame.of(Sitting { ..morning, game: played_greedily(morning.game) })
-  if moves is some(count) { saved.moves.truncate(count) }
-  saved
-}
-
 // Every save of a week, in order: each morning's, and one after each move.
 fn saves_of_week(number: WeekNumber, choices: [Choice]) -> List<(SavedGame, Sitting)> {
   var saves = List<(SavedGame, Sitting)>(), week = Week(number)
@@ -106,10 +67,7 @@ fn saves_of_week(number: WeekNumber, choices: [Choice]) -> List<(SavedGame, Sitt
     while not sitting.game.is_over() {
       sitting.game.play(chosen_move(sitting.game, choices))
       saved = SavedGame.of(sitting)
-      while not is_your_turn(sitting.game) and not sitting.game.is_over() {
-        advance(edit sitting.game)
-      }
-
+      let_rivals_play(edit sitting.game)
       saves.push((saved, sitting))
     }
 
@@ -142,13 +100,6 @@ test "a week is unfinished from your first move until Friday ends, between days 
   expect greedy_save(5, :tuesday, moves: 1).is_lost_by(greedy_save(5, :monday))
   expect greedy_save(5, :tuesday, moves: 0).is_lost_by(greedy_save(5, :monday, moves: 3))
   expect SavedGame { ..saves[1], week: none }.is_lost_by(saves[1])
-}
-
-// The whole of week 5, with Tuesday's moves changed.
-pub fn with_damaged_tuesday(damage: fn(edit List<Move>)) -> SavedGame {
-  var saved = greedy_save(5, :friday)
-  if edit saved.week is some(week) { damage(edit week.earlier_days[1]) }
-  saved
 }
 
 test "a week with an illegal or a missing move resumes there, without the later days" {

@@ -1,14 +1,5 @@
-import ./parcels { deck_size, kind_of }
-
-pub fn cards_of(kinds: [Kind]) -> List<Card> {
-  var cards = List<Card>()
-  for card in 0..deck_size {
-    kind = kind_of(card)
-    if count_of(kind, cards) < kinds.count(other => other == kind) { cards.push(card) }
-  }
-
-  cards
-}
+import ./parcels { kind_of }
+import ../testing/shorthand { cards_of }
 
 expect score([], 0).total() == 0
 expect Pile { kind: :letter, count: 4 }.points() == 1 + 2 + 3 + 4

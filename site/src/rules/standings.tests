@@ -1,6 +1,7 @@
-import ./game { played, step }
 import ./network { Lane }
 import ./turns { Arrival, Opening }
+import ../testing/players { played, step }
+import ../testing/score_model { plain_score }
 
 // Each of these clerks in turn keeps a letter.
 fn letters_kept_by(clerks: [Clerk]) -> List<Turn> {
@@ -41,31 +42,6 @@ test "a card changes the score by just what was promised" (seed: u32, lanes: Lis
     change = score_of(clerk, game).total() - score_of(clerk, before).total()
     expect change == gain_for(clerk, kept, before)
   }
-}
-
-// A clerk's total, worked out from README.md's rules and the record alone.
-pub fn plain_score(clerk: Clerk, record: [Turn]) -> Int {
-  var total = 0, rewards = List<Int>()
-  for kind in Kind.all {
-    takers = record.filter(turn => kind_of(turn.kept) == kind).map(turn => turn.clerk())
-    thirds = List
-      .filled_by(takers.size, at => at)
-      .filter(at => takers[..at].count(it => it == takers[at]) == 2)
-    if thirds.first() is some(at) and takers[at] == clerk { total += 5 }
-
-    // Every parcel is charged as a stray, and the three best sets get that back with their worth.
-    held = takers.count(taker => taker == clerk)
-    total -= held
-    first = match kind {
-      :letter | :tea => 1
-      :book | :plant => 2
-      :clock | :gem => 3
-    }
-
-    rewards.push(held + List.filled_by(held, earlier => min(first + earlier, 5)).sum())
-  }
-
-  total + rewards.sorted().last_items(3).sum()
 }
 
 test "every total is what the record adds up to" (seed: u32, lanes: List<Lane>) {

@@ -1,8 +1,6 @@
 import ./network { Lane }
-import ./office { advance, is_your_turn }
-import ./parcels { kind_of }
-import ./turns { Move }
-import ./week { greedy_move }
+import ./office { run_to_your_turn }
+import ../testing/players { greedy_move, legal_move }
 
 fn figures(game: Game) -> List<Int> { Kind.all.map(kind => still_to_be_had(kind, game)) }
 
@@ -16,7 +14,7 @@ fn at_turn(office: Int, turn: Int) -> Game {
   var game = Game(office)
   for _ in 1..turn {
     game.play(greedy_move(game))
-    while not is_your_turn(game) { advance(edit game) }
+    run_to_your_turn(edit game)
   }
 
   game
@@ -60,12 +58,9 @@ test "a canister counts for no more of a kind than it has parcels" {
 fn states(seed: Int, choices: [(u8, Lane)]) -> List<Game> {
   var game = Game(seed), all = [game].list()
   while not game.is_over() {
-    if game.opening() is some(opening) {
+    if game.waiting() is not none {
       (position, wanted) = choices.get(game.turns.size % max(choices.size, 1)) else (0, :short)
-      can_use = wanted != :return_loop or Notebook(opening.arrival.clerk, game).loops_left() > 0
-      cards = opening.cards
-      lane: Lane? = if cards.size == 1 { none } else if can_use { wanted } else { :long }
-      game.play(Move { keep: kind_of(cards[Int(position) % cards.size]), lane })
+      game.play(legal_move(game, position, wanted))
     } else {
       game.tick()
     }

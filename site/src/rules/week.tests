@@ -1,38 +1,7 @@
-import ./merits { ranks, written }
-import ./network { Clerk, Lane }
-import ./notebook { Notebook }
-import ./office { advance, is_your_turn }
-import ./parcels { kind_of }
-import ./standings { gain_for }
-import ./turns { Move }
-
-// The parcel that adds the most points, or the leftmost of several. The rest go round your loop
-// while you have one left, and otherwise down tube 1.
-pub fn greedy_move(game: Game) -> Move {
-  notes = Notebook(:you, game)
-  cards = (notes.open else panic("it isn't your turn")).cards
-  keep = kind_of(cards.sorted_by(card => -gain_for(:you, card, game))[0])
-  lane: Lane = if notes.loops_left() > 0 { :return_loop } else { :short }
-  Move { keep, lane: if cards.size == 1 { none } else { lane } }
-}
-
-pub fn played_greedily(take game: Game) -> Game {
-  while not game.is_over() {
-    if is_your_turn(game) { game.play(greedy_move(game)) } else { advance(edit game) }
-  }
-
-  game
-}
-
-// A week on the given day, with the days before it played greedily.
-pub fn greedy_week(number: WeekNumber, day: Day) -> Week {
-  var week = Week(number)
-  while week.day() != day {
-    week = week.after(played_greedily(week.deal())) else panic("the day didn't end")
-  }
-
-  week
-}
+import ./merits { ranks }
+import ./office { advance }
+import ../testing/players { greedy_week, played_greedily }
+import ../testing/shorthand { written }
 
 fn loop_ticks(clerk: Clerk, game: Game) -> List<Int> {
   game.turns.filter(turn => turn.clerk() == clerk and turn.tube?.to == clerk).map(it => it.tick())
@@ -45,7 +14,7 @@ test "a week is played in five offices in a row" {
   expect Week(5).deal() == Game(21)
 }
 
-test "week 5, played greedily, has the owner's table after each day" {
+test "week 5, played greedily, has the right table after each day" {
   (day, expected) = each(
     (Day.monday, "1 You 5 34, 1 Pip 5 34, 1 Mabel 5 34, 1 Otto 5 34, 5 Wren 0 33"),
     (Day.tuesday, "1 Pip 10 80, 2 You 7 69, 3 Mabel 6 65, 4 Otto 5 43, 5 Wren 3 73"),
