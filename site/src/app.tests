@@ -1,6 +1,9 @@
 import test_tabs { BrowserTab, css, open_tab, wait }
 import ./rules/game
-import ./walkthrough { after_moves, open_office, play_greedily, send, shown, wait_for_turn }
+import ./testing/opening { open_office }
+import ./testing/playing { play_greedily, send, wait_for_turn }
+import ./testing/reading { shown }
+import ./testing/walkthrough { after_moves }
 
 with test_tabs
 
@@ -15,13 +18,13 @@ test "the map shows every desk and canister, and each tube's time" {
 }
 
 test "a turn can be played by keys, which ignore a kind that isn't there" {
-  tab = open_office()
+  tab = open_office(1)
   for key in ["b", "g", "3"] { tab.press(key) }
   expect shown(tab, ".news") == "You kept a book from A, and sent the rest to Wren."
 }
 
 test "keys don't play behind the rules, and your pick is still there afterward" {
-  tab = open_office()
+  tab = open_office(1)
   tab.click("Keep a clock")
   tab.click("Rules")
   expect tab.is_visible("7 gems, from +3")
@@ -40,14 +43,14 @@ test "triple speed hurries the same game along, and the settings are remembered"
   expect tab.count(css(".toolbar [aria-pressed=true]")) == 2
 
   // Seven rivals' turns and four ticks would usually take four and a half seconds.
-  send(tab, "letter", "short")
+  send(tab, :letter, :short)
   wait(2s)
   expect shown(tab, ".wall-clock, .tray h2") == "Tick 4 | Canister D is at your desk"
 }
 
 test "a canister is drawn at the mouth of its pipe, and later at the far end" {
-  tab = open_office()
-  send(tab, "letter", "short")
+  tab = open_office(1)
+  send(tab, :letter, :short)
   expect tab.attribute(css(".clerk-you.lane-short .bore"), "d")?.starts_with("M432 456 L432 420")
     == true
   expect tab.attribute(css(".canister-a"), "transform") == "translate(432 434)"
@@ -66,19 +69,19 @@ test "a hand of all six kinds fits a phone" {
 
 test "clicking and reloading at random breaks nothing" {
   set_time_limit(120s)
-  open_office().run_random_steps(60)
+  open_office(1).run_random_steps(60)
 }
 
 test "the desk at the head of the queue is lit" {
-  tab = open_office()
+  tab = open_office(1)
   expect shown(tab, ".desk.busy .name") == "You"
-  send(tab, "letter", "short")
+  send(tab, :letter, :short)
   expect shown(tab, ".desk.busy .name") == "Pip"
 }
 
 test "later in a game, a journey and a forecast both count from the present tick" {
   tab = after_moves(1)
-  send(tab, "letter", "short")
+  send(tab, :letter, :short)
   expect tab.attribute(css(".canister-d"), "transform") == "translate(432 434)"
   expect shown(tab, ".wall-clock, .forecast") == "Tick 4 | Canister C reaches you in 1 tick."
 }

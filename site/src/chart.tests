@@ -6,9 +6,11 @@ import ./rules/network { Clerk }
 import ./rules/saved { SavedGame }
 import ./rules/sitting { Sitting }
 import ./rules/week { Day }
+import ./testing/opening { open_page, skip_frames }
 import ./testing/players { played_greedily }
+import ./testing/playing { play_greedily }
+import ./testing/reading { scrolled, shown }
 import ./testing/saves { drawn_game, greedy_save }
-import ./walkthrough { open_phone, play_greedily, scrolled, shown }
 
 with test_tabs
 
@@ -29,8 +31,8 @@ fn expect_shows(tab: BrowserTab, pick: Str) {
 
 test "a phone's chart shows the last turn, and then each one that you step back to" {
   set_time_limit(120s)
-  tab = open_phone("/?office=7")
-  tab.set_frame_rate(4)
+  tab = open_page("/?office=7", on_phone: true)
+  skip_frames(tab)
   play_greedily(tab)
   expect shown(tab, ".results :is(.who, tbody strong)")
     == "1. Pip | 48 | 2. Mabel | 39 | 3. Otto | 32 | 4. Wren | 31 | 5. You | 22"
@@ -64,8 +66,8 @@ test "however the turn changes, the chart shows it and the names, and the page s
   set_time_limit(120s)
   width = each(320, 390, 664, 900)
   var rng = random.new(width)
-  tab = open_phone("/", game: drawn_game(width))
-  tab.set_frame_rate(4)
+  tab = open_page("/", saved: drawn_game(width), on_phone: true)
+  skip_frames(tab)
   tab.resize(width, 664)
   expect_shows_turn(tab)
 
@@ -99,7 +101,7 @@ test "however the turn changes, the chart shows it and the names, and the page s
 
 test "each day's chart opens on its last turn, with the page where it was" {
   set_time_limit(120s)
-  tab = open_phone("/", game: greedy_save(5, :wednesday))
+  tab = open_page("/", saved: greedy_save(5, :wednesday), on_phone: true)
   expect_shows_turn(tab)
   for day in [Day.monday, :wednesday, :tuesday] {
     tab.type("Turn", "3")
@@ -113,7 +115,7 @@ test "each day's chart opens on its last turn, with the page where it was" {
 
 test "the chart stays where it's scrolled by hand, and when a parcel in view is picked" {
   set_time_limit(120s)
-  tab = open_phone("/", game: greedy_office_seven())
+  tab = open_page("/", saved: greedy_office_seven(), on_phone: true)
   (last, plant) = (css(".pick.current"), css(".pick.clerk-you.kind-plant"))
   at_first = tab.bounding_box(last).x
   scroll_chart(tab, -300)
@@ -133,7 +135,7 @@ test "when you keep the game's last parcel, the chart shows it, with each name l
       .first_where(it => it.restore().game.turns.last()?.clerk() == :you)
     else panic("you ended none of these games")
   _ = saved.moves.pop()
-  tab = open_phone("/", game: saved)
+  tab = open_page("/", saved: saved, on_phone: true)
   tab.tap("Keep it")
   expect_shows(tab, ".pick.current.clerk-you")
   for clerk in Clerk.all {
@@ -145,7 +147,7 @@ test "when you keep the game's last parcel, the chart shows it, with each name l
 
 test "a chart that's scrolled by hand stays put as the window's height changes, but not its width" {
   set_time_limit(120s)
-  tab = open_phone("/", game: greedy_office_seven())
+  tab = open_page("/", saved: greedy_office_seven(), on_phone: true)
   scroll_chart(tab, -5000)
   wait(1s)
   tab.resize(390, 720)

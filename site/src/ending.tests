@@ -1,9 +1,12 @@
 import test_tabs { css, wait }
 import ./rules/network { Clerk }
 import ./rules/parcels { Kind, kind_of }
+import ./testing/opening { open_office, open_saved }
+import ./testing/playing { play_greedily }
+import ./testing/reading { lit, shown }
 import ./testing/saves { drawn_game }
 import ./testing/score_model { plain_score }
-import ./walkthrough { after_moves, lit, open_office, open_saved, play_greedily, shown }
+import ./testing/walkthrough { after_moves, play }
 
 with test_tabs
 

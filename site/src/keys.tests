@@ -1,9 +1,10 @@
-import json
 import test_tabs { css }
 import ./rules/parcels { Kind }
 import ./rules/saved { SavedGame }
-import ./testing/saves { drawn_game }
-import ./walkthrough { office_seven_after, open_saved, shown, wait_for_turn }
+import ./testing/opening { expect_saved, open_saved }
+import ./testing/playing { send, wait_for_turn }
+import ./testing/reading { shown }
+import ./testing/saves { drawn_game, office_seven_after }
 
 with test_tabs
 
@@ -70,8 +71,7 @@ test "drawn games can be played to the end by the keys, and only a move's last k
     for pressed, key in presses {
       tab.press(key)
       made = if pressed == presses.size - 1 { at + 1 } else { at }
-      expect tab.stored(:local, "game")
-        == json.encode(SavedGame { office, moves: moves[..made].list() })
+      expect_saved(tab, SavedGame { office, moves: moves[..made].list() })
     }
 
     wait_for_turn(tab)

@@ -1,8 +1,10 @@
 import test_tabs { BrowserTab, css }
 import ./rules/saved { SavedGame }
 import ./rules/turns { Canister }
-import ./testing/saves { drawn_game }
-import ./walkthrough { after_moves, office_seven_after, open_office, open_saved, play, shown }
+import ./testing/opening { open_office, open_saved }
+import ./testing/reading { shown }
+import ./testing/saves { drawn_game, office_seven_after }
+import ./testing/walkthrough { after_moves, play }
 
 with test_tabs
 
@@ -50,7 +52,7 @@ test "the rivals' parcels stay hidden until a canister comes back from them" {
 }
 
 test "the clues are listed with the newest first" {
-  tab = open_office()
+  tab = open_office(1)
   tab.click("Clues")
   expect tab.has_text(css(".under"), "When a canister comes back")
   play(tab, 0, 6)

@@ -2,9 +2,10 @@
 import test_tabs { BrowserTab, css, role, wait }
 import ./rules/saved { SavedGame }
 import ./rules/turns { Move }
-import ./walkthrough {
-  office_seven_after, open_office, open_phone, open_saved, play_greedily, scrolled, shown,
-}
+import ./testing/opening { open_office, open_page, open_saved, skip_frames }
+import ./testing/playing { play_greedily, send }
+import ./testing/reading { scrolled, shown }
+import ./testing/saves { office_seven_after }
 
 with test_tabs
 
@@ -32,7 +33,7 @@ fn expect_in_the_clear(tab: BrowserTab, reason: Str, size: (Int, Int) = (390, 66
 
 test "a tube that's tapped too soon says so, and can be tapped again once a parcel is picked" {
   set_time_limit(120s)
-  tab = open_phone("/?office=7")
+  tab = open_page("/?office=7", on_phone: true)
   tab.scroll_by(css("h1"), 0.0, 150.0)
   wait(1s)
   before = tab.bounding_boxes(css(controls))
@@ -49,15 +50,15 @@ test "a tube that's tapped too soon says so, and can be tapped again once a parc
 
 test "a pipe that's tapped too soon says so, with the tubes out of sight" {
   set_time_limit(120s)
-  tab = open_phone("/?office=7")
+  tab = open_page("/?office=7", on_phone: true)
   tab.tap(css(".pipe.clerk-you.lane-middle text"))
   expect_in_the_clear(tab, pick_first)
 }
 
 test "the loop's key says when there are no loops left" {
   set_time_limit(120s)
-  tab = open_phone("/?office=225")
-  tab.set_frame_rate(4)
+  tab = open_page("/?office=225", on_phone: true)
+  skip_frames(tab)
   play_greedily(tab, count: 2)
   for key in ["g", "4"] { tab.press(key) }
   expect_in_the_clear(tab, no_loops)
@@ -84,7 +85,7 @@ test "in any window, however it's scrolled, every refusal is in view and covers 
   set_time_limit(120s)
   mistake = each(Mistake.all)
   size = each((390, 664), (320, 568), (568, 260), (900, 400), (1366, 768))
-  tab = open_phone("/", game: game_for(mistake))
+  tab = open_page("/", saved: game_for(mistake), on_phone: true)
   tab.resize(size.0, size.1)
   loop {
     make(tab, mistake)

@@ -1,13 +1,12 @@
 // There's one saved game, and it needn't be the one on the screen: a link may have opened another
 // office, or another tab may have saved since. An unfinished one is only replaced if you agree.
-import json
 import test_tabs { BrowserTab, css, wait }
 import ./rules/saved { SavedGame }
-import ./testing/saves { drawn_game, greedy_save }
-import ./walkthrough {
-  after_moves, agree_to_replace, expect_saved, make_move, office_seven_after, open_saved, play,
-  send, shown, wait_for_turn,
-}
+import ./testing/opening { expect_saved, open_saved, skip_frames, store_save }
+import ./testing/playing { agree_to_replace, make_move, send, wait_for_turn }
+import ./testing/reading { shown }
+import ./testing/saves { drawn_game, greedy_save, office_seven_after }
+import ./testing/walkthrough { after_moves, play }
 
 with test_tabs
 
@@ -28,7 +27,7 @@ fn game_at(stage: Stage, seed: Int) -> SavedGame {
 // A tab that shows one game, while another tab has since saved a different one.
 fn open_with(showing: SavedGame, saved: SavedGame) -> BrowserTab {
   tab = open_saved(showing)
-  tab.store(:local, "game", json.encode(saved))
+  store_save(tab, saved)
   tab
 }
 
@@ -73,7 +72,7 @@ test "a move in a linked office asks once, and is made only if you agree" {
   (yours, linked) = (game_at(:under_way, 1), game_at(:unstarted, 2))
   tab = open_saved(yours)
   tab.visit("/?office={linked.office}")
-  tab.set_frame_rate(4)
+  skip_frames(tab)
   moves = drawn_game(2).moves
   make_move(tab, moves[0])
   expect tab.is_visible("Replace your unfinished game in office {yours.office}?")
@@ -126,7 +125,7 @@ test "agreeing to replace one game doesn't replace another that's saved meanwhil
 
   // It's in a third office, or in the one on the screen.
   newer = game_at(:under_way, each(3, 2))
-  tab.store(:local, "game", json.encode(newer))
+  store_save(tab, newer)
   agree_to_replace(tab)
   tab.press("escape")
   expect_saved(tab, newer)
@@ -135,7 +134,7 @@ test "agreeing to replace one game doesn't replace another that's saved meanwhil
 test "a second question in a row has the focus on keeping that game" {
   tab = open_with(game_at(:unstarted, 2), game_at(:under_way, 1))
   tab.click("New game")
-  tab.store(:local, "game", json.encode(office_seven_after(2)))
+  store_save(tab, office_seven_after(2))
   agree_to_replace(tab)
   expect tab.name_of(css("dialog")) == "Replace your unfinished game in office 7?"
   expect tab.is_focused("Keep that game")
@@ -169,18 +168,18 @@ test "whatever is on the screen, you go to the newest save, and play on with no 
   }
 
   // Another tab saves while this one is asking, and this one may not hear of it.
-  tab.store(:local, "game", json.encode(office_seven_after(2)), is_heard: each(true, false))
+  store_save(tab, office_seven_after(2), is_heard: each(true, false))
   tab.click("Go to that game")
   expect shown(tab, ".share, .wall-clock") == "No. 7 | Tick 12"
   expect_saved(tab, office_seven_after(2))
-  send(tab, "tea tin", "short")
+  send(tab, :tea, :short)
   expect_saved(tab, office_seven_after(3))
 }
 
 test "going to the saved game while the rivals are moving leaves none of their turns to be made" {
   tab = open_saved(game_at(:unstarted, 2))
   make_move(tab, drawn_game(2).moves[0])
-  tab.store(:local, "game", json.encode(office_seven_after(2)))
+  store_save(tab, office_seven_after(2))
   tab.click("New game")
   tab.click("Leave it")
   expect tab.is_visible("The tubes are humming")
@@ -202,7 +201,7 @@ test "if the save has been erased meanwhile, going to it only drops the move" {
 test "a tab that missed some moves catches up, and doesn't save over them" {
   tab = open_saved(game_at(:unstarted, 2))
   ahead = game_at(:under_way, 2)
-  tab.store(:local, "game", json.encode(ahead), is_heard: false)
+  store_save(tab, ahead, is_heard: false)
   make_move(tab, drawn_game(2).moves[0])
   expect_saved(tab, ahead)
   expect shown(tab, ".clerk-you .held") == "3 parcels"

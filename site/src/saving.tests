@@ -1,11 +1,11 @@
 import json
 import test_tabs { css, open_blank_tab, open_tab, wait }
 import ./rules/saved { SavedGame }
-import ./testing/saves { drawn_game }
-import ./walkthrough {
-  after_moves, make_move, office_seven_after, open_office, open_saved, play, send, shown,
-  wait_for_turn,
-}
+import ./testing/opening { expect_saved, open_office, open_saved }
+import ./testing/playing { make_move, send, wait_for_turn }
+import ./testing/reading { shown }
+import ./testing/saves { drawn_game, office_seven_after }
+import ./testing/walkthrough { after_moves, play }
 
 with test_tabs
 
@@ -13,7 +13,7 @@ const fresh_desks = "0 parcels | 0 parcels | 0 parcels | 0 parcels | 0 parcels"
 
 test "a reload while the canisters are moving resumes at your next turn" {
   tab = after_moves(2)
-  send(tab, "letter", "long")
+  send(tab, :letter, :long)
   tab.reload()
   expect shown(tab, ".wall-clock, .total") == "Tick 11 | 11 points"
   tab.visit("/")
@@ -30,7 +30,7 @@ test "in drawn games, a move is saved at once, and a reload shows what the page 
   tab = open_saved(SavedGame { office, moves: moves[..at].list() })
   make_move(tab, moves[at])
   saved = SavedGame { office, moves: moves[..at + 1].list() }
-  expect tab.stored(:local, "game") == json.encode(saved)
+  expect_saved(tab, saved)
 
   wait_for_turn(tab)
   expect shown(tab, ".wall-clock") == "Tick {saved.restore().game.now}"
@@ -53,7 +53,7 @@ test "a finished game is kept, and its deal can be tried again" {
 
 test "a new game asks first, and then nothing of the old one carries on" {
   tab = after_moves(1)
-  send(tab, "letter", "short")
+  send(tab, :letter, :short)
   tab.click("New game")
   tab.click("Keep playing")
   expect shown(tab, ".total") == "3 points"
@@ -87,7 +87,7 @@ test "a new game from a friend's office asks before it replaces your saved game"
 }
 
 test "two tabs on one office play the same game" {
-  (first, second) = (open_office(), open_office())
+  (first, second) = (open_office(1), open_office(1))
   second.click("Keep a clock")
   play(first, 0, 2)
   play(second, 2, 3)
@@ -95,12 +95,12 @@ test "two tabs on one office play the same game" {
 }
 
 test "a tab that's still playing out the rivals doesn't move for you when another gets ahead" {
-  (first, second) = (open_office(), open_office())
-  send(first, "letter", "short")
+  (first, second) = (open_office(1), open_office(1))
+  send(first, :letter, :short)
 
   // The first tab is waiting for Pip, for a later rival, or for a tick.
   wait(each(100ms, 700ms, 1500ms))
-  send(second, "letter", "return_loop")
+  send(second, :letter, :return_loop)
   wait(20s)
   for tab in [first, second] {
     expect shown(tab, ".wall-clock, .clerk-you .held, .tray h2")
@@ -109,7 +109,7 @@ test "a tab that's still playing out the rivals doesn't move for you when anothe
 }
 
 test "a saved game with an impossible move resumes before it" {
-  tab = open_office()
+  tab = open_office(1)
   moves = `[{"keep":"letter","lane":"short"},{"keep":"clock","lane":"short"}]`
   tab.store(:local, "game", `{"office":1,"moves":` + moves + "}")
   tab.reload()

@@ -1,6 +1,5 @@
 // Until a game ends, all that the page shows has to follow from what you're allowed to know. So
 // these tests work out the whole page from just that, at every step of a game.
-import json
 import test_tabs { BrowserTab, becomes_true, css, open_tab, role, wait }
 import ./labels { Label, expect_labels, label, tip }
 import ./rules/merits { points_in, ranks }
@@ -14,11 +13,13 @@ import ./rules/sitting { Sitting }
 import ./rules/standings { sealing_turn, seals_of }
 import ./rules/turns { Arrival, Canister, Move, loops_left }
 import ./rules/week { Week }
-import ./testing/saves { drawn_game, greedy_save }
+import ./testing/opening { open_saved, store_save }
+import ./testing/playing { make_move, send }
+import ./testing/reading { shown }
+import ./testing/saves { drawn_game, greedy_save, office_seven_after }
 import ./views/notes
 import ./views/parcel { describe }
 import ./views/words { signed }
-import ./walkthrough { make_move, office_seven_after, open_saved, shown }
 
 with test_tabs
 
@@ -529,7 +530,7 @@ fn raise(tab: BrowserTab, overlay: Overlay, known: Known) -> (Text, List<Label>)
     }
     :replacing => {
       other_game = SavedGame { office: 1, moves: [Move { keep: :letter, lane: :short }] }
-      tab.store(:local, "game", json.encode(other_game))
+      store_save(tab, other_game)
       tab.click("New game")
       tab.click("Leave it")
       (

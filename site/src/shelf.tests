@@ -1,13 +1,14 @@
 import test_tabs { BrowserTab, css }
 import ./rules/parcels { Kind }
-import ./walkthrough {
-  after_moves, open_office, open_week, play_greedily, send, shown, wait_for_turn,
-}
+import ./testing/opening { open_office, open_week }
+import ./testing/playing { play_greedily, send, wait_for_turn }
+import ./testing/reading { shown }
+import ./testing/walkthrough { after_moves }
 
 with test_tabs
 
 test "the shelf starts empty, with every seal to be won" {
-  tab = open_office()
+  tab = open_office(1)
   expect shown(tab, ".shelf .total") == "0 points"
   expect shown(tab, ".shelf .kind-book .slot") == "2 | 3 | 4 | 5 | 5 | 5 | 5 | 5"
   expect tab.count(css(".slot.filled")) == 0 and tab.count(css(".seal-open")) == 6
@@ -22,14 +23,14 @@ test "the shelf adds up your sets and your seal, and shows that Pip's seal has g
 }
 
 test "a fourth kind makes the weakest set a stray" {
-  tab = open_office()
-  for keep in ["letter", "book", "gem"] {
-    send(tab, keep, "short")
+  tab = open_office(1)
+  for keep in [Kind.letter, :book, :gem] {
+    send(tab, keep, :short)
     wait_for_turn(tab)
   }
 
   expect shown(tab, ".parcel.kind-tea .gain") == "−1"
-  send(tab, "tea tin", "short")
+  send(tab, :tea, :short)
   expect shown(tab, ".shelf .points") == "1 | −1 | 2 | 0 | 0 | 3"
   expect shown(tab, ".shelf .total") == "5 points"
 }
@@ -86,7 +87,7 @@ test "keeping a parcel fills an open box, and each day of a week starts afresh" 
   play_greedily(tab, count: 4)
   expect_turn(tab, 6, "D")
   expect_figures(tab, [7, 10, 6, 8, 3, 6])
-  send(tab, "gem", "short")
+  send(tab, :gem, :short)
   expect shown(tab, ".news") == "You kept a gem from D, and sent the rest to Pip."
   expect_figures(tab, [7, 10, 6, 8, 3, 5])
   wait_for_turn(tab)
@@ -138,7 +139,7 @@ test "nothing on the shelf is cut off or overlaps, on a laptop or a narrow phone
 }
 
 test "Rules explains the figures and the crosses" {
-  tab = open_office()
+  tab = open_office(1)
   tab.click("Rules")
   expect tab.has_text(css("dialog"), "Each row says how many more you could get at best")
   expect tab.has_text(css("dialog"), "those that are crossed out can never be filled")

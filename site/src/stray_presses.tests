@@ -1,11 +1,12 @@
 // "Replace it" can appear under a finger that's still tapping, so at first it does nothing.
 import json
 import random
-import test_tabs { BrowserTab, css, open_blank_tab, wait }
+import test_tabs { BrowserTab, css, wait }
 import ./rules/saved { SavedGame }
 import ./rules/turns { Move }
-import ./testing/saves { greedy_save }
-import ./walkthrough { expect_saved, office_seven_after, open_phone, open_saved, shown }
+import ./testing/opening { expect_saved, open_page, open_saved, store_save }
+import ./testing/reading { shown }
+import ./testing/saves { greedy_save, office_seven_after }
 
 with test_tabs
 
@@ -21,7 +22,7 @@ fn tap_the_spot(tab: BrowserTab, target: Str) {
 test "more taps where the loop was leave the week alone, and a later one replaces it" {
   set_time_limit(120s)
   friday = greedy_save(5, :friday, moves: 1)
-  tab = open_phone("/?office=7", game: friday)
+  tab = open_page("/?office=7", saved: friday, on_phone: true)
   tab.tap("Keep a clock")
   tab.scroll_by(css("h1"), 0.0, 380.0)
   tap_the_spot(tab, css(".mouth.lane-return_loop"))
@@ -69,15 +70,13 @@ type Lead = move | new_game | declined_question | other_question
 
 // Asks about the game in office 7. Any earlier question has been open for long enough to answer.
 fn ask_after(lead: Lead) -> BrowserTab {
-  tab = open_blank_tab()
   saved = if lead == :other_question {
     SavedGame { ..one_move, office: 225 }
   } else {
     office_seven_after(2)
   }
 
-  tab.store(:local, "game", json.encode(saved))
-  tab.visit("/?office=8")
+  tab = open_page("/?office=8", saved: saved)
   if lead == :move {
     for key in ["l", "1"] { tab.press(key) }
   } else {
@@ -90,7 +89,7 @@ fn ask_after(lead: Lead) -> BrowserTab {
     tab.click("New game")
   } else if lead == :other_question {
     wait(2s)
-    tab.store(:local, "game", json.encode(office_seven_after(2)))
+    store_save(tab, office_seven_after(2))
     tab.click("Replace it")
   }
 

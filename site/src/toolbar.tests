@@ -1,7 +1,9 @@
 // The toolbar's settings, and which of its buttons is highlighted.
 import test_tabs { css }
 import ./rules/week { Day }
-import ./walkthrough { open_office, open_week, play_greedily, shown }
+import ./testing/opening { open_office, open_week }
+import ./testing/playing { play_greedily }
+import ./testing/reading { shown }
 
 with test_tabs
 

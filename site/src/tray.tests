@@ -1,10 +1,13 @@
 import test_tabs { css, wait }
-import ./walkthrough { after_moves, open_office, play, send, shown, wait_for_turn }
+import ./testing/opening { open_office }
+import ./testing/playing { send, wait_for_turn }
+import ./testing/reading { lit, shown }
+import ./testing/walkthrough { after_moves, play }
 
 with test_tabs
 
 test "the first canister shows its parcels, their worth and where each tube goes" {
-  tab = open_office()
+  tab = open_office(1)
   expect shown(tab, ".parcel .count") == "3 letters | 2 tea tins | 3 books | 2 clocks"
   expect shown(tab, ".parcel .gain") == "+1 | +1 | +2 | +3"
   expect shown(tab, ".mouth strong")
@@ -14,7 +17,7 @@ test "the first canister shows its parcels, their worth and where each tube goes
 }
 
 test "nothing is sent until you pick a parcel, and the clock waits" {
-  tab = open_office()
+  tab = open_office(1)
   tab.click(css(".mouth.lane-short"))
   expect tab.is_visible("Pick a parcel to keep first.")
   wait(20s)
@@ -22,7 +25,7 @@ test "nothing is sent until you pick a parcel, and the clock waits" {
 }
 
 test "you can change your mind, and send by clicking your own pipe but nobody else's" {
-  tab = open_office()
+  tab = open_office(1)
   tab.click("Keep a letter")
   tab.click("Keep a clock")
   tab.click(css(".pipe.clerk-pip.lane-long text"))
@@ -32,7 +35,7 @@ test "you can change your mind, and send by clicking your own pipe but nobody el
 }
 
 test "a second click on a pipe doesn't move for the next clerk" {
-  tab = open_office()
+  tab = open_office(1)
   tab.click("Keep a clock")
   tab.double_click(css(".pipe.clerk-you.lane-return_loop text"))
   expect shown(tab, ".desk .held") == "1 parcel | 0 parcels | 0 parcels | 0 parcels | 0 parcels"
@@ -40,7 +43,7 @@ test "a second click on a pipe doesn't move for the next clerk" {
 }
 
 test "pointing at a tube lights its quickest way back" {
-  tab = open_office()
+  tab = open_office(1)
   tab.hover(css(".mouth.lane-long"))
   expect tab.count(css(".pipe.lit")) == 3
   expect shown(tab, ".lit.clerk-wren text, .lit.clerk-otto text, .lit.clerk-you text")
@@ -66,7 +69,7 @@ test "a parcel that would win a seal says so" {
 test "two canisters that reach you together are opened in order, each with a fresh choice" {
   tab = after_moves(6)
   expect shown(tab, ".wall-clock, .tray h2") == "Tick 20 | Canister C is at your desk"
-  send(tab, "tea tin", "middle")
+  send(tab, :tea, :middle)
   expect shown(tab, ".forecast") == "Canister E is in the queue."
   wait(1s)
   expect shown(tab, ".wall-clock, .tray h2") == "Tick 20 | Canister E is at your desk"
@@ -75,7 +78,7 @@ test "two canisters that reach you together are opened in order, each with a fre
 
 test "the last parcel in a canister is kept without choosing a tube" {
   set_time_limit(120s)
-  tab = open_office()
+  tab = open_office(1)
   for _ in 0..8 {
     tab.click(css(".parcel:first-child"))
     tab.click(css(".mouth.lane-middle"))

@@ -1,29 +1,20 @@
 // What the tubes say and light when a canister may run out of parcels on its way back.
 import random
-import test_tabs { BrowserTab, becomes_true, css }
+import test_tabs { becomes_true, css }
 import ./rules/network { Lane }
-import ./walkthrough { lit, open_office, shown, wait_for_turn }
+import ./rules/parcels { Kind }
+import ./rules/turns { Move }
+import ./testing/opening { open_office }
+import ./testing/playing { make_moves, send, wait_for_turn }
+import ./testing/reading { lit, shown }
 
 with test_tabs
 
-fn send_to(tab: BrowserTab, keep: Str, to: Str) {
-  tab.click("Keep a {keep}")
-  tab.click(css(".mouth", showing: to))
-}
-
-// Each move is what you keep, and who gets the rest.
-fn office_after(number: Int, moves: [(Str, Str)]) -> BrowserTab {
-  tab = open_office(number)
-  for (keep, to) in moves {
-    send_to(tab, keep, to)
-    wait_for_turn(tab)
-  }
-
-  tab
-}
+fn down_short_tube(kinds: [Kind]) -> List<Move> { kinds.map(keep => Move { keep, lane: :short }) }
 
 test "a single parcel won't come back from a rival, but can still be sent" {
-  tab = office_after(3, [("tea tin", "Pip")] + [("letter", "Pip"); 4] + [("tea tin", "Pip")])
+  tab = open_office(3)
+  make_moves(tab, down_short_tube([:tea, :letter, :letter, :letter, :letter, :tea]))
   expect shown(tab, ".wall-clock, .tray h2") == "Tick 19 | Canister E is at your desk"
   expect shown(tab, ".parcel .count") == "1 tea tin | 1 plant"
   expect shown(tab, ".mouth small")
@@ -33,24 +24,25 @@ test "a single parcel won't come back from a rival, but can still be sent" {
   tab.hover(css(".mouth", showing: "Loop"))
   expect lit(tab) == "You → You: 9 ticks"
 
-  send_to(tab, "tea tin", "Pip")
+  send(tab, :tea, :short)
   wait_for_turn(tab)
   expect shown(tab, ".whereabouts:last-child strong") == "With Pip"
 
   // A has reached you on the same tick, and is ahead of E in the queue.
-  send_to(tab, "tea tin", "Pip")
+  send(tab, :tea, :short)
   expect becomes_true(10s, () => shown(tab, ".emptied .tag") == "E")
   expect shown(tab, ".wall-clock") == "Tick 20"
 }
 
 test "three parcels outlast two rivals, but two need a way past one" {
-  tab = office_after(1, [("letter", "Pip"); 3] + [("tea tin", "Pip"); 2])
+  tab = open_office(1)
+  make_moves(tab, down_short_tube([:letter, :letter, :letter, :tea, :tea]))
   expect shown(tab, ".wall-clock, .tray h2") == "Tick 24 | Canister C is at your desk"
   expect tab.is_visible("Send the other 3 down a tube")
   expect shown(tab, ".mouth small")
     == "Back in 7 at best | Back in 8 at best | Back in 7 at best | Untouched · 2 left"
 
-  send_to(tab, "tea tin", "Pip")
+  send(tab, :tea, :short)
   wait_for_turn(tab)
 
   // With D's last parcel there's nothing to send, so the map shows no way back either.
@@ -68,8 +60,13 @@ test "three parcels outlast two rivals, but two need a way past one" {
 }
 
 test "the tray, the map and the keyboard's focus all light a slower way past fewer rivals" {
-  tab = office_after(14, [
-    ("gem", "Loop"), ("gem", "Pip"), ("gem", "Mabel"), ("plant", "Loop"), ("gem", "Mabel"),
+  tab = open_office(14)
+  make_moves(tab, [
+    Move { keep: :gem, lane: :return_loop },
+    Move { keep: :gem, lane: :short },
+    Move { keep: :gem, lane: :long },
+    Move { keep: :plant, lane: :return_loop },
+    Move { keep: :gem, lane: :long },
   ])
   expect shown(tab, ".wall-clock, .tray h2") == "Tick 18 | Canister E is at your desk"
   expect tab.is_visible("Send the other 3 down a tube")

@@ -1,8 +1,11 @@
 // How each day of a week ends, and looking back at the days before it.
 import test_tabs { BrowserTab, css, wait }
 import ./rules/week { Day }
+import ./testing/opening { expect_saved, open_saved, open_week }
+import ./testing/playing { play_greedily }
+import ./testing/reading { shown, week_table }
 import ./testing/saves { greedy_save }
-import ./walkthrough { expect_saved, open_saved, open_week, play_greedily, shown, week_table }
+import ./testing/walkthrough { play }
 
 with test_tabs
 

@@ -1,9 +1,8 @@
 // Nothing that a week adds is cut off or overlaps, on a laptop or a narrow phone.
-import json
 import test_tabs { BrowserTab, css }
 import ./rules/week { Day }
+import ./testing/opening { open_saved, store_save }
 import ./testing/saves { greedy_save }
-import ./walkthrough { open_saved }
 
 with test_tabs
 
@@ -48,7 +47,7 @@ test "an ending fits, with the most clerks to name and with the most days" {
 test "the question about a saved week fits" {
   set_time_limit(120s)
   tab = open_saved(greedy_save(5, :monday, moves: 0))
-  tab.store(:local, "game", json.encode(greedy_save(19_999, :monday)))
+  store_save(tab, greedy_save(19_999, :monday))
   tab.click("New week")
   for (width, height) in windows {
     tab.resize(width, height)

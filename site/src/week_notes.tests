@@ -1,9 +1,9 @@
 // The notebook's Week page, and the loops that each day allows.
 import test_tabs { BrowserTab, css, open_tab }
+import ./testing/opening { open_saved, open_week }
+import ./testing/playing { play_greedily, send, wait_for_turn }
+import ./testing/reading { shown, week_table }
 import ./testing/saves { greedy_save, with_damaged_tuesday }
-import ./walkthrough {
-  open_saved, open_week, play_greedily, send, shown, wait_for_turn, week_table,
-}
 
 with test_tabs
 
@@ -53,7 +53,7 @@ test "a leader has one loop, and the table stays as it was until the day ends" {
   expect shown(tab, ".share, .wall-clock, .lane-return_loop small")
     == "Week 5 · Tuesday | Tick 0 | Untouched · 1 left"
   tab.click("Week")
-  send(tab, "gem", "return_loop")
+  send(tab, :gem, :return_loop)
   wait_for_turn(tab)
   expect shown(tab, ".wall-clock, .tray h2") == "Tick 3 | Canister C is at your desk"
   expect_loop_refused(tab)

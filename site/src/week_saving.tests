@@ -1,13 +1,11 @@
 // Starting, linking to and saving a week, in one tab or several.
-import json
 import test_tabs { BrowserTab, css, open_blank_tab, open_tab, wait }
 import ./rules/saved { SavedGame }
 import ./rules/week { Day }
-import ./testing/saves { greedy_save, with_damaged_tuesday }
-import ./walkthrough {
-  agree_to_replace, expect_saved, office_seven_after, open_saved, open_week, play_greedily, send,
-  shown, wait_for_turn,
-}
+import ./testing/opening { expect_saved, open_saved, open_week, skip_frames, store_save }
+import ./testing/playing { agree_to_replace, play_greedily, send, wait_for_turn }
+import ./testing/reading { shown }
+import ./testing/saves { greedy_save, office_seven_after, with_damaged_tuesday }
 
 with test_tabs
 
@@ -67,7 +65,7 @@ test "a week's first move asks before it replaces a game, even one in Monday's o
   game = each(office_seven_after(2), SavedGame { ..greedy_save(5, :monday, moves: 1), week: none })
   tab = open_saved(game)
   tab.visit("/?week=5")
-  send(tab, "gem", "return_loop")
+  send(tab, :gem, :return_loop)
   expect shown(tab, question)
     == "Replace your unfinished game in office {game.office}? | Only one game can be saved. | Go to that game | Keep that game | Replace it"
   expect_saved(tab, game)
@@ -120,7 +118,7 @@ test "a move in a linked office asks before it replaces a week that's between da
   set_time_limit(120s)
   tab = open_saved(greedy_save(5, :monday))
   tab.visit("/?office=22")
-  send(tab, "gem", "return_loop")
+  send(tab, :gem, :return_loop)
   expect shown(tab, question)
     == "Replace your unfinished week 5? | Only one game or week can be saved. | Go to that week | Keep that week | Replace it"
   expect tab.is_focused("Keep that week")
@@ -129,8 +127,8 @@ test "a move in a linked office asks before it replaces a week that's between da
   expect shown(tab, ".share, .results h2") == mondays_ending
 
   tab.visit("/?office=22")
-  tab.set_frame_rate(4)
-  send(tab, "gem", "return_loop")
+  skip_frames(tab)
+  send(tab, :gem, :return_loop)
   agree_to_replace(tab)
   wait_for_turn(tab)
   play_greedily(tab)
@@ -142,7 +140,7 @@ test "a move in a linked office asks before it replaces a week that's between da
 test "going on asks before it replaces what another tab has saved" {
   tab = open_saved(greedy_save(5, :monday))
   other = each(office_seven_after(2), greedy_save(16, :monday))
-  tab.store(:local, "game", json.encode(other))
+  store_save(tab, other)
   tab.click("On to Tuesday")
   tab.press("escape")
   expect shown(tab, ".share, .results h2") == mondays_ending
@@ -162,7 +160,7 @@ test "another tab in the same week follows, and a single game in today's office 
   first = open_saved(greedy_save(5, :monday))
   (second, single) = (open_week(5), open_tab("/?office=22"))
   first.click("On to Tuesday")
-  send(first, "gem", "return_loop")
+  send(first, :gem, :return_loop)
   wait_for_turn(first)
   expect whereabouts(first) == second_turn and whereabouts(second) == second_turn
   expect whereabouts(single) == "No. 22 | Tick 0 | 0 parcels | Canister A is at your desk"
@@ -176,7 +174,7 @@ test "going on in a tab that was frozen catches up, and neither skips a day nor 
     (greedy_save(5, :tuesday, moves: 1), "Week 5 · Tuesday | 1 parcel"),
     (greedy_save(5, :thursday, moves: 2), "Week 5 · Thursday | 2 parcels"),
   )
-  tab.store(:local, "game", json.encode(ahead), is_heard: false)
+  store_save(tab, ahead, is_heard: false)
   tab.click("On to Tuesday")
   wait(5s)
   expect shown(tab, ".share, .clerk-you .held") == expected
@@ -186,8 +184,8 @@ test "going on in a tab that was frozen catches up, and neither skips a day nor 
 test "a tab that was frozen during a day can't play that day differently once it has ended" {
   tab = open_saved(greedy_save(5, :monday, moves: 0))
   ahead = greedy_save(5, each(Day.monday, Day.tuesday))
-  tab.store(:local, "game", json.encode(ahead), is_heard: false)
-  send(tab, "letter", "long")
+  store_save(tab, ahead, is_heard: false)
+  send(tab, :letter, :long)
   expect tab.count(css(".results")) == 1
   expect_saved(tab, ahead)
 }

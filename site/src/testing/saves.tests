@@ -14,6 +14,23 @@ pub fn cut_to(saved: SavedGame, count: Int) -> SavedGame {
   SavedGame { ..saved, moves: saved.moves[..count].list() }
 }
 
+// A game in office 7. Your short tube there goes to Pip, and the eighth move is a last parcel.
+const office_seven_moves: List<Move> = [
+  Move { keep: :letter, lane: :short },
+  Move { keep: :tea, lane: :short },
+  Move { keep: :tea, lane: :short },
+  Move { keep: :letter, lane: :short },
+  Move { keep: :letter, lane: :short },
+  Move { keep: :letter, lane: :short },
+  Move { keep: :tea, lane: :short },
+  Move { keep: :tea, lane: none },
+  Move { keep: :plant, lane: :short },
+]
+
+pub fn office_seven_after(count: Int) -> SavedGame {
+  cut_to(SavedGame { office: 7, moves: office_seven_moves }, count)
+}
+
 // A whole game, in an office and with moves that are drawn from `seed`. The page tests take a few
 // of these, since they're too slow for hundreds of generated inputs.
 pub fn drawn_game(seed: Int) -> SavedGame {
