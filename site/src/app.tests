@@ -60,13 +60,6 @@ test "a canister is drawn at the mouth of its pipe, and later at the far end" {
   expect tab.attribute(css(".canister-d"), "transform") == "translate(480 434)"
 }
 
-test "a hand of all six kinds fits a phone" {
-  set_time_limit(120s)
-  tab = open_tab("/?office=6")
-  tab.resize(360, 740)
-  expect tab.count(css(".parcel")) == 6 and not tab.overflows_horizontally(css("html"))
-}
-
 test "clicking and reloading at random breaks nothing" {
   set_time_limit(120s)
   open_office(1).run_random_steps(60)

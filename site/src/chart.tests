@@ -9,8 +9,8 @@ import ./rules/week { Day }
 import ./testing/opening { open_page, skip_frames }
 import ./testing/players { played_greedily }
 import ./testing/playing { play_greedily }
-import ./testing/reading { scrolled, shown }
-import ./testing/saves { drawn_game, greedy_save }
+import ./testing/reading { final_scores, scrolled, shown }
+import ./testing/saves { cut_to, drawn_game, greedy_save }
 
 with test_tabs
 
@@ -34,8 +34,7 @@ test "a phone's chart shows the last turn, and then each one that you step back 
   tab = open_page("/?office=7", on_phone: true)
   skip_frames(tab)
   play_greedily(tab)
-  expect shown(tab, ".results :is(.who, tbody strong)")
-    == "1. Pip | 48 | 2. Mabel | 39 | 3. Otto | 32 | 4. Wren | 31 | 5. You | 22"
+  expect final_scores(tab) == "1. Pip 48, 2. Mabel 39, 3. Otto 32, 4. Wren 31, 5. You 22"
   expect shown(tab, ".caption h3") == "Turn 50 of 50"
   expect_shows(tab, ".pick.current.clerk-wren.kind-plant")
 
@@ -131,11 +130,10 @@ test "the chart stays where it's scrolled by hand, and when a parcel in view is 
 
 test "when you keep the game's last parcel, the chart shows it, with each name level with its row" {
   set_time_limit(120s)
-  var saved = List.filled_by(20, drawn_game)
+  whole = List.filled_by(20, drawn_game)
       .first_where(it => it.restore().game.turns.last()?.clerk() == :you)
     else panic("you ended none of these games")
-  _ = saved.moves.pop()
-  tab = open_page("/", saved: saved, on_phone: true)
+  tab = open_page("/", saved: cut_to(whole, whole.moves.size - 1), on_phone: true)
   tab.tap("Keep it")
   expect_shows(tab, ".pick.current.clerk-you")
   for clerk in Clerk.all {

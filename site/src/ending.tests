@@ -3,7 +3,7 @@ import ./rules/network { Clerk }
 import ./rules/parcels { Kind, kind_of }
 import ./testing/opening { open_office, open_saved }
 import ./testing/playing { play_greedily }
-import ./testing/reading { lit, shown }
+import ./testing/reading { final_scores, lit, shown }
 import ./testing/saves { drawn_game }
 import ./testing/score_model { plain_score }
 import ./testing/walkthrough { after_moves, play }
@@ -79,13 +79,12 @@ test "the scores, the chart and the replay of drawn games all match the record" 
   record = saved.restore().game.turns
   tab = open_saved(saved)
   totals = Clerk.all.map(clerk => plain_score(clerk, record))
-  for at, clerk in Clerk.all.sorted_by(clerk => -totals[Int(clerk)]) {
+  rows = Clerk.all.sorted_by(clerk => -totals[Int(clerk)]).map(clerk => {
     total = totals[Int(clerk)]
-    place = 1 + totals.count(other => other > total)
-    row = "tbody tr:nth-child({at + 1})"
-    expect shown(tab, "{row} > :first-child, {row} > :last-child")
-      == "{place}. {clerk.title} | {total}"
-  }
+    "{1 + totals.count(other => other > total)}. {clerk.title} {total}"
+  })
+
+  expect final_scores(tab) == rows.join(", ")
 
   for at, turn in record {
     // Each turn has a column of the chart, and each clerk a row.

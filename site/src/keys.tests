@@ -1,10 +1,9 @@
 import test_tabs { css }
 import ./rules/parcels { Kind }
-import ./rules/saved { SavedGame }
 import ./testing/opening { expect_saved, open_saved }
 import ./testing/playing { send, wait_for_turn }
-import ./testing/reading { shown }
-import ./testing/saves { drawn_game, office_seven_after }
+import ./testing/reading { final_scores, shown }
+import ./testing/saves { cut_to, drawn_game, office_seven_after }
 
 with test_tabs
 
@@ -33,8 +32,7 @@ test "a last parcel's own key keeps it, and no other key does" {
   expect shown(tab, ".clerk-you .held, .parcel[aria-pressed=true] .count") == "8 parcels | 2 plants"
   tab.press("1")
   wait_for_turn(tab)
-  expect shown(tab, ".results .who") == "1. Pip | 2. Otto | 3. Wren | 4. Mabel | 5. You"
-  expect shown(tab, ".results tbody strong") == "48 | 36 | 33 | 30 | 27"
+  expect final_scores(tab) == "1. Pip 48, 2. Otto 36, 3. Wren 33, 4. Mabel 30, 5. You 27"
 }
 
 test "a click on a last parcel only picks it, and the tubes' keys are still refused" {
@@ -61,9 +59,9 @@ test "the rules say that a last parcel's key keeps it" {
 
 test "drawn games can be played to the end by the keys, and only a move's last key makes it" {
   set_time_limit(120s)
-  SavedGame { office, moves, .. } = drawn_game(each(0..4))
-  tab = open_saved(SavedGame { office })
-  for at, move in moves {
+  whole = drawn_game(each(0..4))
+  tab = open_saved(cut_to(whole, 0))
+  for at, move in whole.moves {
     // A kind's key is its initial. The other kinds are tried first, as by someone who's undecided.
     kinds = Kind.all.filter(kind => kind != move.keep) + [move.keep]
     var presses: List<Text> = kinds.map(kind => "{kind.name.first_bytes(1)}")
@@ -71,7 +69,7 @@ test "drawn games can be played to the end by the keys, and only a move's last k
     for pressed, key in presses {
       tab.press(key)
       made = if pressed == presses.size - 1 { at + 1 } else { at }
-      expect_saved(tab, SavedGame { office, moves: moves[..made].list() })
+      expect_saved(tab, cut_to(whole, made))
     }
 
     wait_for_turn(tab)

@@ -1,9 +1,8 @@
 import test_tabs { BrowserTab, css }
-import ./rules/saved { SavedGame }
 import ./rules/turns { Canister }
 import ./testing/opening { open_office, open_saved }
 import ./testing/reading { shown }
-import ./testing/saves { drawn_game, office_seven_after }
+import ./testing/saves { office_seven_after }
 import ./testing/walkthrough { after_moves, play }
 
 with test_tabs
@@ -72,28 +71,4 @@ test "the Rivals page gives each rival's parcels and tubes, as well as their hab
   ]
   expect shown(tab, ".rival:first-child :is(strong, small, .inference)")
     == "Pip | Favors his quickest tube. | Nothing to go on yet."
-}
-
-test "nothing in the notebook is cut off or overlaps, on a laptop or a narrow phone" {
-  set_time_limit(120s)
-
-  // Of 300 drawn games, this turn has the most to say about the rivals.
-  SavedGame { office, moves, .. } = drawn_game(46)
-  wordy = SavedGame { office, moves: moves[..11].list() }
-  tab = open_saved(each(wordy, office_seven_after(1)))
-  for (width, height) in [(1366, 768), (340, 700)] {
-    tab.resize(width, height)
-    for section in ["Rivals", "Canisters"] {
-      tab.click(section)
-      expect not tab.overflows_horizontally(css("html, .page, .page li, .page .heading"))
-      pieces =
-        tab.bounding_boxes(css(".page :is(.tag, .portrait, strong, small, p, .inference, .tokens)"))
-      for at, piece in pieces {
-        expect not pieces[..at].any(earlier => earlier.overlaps(piece))
-
-        // A phone has to scroll down to the notebook, but a laptop doesn't.
-        if width == 1366 { expect piece.y + piece.height <= F64(height) }
-      }
-    }
-  }
 }

@@ -5,7 +5,7 @@ import ./rules/saved { SavedGame }
 import ./testing/opening { expect_saved, open_saved, skip_frames, store_save }
 import ./testing/playing { agree_to_replace, make_move, send, wait_for_turn }
 import ./testing/reading { shown }
-import ./testing/saves { drawn_game, greedy_save, office_seven_after }
+import ./testing/saves { cut_to, drawn_game, greedy_save, office_seven_after }
 import ./testing/walkthrough { after_moves, play }
 
 with test_tabs
@@ -13,7 +13,8 @@ with test_tabs
 type Stage = unstarted | under_way | last_parcel | finished
 
 fn game_at(stage: Stage, seed: Int) -> SavedGame {
-  SavedGame { office, moves, .. } = drawn_game(seed)
+  whole = drawn_game(seed)
+  moves = whole.moves
   count = match stage {
     :unstarted => 0
     :under_way => 1 + seed % 5
@@ -21,7 +22,7 @@ fn game_at(stage: Stage, seed: Int) -> SavedGame {
     :finished => moves.size
   }
 
-  SavedGame { office, moves: moves[..count].list() }
+  cut_to(whole, count)
 }
 
 // A tab that shows one game, while another tab has since saved a different one.
@@ -88,7 +89,7 @@ test "a move in a linked office asks once, and is made only if you agree" {
   agree_to_replace(tab)
   wait_for_turn(tab)
   make_move(tab, moves[1])
-  expect_saved(tab, SavedGame { ..linked, moves: moves[..2].list() })
+  expect_saved(tab, cut_to(drawn_game(2), 2))
 }
 
 test "a finished game's buttons replace another tab's game if you agree" {

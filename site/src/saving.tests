@@ -1,10 +1,9 @@
 import json
 import test_tabs { css, open_blank_tab, open_tab, wait }
-import ./rules/saved { SavedGame }
 import ./testing/opening { expect_saved, open_office, open_saved }
 import ./testing/playing { make_move, send, wait_for_turn }
 import ./testing/reading { shown }
-import ./testing/saves { drawn_game, office_seven_after }
+import ./testing/saves { cut_to, drawn_game, office_seven_after }
 import ./testing/walkthrough { after_moves, play }
 
 with test_tabs
@@ -23,13 +22,13 @@ test "a reload while the canisters are moving resumes at your next turn" {
 test "in drawn games, a move is saved at once, and a reload shows what the page had played out" {
   set_time_limit(120s)
   seed = each(0..10)
-  SavedGame { office, moves, .. } = drawn_game(seed)
+  whole = drawn_game(seed)
 
   // These run from a game's first move to its last.
-  at = (moves.size - 1) * seed / 9
-  tab = open_saved(SavedGame { office, moves: moves[..at].list() })
-  make_move(tab, moves[at])
-  saved = SavedGame { office, moves: moves[..at + 1].list() }
+  at = (whole.moves.size - 1) * seed / 9
+  tab = open_saved(cut_to(whole, at))
+  make_move(tab, whole.moves[at])
+  saved = cut_to(whole, at + 1)
   expect_saved(tab, saved)
 
   wait_for_turn(tab)

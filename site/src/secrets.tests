@@ -16,7 +16,7 @@ import ./rules/week { Week }
 import ./testing/opening { open_saved, store_save }
 import ./testing/playing { make_move, send }
 import ./testing/reading { shown }
-import ./testing/saves { drawn_game, greedy_save, office_seven_after }
+import ./testing/saves { cut_to, drawn_game, greedy_save, office_seven_after }
 import ./views/notes
 import ./views/parcel { describe }
 import ./views/words { signed }
@@ -445,7 +445,7 @@ test "at every step of a week's day, the page shows just what you may know" {
 }
 
 fn check_every_step(whole: SavedGame) {
-  unstarted = SavedGame { ..whole, moves: [] }
+  unstarted = cut_to(whole, 0)
   tab = open_saved(unstarted)
   start = unstarted.restore()
   var game = start.game, step = 0

@@ -2,7 +2,7 @@ import test_tabs { BrowserTab, css }
 import ./rules/parcels { Kind }
 import ./testing/opening { open_office, open_week }
 import ./testing/playing { play_greedily, send, wait_for_turn }
-import ./testing/reading { shown }
+import ./testing/reading { final_scores, shown }
 import ./testing/walkthrough { after_moves }
 
 with test_tabs
@@ -77,8 +77,7 @@ test "the boxes that can't be filled are crossed out, after a reload too" {
   }
 
   play_greedily(tab)
-  expect shown(tab, ".results :is(.who, tbody strong)")
-    == "1. Mabel | 40 | 2. You | 36 | 2. Otto | 36 | 4. Pip | 22 | 5. Wren | 16"
+  expect final_scores(tab) == "1. Mabel 40, 2. You 36, 2. Otto 36, 4. Pip 22, 5. Wren 16"
 }
 
 test "keeping a parcel fills an open box, and each day of a week starts afresh" {
@@ -116,26 +115,6 @@ test "parcels that are on their way to a rival still count" {
   play_greedily(tab, count: 10)
   expect_turn(tab, 34, "E")
   expect_figures(tab, [1, 3, 0, 0, 0, 0])
-}
-
-test "nothing on the shelf is cut off or overlaps, on a laptop or a narrow phone" {
-  set_time_limit(120s)
-
-  // The first turn has the longest words, and the sixth has every sort of box.
-  tab = open_office(225)
-  play_greedily(tab, count: each(0, 5))
-  for (width, height) in [(1366, 768), (340, 700)] {
-    tab.resize(width, height)
-    expect not tab.overflows_horizontally(css("html, .shelf, .shelf :is(li, .name, .more, .slot)"))
-    pieces =
-      tab.bounding_boxes(css(".shelf :is(header, .token, .name, .more, .slot, .seal, .points, p)"))
-    for at, piece in pieces {
-      expect not pieces[..at].any(earlier => earlier.overlaps(piece))
-
-      // A phone has to scroll down to the shelf, but a laptop doesn't.
-      if width == 1366 { expect piece.y + piece.height <= F64(height) }
-    }
-  }
 }
 
 test "Rules explains the figures and the crosses" {

@@ -3,14 +3,13 @@ import test_tabs { BrowserTab, css, wait }
 import ./rules/week { Day }
 import ./testing/opening { expect_saved, open_saved, open_week }
 import ./testing/playing { play_greedily }
-import ./testing/reading { shown, week_table }
+import ./testing/reading { final_scores, shown, week_table }
 import ./testing/saves { greedy_save }
 import ./testing/walkthrough { play }
 
 with test_tabs
 
 const outlook = ".outlook > *"
-const scores = ".results :is(.who, tbody strong)"
 
 const fridays_table: List<Text> = [
   "1. You 34 35 33 37 39 16 178 2",
@@ -24,8 +23,7 @@ test "Monday ends with the table and Tuesday's loops, and a reload shows the sam
   set_time_limit(120s)
   tab = open_week(5)
   play_greedily(tab)
-  expect shown(tab, scores)
-    == "1. You | 34 | 1. Pip | 34 | 1. Mabel | 34 | 1. Otto | 34 | 5. Wren | 33"
+  expect final_scores(tab) == "1. You 34, 1. Pip 34, 1. Mabel 34, 1. Otto 34, 5. Wren 33"
   expect week_table(tab) == [
     "1. You 34 – – – – 5 34 2",
     "1. Pip 34 – – – – 5 34 2",
@@ -52,8 +50,7 @@ test "a whole week can be played by the keys alone" {
     expect tab.is_focused(css(".outlook h2"))
     expect_saved(tab, greedy_save(5, day))
     if day == :thursday {
-      expect shown(tab, scores)
-        == "1. Otto | 51 | 2. You | 37 | 2. Pip | 37 | 4. Mabel | 30 | 5. Wren | 18"
+      expect final_scores(tab) == "1. Otto 51, 2. You 37, 2. Pip 37, 4. Mabel 30, 5. Wren 18"
     }
 
     if day == :friday { break }

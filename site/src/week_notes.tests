@@ -2,7 +2,7 @@
 import test_tabs { BrowserTab, css, open_tab }
 import ./testing/opening { open_saved, open_week }
 import ./testing/playing { play_greedily, send, wait_for_turn }
-import ./testing/reading { shown, week_table }
+import ./testing/reading { final_scores, shown, week_table }
 import ./testing/saves { greedy_save, with_damaged_tuesday }
 
 with test_tabs
@@ -62,8 +62,7 @@ test "a leader has one loop, and the table stays as it was until the day ends" {
     play_greedily(tab, count: 1)
   }
 
-  expect shown(tab, ".results .who") == "1. Pip | 2. Wren | 3. You | 4. Mabel | 5. Otto"
-  expect shown(tab, ".results tbody strong") == "46 | 40 | 35 | 31 | 9"
+  expect final_scores(tab) == "1. Pip 46, 2. Wren 40, 3. You 35, 4. Mabel 31, 5. Otto 9"
 }
 
 test "those who share last place have three loops, and a fourth is refused after a reload too" {
@@ -91,8 +90,7 @@ test "those who share last place have three loops, and a fourth is refused after
   }
 
   play_greedily(tab)
-  expect shown(tab, ".results .who") == "1. Mabel | 2. You | 3. Pip | 4. Otto | 5. Wren"
-  expect shown(tab, ".results tbody strong") == "41 | 36 | 33 | 32 | 13"
+  expect final_scores(tab) == "1. Mabel 41, 2. You 36, 3. Pip 33, 4. Otto 32, 5. Wren 13"
 }
 
 test "on Thursday only you have one loop, though three clerks have as many merits" {

@@ -4,7 +4,7 @@ import ./rules/saved { SavedGame }
 import ./rules/week { Day }
 import ./testing/opening { expect_saved, open_saved, open_week, skip_frames, store_save }
 import ./testing/playing { agree_to_replace, play_greedily, send, wait_for_turn }
-import ./testing/reading { shown }
+import ./testing/reading { final_scores, shown }
 import ./testing/saves { greedy_save, office_seven_after, with_damaged_tuesday }
 
 with test_tabs
@@ -132,9 +132,8 @@ test "a move in a linked office asks before it replaces a week that's between da
   agree_to_replace(tab)
   wait_for_turn(tab)
   play_greedily(tab)
-  expect shown(tab, ".share, .results .who")
-    == "No. 22 | 1. Pip | 2. Wren | 3. You | 4. Mabel | 5. Otto"
-  expect shown(tab, ".results tbody strong") == "46 | 39 | 36 | 31 | 18"
+  expect shown(tab, ".share") == "No. 22"
+  expect final_scores(tab) == "1. Pip 46, 2. Wren 39, 3. You 36, 4. Mabel 31, 5. Otto 18"
 }
 
 test "going on asks before it replaces what another tab has saved" {

@@ -14,6 +14,11 @@ pub fn lit(tab: BrowserTab) -> Text {
     .join(" | ")
 }
 
+// The results' places and totals, as in "1. Pip 48, 2. Mabel 39".
+pub fn final_scores(tab: BrowserTab) -> Text {
+  tab.texts(css(".results :is(.who, tbody strong)")).chunks(2).map(row => row.join(" ")).join(", ")
+}
+
 // Each row has a place, a clerk, five days' points, merits, total points and today's loops.
 pub fn week_table(tab: BrowserTab) -> List<Text> { tab.texts(css(".week-table tbody tr")) }
 
