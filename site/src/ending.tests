@@ -1,3 +1,4 @@
+// A game's results, its replay and what its chart draws.
 import test_tabs { css, wait }
 import ./rules/network { Clerk }
 import ./rules/parcels { Kind, kind_of }

@@ -1,11 +1,29 @@
+// Playing by the keyboard.
 import test_tabs { css }
 import ./rules/parcels { Kind }
-import ./testing/opening { expect_saved, open_saved }
+import ./testing/opening { expect_saved, open_office, open_saved }
 import ./testing/playing { send, wait_for_turn }
 import ./testing/reading { final_scores, shown }
 import ./testing/saves { cut_to, drawn_game, office_seven_after }
 
 with test_tabs
+
+test "a turn can be played by keys, which ignore a kind that isn't there" {
+  tab = open_office(1)
+  for key in ["b", "g", "3"] { tab.press(key) }
+  expect shown(tab, ".news") == "You kept a book from A, and sent the rest to Wren."
+}
+
+test "keys don't play behind the rules, and your pick is still there afterward" {
+  tab = open_office(1)
+  tab.click("Keep a clock")
+  tab.click("Rules")
+  expect tab.is_visible("7 gems, from +3")
+  tab.press("1")
+  tab.press("escape")
+  expect not tab.is_visible("7 gems, from +3")
+  expect shown(tab, ".parcel[aria-pressed=true] .count") == "2 clocks"
+}
 
 test "a last parcel's own key keeps it, and no other key does" {
   tab = open_saved(office_seven_after(7))
@@ -33,22 +51,6 @@ test "a last parcel's own key keeps it, and no other key does" {
   tab.press("1")
   wait_for_turn(tab)
   expect final_scores(tab) == "1. Pip 48, 2. Otto 36, 3. Wren 33, 4. Mabel 30, 5. You 27"
-}
-
-test "a click on a last parcel only picks it, and the tubes' keys are still refused" {
-  tab = open_saved(office_seven_after(7))
-  tab.click("Keep a tea tin")
-  tab.press(each("1", "2", "3", "4"))
-  expect tab.is_visible("That's the last parcel, so there's nothing to send.")
-  expect shown(tab, ".clerk-you .held, .parcel[aria-pressed=true] .count")
-    == "7 parcels | 1 tea tin"
-}
-
-test "each tube's key says that there's nothing to send, before a last parcel is picked too" {
-  tab = open_saved(office_seven_after(7))
-  tab.press(each("1", "2", "3", "4"))
-  expect shown(tab, ".notice") == "That's the last parcel, so there's nothing to send."
-  expect shown(tab, ".clerk-you .held, .parcel[aria-pressed=true] .count") == "7 parcels"
 }
 
 test "the rules say that a last parcel's key keeps it" {

@@ -1,3 +1,4 @@
+// The notebook's Canisters, Clues and Rivals pages.
 import test_tabs { BrowserTab, css }
 import ./rules/turns { Canister }
 import ./testing/opening { open_office, open_saved }

@@ -11,6 +11,7 @@ with test_tabs
 
 const pick_first = "Pick a parcel to keep first."
 const no_loops = "You've used up your loops."
+const nothing_to_send = "That's the last parcel, so there's nothing to send."
 
 // The parcels, and the tubes or "Keep it".
 const controls = ".tray button"
@@ -65,10 +66,10 @@ test "the loop's key says when there are no loops left" {
 }
 
 // Every move that the page can refuse, with the keys that try it.
-table Mistake | reason: Str | keys: Str {
-  no_parcel   | pick_first  | "1"
-  third_loop  | no_loops    | "g 4"
-  last_parcel | "That's the last parcel, so there's nothing to send." | "1"
+table Mistake | reason: Str     | keys: Str {
+  no_parcel   | pick_first      | "1"
+  third_loop  | no_loops        | "g 4"
+  last_parcel | nothing_to_send | "1"
 }
 
 table game_for(mistake: Mistake) -> SavedGame {
@@ -158,4 +159,28 @@ test "a new game takes the notice away at once" {
   tab.click("New game")
   expect tab.count(css("dialog")) == 0 and shown(tab, ".share") != "No. 7"
   expect not tab.is_visible(pick_first)
+}
+
+test "nothing is sent until you pick a parcel, and the clock waits" {
+  tab = open_office(1)
+  tab.click(css(".mouth.lane-short"))
+  expect tab.is_visible(pick_first)
+  wait(20s)
+  expect shown(tab, ".wall-clock, .tray h2") == "Tick 0 | Canister A is at your desk"
+}
+
+test "a click on a last parcel only picks it, and the tubes' keys are still refused" {
+  tab = open_saved(office_seven_after(7))
+  tab.click("Keep a tea tin")
+  tab.press(each("1", "2", "3", "4"))
+  expect tab.is_visible(nothing_to_send)
+  expect shown(tab, ".clerk-you .held, .parcel[aria-pressed=true] .count")
+    == "7 parcels | 1 tea tin"
+}
+
+test "each tube's key says that there's nothing to send, before a last parcel is picked too" {
+  tab = open_saved(office_seven_after(7))
+  tab.press(each("1", "2", "3", "4"))
+  expect shown(tab, ".notice") == nothing_to_send
+  expect shown(tab, ".clerk-you .held, .parcel[aria-pressed=true] .count") == "7 parcels"
 }

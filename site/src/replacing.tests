@@ -3,10 +3,10 @@
 import test_tabs { BrowserTab, css, wait }
 import ./rules/saved { SavedGame }
 import ./testing/opening { expect_saved, open_saved, skip_frames, store_save }
-import ./testing/playing { agree_to_replace, make_move, send, wait_for_turn }
-import ./testing/reading { shown }
+import ./testing/playing { agree_to_replace, make_move, play_greedily, send, wait_for_turn }
+import ./testing/reading { final_scores, shown }
 import ./testing/saves { cut_to, drawn_game, greedy_save, office_seven_after }
-import ./testing/walkthrough { after_moves, play }
+import ./testing/walkthrough { after_moves }
 
 with test_tabs
 
@@ -208,13 +208,61 @@ test "a tab that missed some moves catches up, and doesn't save over them" {
   expect shown(tab, ".clerk-you .held") == "3 parcels"
 }
 
-test "the game plays on while the storage is full, and is saved once there's room" {
+test "a new game from a friend's office asks before it replaces your saved game" {
   tab = after_moves(1)
-  tab.set_storage_full(true)
-  play(tab, 1, 4)
-  expect shown(tab, ".clerk-you .held") == "4 parcels"
-  tab.set_storage_full(false)
-  play(tab, 4, 5)
+  tab.visit("/?office=77")
+  tab.click("New game")
+  tab.press("escape")
+  tab.visit("/")
+  expect shown(tab, ".share, .total") == "No. 1 | 1 point"
+}
+
+const mondays_ending = "Week 5 · Monday | You, Pip, Mabel and Otto tie on 34 points"
+const question = "dialog :is(h2, p, button)"
+
+test "a week's first move asks before it replaces a game, even one in Monday's office" {
+  game = each(office_seven_after(2), SavedGame { ..greedy_save(5, :monday, moves: 1), week: none })
+  tab = open_saved(game)
+  tab.visit("/?week=5")
+  send(tab, :gem, :return_loop)
+  expect shown(tab, question)
+    == "Replace your unfinished game in office {game.office}? | Only one game can be saved. | Go to that game | Keep that game | Replace it"
+  expect_saved(tab, game)
+  agree_to_replace(tab)
+  expect_saved(tab, greedy_save(5, :monday, moves: 1))
+}
+
+test "a move in a linked office asks before it replaces a week that's between days" {
+  set_time_limit(120s)
+  tab = open_saved(greedy_save(5, :monday))
+  tab.visit("/?office=22")
+  send(tab, :gem, :return_loop)
+  expect shown(tab, question)
+    == "Replace your unfinished week 5? | Only one game or week can be saved. | Go to that week | Keep that week | Replace it"
+  expect tab.is_focused("Keep that week")
+  tab.click("Go to that week")
   tab.reload()
-  expect shown(tab, ".clerk-you .held") == "5 parcels"
+  expect shown(tab, ".share, .results h2") == mondays_ending
+
+  tab.visit("/?office=22")
+  skip_frames(tab)
+  send(tab, :gem, :return_loop)
+  agree_to_replace(tab)
+  wait_for_turn(tab)
+  play_greedily(tab)
+  expect shown(tab, ".share") == "No. 22"
+  expect final_scores(tab) == "1. Pip 46, 2. Wren 39, 3. You 36, 4. Mabel 31, 5. Otto 18"
+}
+
+test "going on asks before it replaces what another tab has saved" {
+  tab = open_saved(greedy_save(5, :monday))
+  other = each(office_seven_after(2), greedy_save(16, :monday))
+  store_save(tab, other)
+  tab.click("On to Tuesday")
+  tab.press("escape")
+  expect shown(tab, ".share, .results h2") == mondays_ending
+  expect_saved(tab, other)
+  tab.click("On to Tuesday")
+  agree_to_replace(tab)
+  expect_saved(tab, greedy_save(5, :tuesday, moves: 0))
 }

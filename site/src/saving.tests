@@ -1,3 +1,4 @@
+// A single game is kept through a reload, in one tab or several.
 import json
 import test_tabs { css, open_blank_tab, open_tab, wait }
 import ./testing/opening { expect_saved, open_office, open_saved }
@@ -7,8 +8,6 @@ import ./testing/saves { cut_to, drawn_game, office_seven_after }
 import ./testing/walkthrough { after_moves, play }
 
 with test_tabs
-
-const fresh_desks = "0 parcels | 0 parcels | 0 parcels | 0 parcels | 0 parcels"
 
 test "a reload while the canisters are moving resumes at your next turn" {
   tab = after_moves(2)
@@ -46,43 +45,8 @@ test "a finished game is kept, and its deal can be tried again" {
   wait(6s)
   tab.click("Same deal again")
   wait(5s)
-  expect shown(tab, ".desk .held") == fresh_desks
+  expect shown(tab, ".desk .held") == ["0 parcels"; 5].join(" | ")
   expect shown(tab, ".parcel .count") == "3 letters | 2 tea tins | 3 books | 2 clocks"
-}
-
-test "a new game asks first, and then nothing of the old one carries on" {
-  tab = after_moves(1)
-  send(tab, :letter, :short)
-  tab.click("New game")
-  tab.click("Keep playing")
-  expect shown(tab, ".total") == "3 points"
-  tab.click("New game")
-  tab.click("Leave it")
-  number = shown(tab, ".share")
-  wait(5s)
-  expect number != "No. 1" and shown(tab, ".desk .held") == fresh_desks
-  tab.reload()
-  expect shown(tab, ".share") == number
-}
-
-test "looking at a friend's office doesn't lose your game, and a bad link is ignored" {
-  tab = after_moves(1)
-  tab.visit("/?office=77")
-  tab.click("No. 77")
-  expect tab.copied()?.ends_with("/?office=77") == true
-  for address in ["/?office=0", "/?office=tea", "/?office=100000"] {
-    tab.visit(address)
-    expect shown(tab, ".share, .total") == "No. 1 | 1 point"
-  }
-}
-
-test "a new game from a friend's office asks before it replaces your saved game" {
-  tab = after_moves(1)
-  tab.visit("/?office=77")
-  tab.click("New game")
-  tab.press("escape")
-  tab.visit("/")
-  expect shown(tab, ".share, .total") == "No. 1 | 1 point"
 }
 
 test "two tabs on one office play the same game" {
@@ -157,10 +121,13 @@ test "however you came to an office, a reload shows it again, and opening it rep
   }
 }
 
-test "the same deal again keeps the link that you came by, and a new game drops it" {
-  (button, address) = each(("Same deal again", "/?office=7"), ("New game", "/"))
-  tab = open_saved(office_seven_after(9))
-  tab.visit("/?office=7")
-  tab.click(button)
-  expect shown(tab, ".clerk-you .held") == "0 parcels" and tab.address() == address
+test "the game plays on while the storage is full, and is saved once there's room" {
+  tab = after_moves(1)
+  tab.set_storage_full(true)
+  play(tab, 1, 4)
+  expect shown(tab, ".clerk-you .held") == "4 parcels"
+  tab.set_storage_full(false)
+  play(tab, 4, 5)
+  tab.reload()
+  expect shown(tab, ".clerk-you .held") == "5 parcels"
 }

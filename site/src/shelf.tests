@@ -1,3 +1,4 @@
+// Your shelf's points, seals, figures and boxes.
 import test_tabs { BrowserTab, css }
 import ./rules/parcels { Kind }
 import ./testing/opening { open_office, open_week }

@@ -1,7 +1,8 @@
+// What the tray shows of an open canister, and making a move by clicks.
 import test_tabs { css, wait }
 import ./testing/opening { open_office }
 import ./testing/playing { send, wait_for_turn }
-import ./testing/reading { lit, shown }
+import ./testing/reading { shown }
 import ./testing/walkthrough { after_moves, play }
 
 with test_tabs
@@ -14,14 +15,6 @@ test "the first canister shows its parcels, their worth and where each tube goes
     == "Pip · 1 tick | Mabel · 3 ticks | Wren · 4 ticks | Loop · 9 ticks"
   expect shown(tab, ".mouth small")
     == "Back in 7 at best | Back in 8 at best | Back in 7 at best | Untouched · 2 left"
-}
-
-test "nothing is sent until you pick a parcel, and the clock waits" {
-  tab = open_office(1)
-  tab.click(css(".mouth.lane-short"))
-  expect tab.is_visible("Pick a parcel to keep first.")
-  wait(20s)
-  expect shown(tab, ".wall-clock, .tray h2") == "Tick 0 | Canister A is at your desk"
 }
 
 test "you can change your mind, and send by clicking your own pipe but nobody else's" {
@@ -40,14 +33,6 @@ test "a second click on a pipe doesn't move for the next clerk" {
   tab.double_click(css(".pipe.clerk-you.lane-return_loop text"))
   expect shown(tab, ".desk .held") == "1 parcel | 0 parcels | 0 parcels | 0 parcels | 0 parcels"
   expect shown(tab, ".forecast") == "Canister A reaches you in 9 ticks."
-}
-
-test "pointing at a tube lights its quickest way back" {
-  tab = open_office(1)
-  tab.hover(css(".mouth.lane-long"))
-  expect tab.count(css(".pipe.lit")) == 3
-  expect shown(tab, ".lit.clerk-wren text, .lit.clerk-otto text, .lit.clerk-you text")
-    == "1 | 2 | 4"
 }
 
 test "the tray says what happened to a canister while it was away" {

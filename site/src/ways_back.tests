@@ -1,4 +1,4 @@
-// What the tubes say and light when a canister may run out of parcels on its way back.
+// What the tubes say of their ways back, and which pipes are lit.
 import random
 import test_tabs { becomes_true, css }
 import ./rules/network { Lane }
@@ -178,4 +178,12 @@ test "after a move, a button that has gone isn't lit again, but a pipe that's st
   tab.focus(place_of(:focus(:long)))
   tab.focus("Rules")
   expect lit(tab).starts_with("You → Pip") == is_still_there and (lit(tab) != "") == is_still_there
+}
+
+test "pointing at a tube lights its quickest way back" {
+  tab = open_office(1)
+  tab.hover(css(".mouth.lane-long"))
+  expect tab.count(css(".pipe.lit")) == 3
+  expect shown(tab, ".lit.clerk-wren text, .lit.clerk-otto text, .lit.clerk-you text")
+    == "1 | 2 | 4"
 }

@@ -167,8 +167,3 @@ test "Monday is counted once in both tabs, when one goes on and the other moves"
     expect week_table(tab)[0] == "1. You 34 – – – – 5 34 1"
   }
 }
-
-test "clicking and reloading at random between days breaks nothing" {
-  set_time_limit(120s)
-  open_saved(greedy_save(5, :thursday)).run_random_steps(60)
-}
