@@ -5,7 +5,6 @@ import ./testing/opening { expect_saved, open_saved, open_week }
 import ./testing/playing { play_greedily }
 import ./testing/reading { final_scores, shown, week_table }
 import ./testing/saves { greedy_save }
-import ./testing/walkthrough { play }
 
 with test_tabs
 
