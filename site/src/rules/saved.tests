@@ -15,10 +15,10 @@ test "a game that's saved after any move comes back as it stands at your next tu
   choices: List<Choice>,
 ) {
   var game = Game(office)
-  expect reloaded(SavedGame.of(Sitting { office, game: game })) == game
+  expect reloaded(SavedGame.of(Sitting { office, game })) == game
   while not game.is_over() {
     game.play(chosen_move(game, choices))
-    saved = SavedGame.of(Sitting { office, game: game })
+    saved = SavedGame.of(Sitting { office, game })
     let_rivals_play(edit game)
     expect reloaded(saved) == game
   }
