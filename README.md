@@ -1,117 +1,129 @@
 # Draft by Pneumatic Tube
 
-A card draft in which you choose the tube that carries your leftovers. You and four rivals collect sets of parcels from five canisters, which race through a newly generated office. A game takes a few minutes, and ends with a replay of who took what. A week is a match of five games.
+This is a card draft in which you choose the tube that carries your leftovers. You and four rivals collect sets of parcels from five canisters, which travel through a generated office. A game takes a few minutes, and ends with a replay of who took what.
 
-It's a web page of HTML and SVG, written in Stet. Stet's pages are experimental, and this one has only been tried in Chromium.
-
-    stet run --watch    # serves the page, and prints its address (needs Node 22.15 or later)
-    stet prove          # proves the claims
-    stet test --scripts # runs the tests (needs Chromium, and Python for the one script)
-    stet release        # writes the site to site/dist, to be served at the top of a site
-
-## What the owner has decided
-
-The spec doesn't settle these.
-
-- **One saved game is enough.** When you're asked whether to replace it, "Go to that game" opens the newest save where it was left, and drops the move or new game that raised the question. A reload stays there.
-- **A save needn't outlast a retuning of the rivals.** Only your own moves are saved. So if the rivals are retuned, an old game plays out differently, and goes back without a word to just before the first of your moves that's no longer legal. A saved week needn't outlast one either.
-- **Turns stay unequal.** Steering them is the game.
-- **A screen reader is told the rivals' tubes.** The map is one picture to it, so the notebook stands in for the map, in text that everyone can see. Its Rivals page gives each rival's number of parcels, and then their tubes, quickest first and the loop last. No two of a desk's tubes take the same time, so that order is fixed. Its Canisters page says where each canister is due, and in how many ticks.
-- **The shelf counts only from what you know.**
-- **The page doesn't name a seal's winner during a game,** but working it out by watching the desks is fair play.
-- **The shortcuts go by the character typed,** so the letter keys need a Latin layout. Tab and Enter work on any.
+It's a web page of HTML and SVG, written in Stet. To start it, run `stet run --watch` and open the address that it prints. That needs Node 22.15 or later.
 
 ## How to play
 
-When a canister reaches you, pick a parcel to keep, and then a tube for the rest. Point at a tube, or give it the keyboard's focus, to light its way back. If one tube has the pointer and another the focus, the one that got it last is lit, and when either leaves, the tube that has the other is. The keys are L, T, B, P, C and G for the parcels, and 1 to 4 for the tubes. A canister's last parcel is kept at once by its own key, and 1 to 4 answer that there's nothing to send.
+Each clerk is dealt a canister of ten parcels. When a canister reaches you, pick one parcel to keep, and then a tube for the rest. You can click them, or press L, T, B, P, C or G for a parcel and 1 to 4 for a tube. When all five canisters are empty, the best collection wins.
 
-When a move is refused, a notice says why for three seconds, and a screen reader announces it. It appears beside the parcels or the tubes, or at the window's edge if they're out of sight. It covers none of them, and a press goes through it to a pipe on the map. It goes sooner if you make a move, and "Pick a parcel to keep first" goes as soon as you pick one.
+### A few turns in office 1
 
-- **Tubes.** Each desk has three one-way tubes to other clerks, of 1 to 5 ticks. It also has a loop of 7 to 9 ticks, which brings a canister back untouched. In a single game, a clerk may use their loop twice.
-- **Ways back.** Every rival who opens a canister keeps a parcel, so a way back counts only if at least one would be left for you. "Back in 7 at best" gives the ticks of the quickest way that counts, beginning with that tube. Late in a game that can be a slower way, past fewer rivals. Of two equally quick ways, it's the one past fewer rivals. The rivals may still send it elsewhere. If no way counts, the tube says "Won't come back" and lights only itself, and you can still use it. While you hold a canister's last parcel, each of your pipes lights only itself.
-- **Sets.** A kind's first parcel is worth 1, 2 or 3, and each further one is worth one more, up to 5. Your best three sets score, and any other parcel costs 1. Equal scores share a place.
-- **Seals.** The first clerk to hold three of a kind gets 5 more, so a slow tube can cost someone the race.
-- **Turns** go to whoever is sent a canister, so some clerks get more than others.
-- **Secrets.** Collections are hidden, but everyone signs each canister that they open. Your notebook works out what it can from the missing parcels, and so does each rival's. You're also told when a seal has gone, and can watch the canisters travel. The rivals use neither.
-- **What's still to be had.** Each row of your shelf says how many more of its kind you could get at best, such as "Up to 4 more" or "None left", whatever the tubes and turns. After your filled boxes that many stay open, and the rest are crossed out. A figure never rises during a game, and a crossed-out box can never be filled. In a high-contrast theme, a filled box is solid and an open one is a frame.
-- **The shelf keeps the secrets too,** so it counts from what you know, and fewer may really be left. A canister that you've opened counts for what you last saw in it, up to the number of parcels that it has now. Those that you haven't opened count for the parcels that you've never seen, up to the number that they have between them. A seal that has gone to a rival means that at least three of its kind are gone. The shelf doesn't try to work out which rival took what.
+Add `?office=1` to the page's address.
 
-When a game ends, the chart "Who took what" follows the replay. If it doesn't fit, it scrolls sideways just far enough to show the selected turn, and the clerks' names stay beside their rows. You can scroll it by hand, and it stays there until the turn, the day or the window's width changes, or you press Watch.
+1. Canister A is at your desk, with 3 letters, 2 tea tins, 3 books and 2 clocks. Press L to pick a letter, and 1 to send the rest to Pip. You have 1 point.
+2. The rivals take their turns, and canister D reaches you at tick 4. Press L again, and 4 to send the rest round your loop, which takes 9 ticks. A second letter is worth 2, so you have 3 points.
+3. Canister C arrives at tick 5. Its letters say "+8", since a third letter is worth 3 and wins the letters' seal. Press L, and 3 to send the rest to Wren. You have 11 points.
+4. Canister E arrives at tick 11. Press T to start a set of tea tins, and 4 to use your last loop. At tick 13, D is back from the loop, just as you left it.
 
-Your game is saved in the browser after each move. A first visit's office is saved at once, so it stays until you choose another. If the storage is full, or holds a save that can't be read, the office is kept in the address instead. The office's number copies a link to the same tubes and deal. There's one saved game or week, and opening a link leaves it alone. If it's unfinished, you're asked before a move in another office or a new game replaces it, whichever tab that's in. For the first second and a half of each such question, "Replace it" is dimmed and does nothing. A press that begins in that time never counts, however long it's held.
+### Scoring
+
+The first letter or tea tin is worth 1, the first book or plant 2, and the first clock or gem 3. Each further parcel of a kind is worth one more, up to 5. Your best three sets score, and any other parcel costs 1. The first clerk to hold three of a kind wins its seal, which is worth 5. Equal scores share a place.
+
+### Tubes
+
+Each desk has three one-way tubes to other clerks, which take 1 to 5 ticks, and no two of them take the same time. It also has a loop of 7 to 9 ticks, which brings a canister back untouched. In a single game, a clerk may use their loop twice.
+
+Canisters that arrive on the same tick are opened from A to E. Turns go to whoever is sent a canister, so some clerks get more than others. That's deliberate, since steering the turns is the game.
+
+A tube that says "Back in 7 at best" gives the ticks of the quickest way back that begins with it, though the rivals may send the canister elsewhere. Every rival on the way keeps a parcel, so a way counts only if at least one would be left for you. Late in a game that can be a slower way, past fewer rivals. Of two equally quick ways, the one past fewer rivals is chosen. If no way counts, the tube says "Won't come back", and you can still use it.
+
+Point at a tube, or give it the keyboard's focus, to light its way back. A tube with no way back lights only itself, as all of yours do while you hold a canister's last parcel. If one tube has the pointer and another has the focus, the one that got it last is lit, and when either leaves, the tube that has the other is.
+
+### What you can know
+
+Collections are hidden, but everyone signs each canister that they open. Your notebook works out what it can from the missing parcels, and so does each rival's. You can also watch the canisters travel, and you're told when a seal has gone. The rivals use neither. The page doesn't name a seal's winner during a game, but working that out by watching the desks is fair play.
+
+Each row of your shelf says how many more of its kind you could get at best, whatever the tubes and turns, such as "Up to 4 more" or "None left". After your filled boxes that many stay open, and the rest are crossed out. The shelf counts only from what you know, and doesn't try to work out which rival took what, so fewer may really be left.
+
+- A canister that you've opened counts for what you last saw in it, up to the number of parcels that it has now.
+- Those that you haven't opened count for the parcels that you've never seen, up to the number that they have between them.
+- A seal that has gone to a rival means that at least three of its kind are gone.
 
 ## A working week
 
 "New week" starts a match of five games, Monday to Friday. Weeks are numbered from 1 to 19,999, and week W is played in offices 5W−4 to 5W, with their usual tubes and deals.
 
-- **Merits.** When a day ends, its places earn 5, 3, 2, 1 and 0 merits, and clerks who share a place each get its merits. The week's table ranks by merits, and then by total points. Clerks who are level on both share a place, and are listed as in a game's results.
-- **Loops.** Whoever is first in the table as a day begins has one loop that day, and whoever is last has three. That goes for all who share those places. The rest have two, and so does everyone if all five are level, as on Monday. Unused loops don't carry over. Rivals choose as they do in a single game, with the loops that they have, and remember nothing of earlier days.
-- **The table** is on the notebook's Week page. It has each clerk's place, points on each finished day, merits and total points, and the loops that they began today with.
-- **Endings.** A day ends as a game does, and with the table, which now counts it. The ending says who will have one loop and who three, or on Friday who won the week. From any ending you can look at any finished day's results, replay and chart, which changes neither the table nor where you go on to.
-- **Links.** The toolbar's "Week 5 · Tuesday" copies `/?week=5`. That opens your saved week if it's week 5, and otherwise Monday. A bad week number is ignored, and a good one beats an office in the address. New game and an office's link always give a single game, even in an office that your saved week is in.
-- **Saving.** A week takes the place of the one saved game. A reload returns to your turn, or to the latest ending if you haven't gone on, and another tab in the same week follows. A week is unfinished from your first move until Friday ends, between days too, and you're asked before it's left or replaced. A saved week with an illegal move resumes just before it, without the later days. So does one with a move missing from an earlier day.
+When a day ends, its places earn 5, 3, 2, 1 and 0 merits, and clerks who share a place each get its merits. The week's table ranks by merits, and then by total points. Clerks who are level on both share a place, and are listed as in a game's results. The table is on the notebook's Week page, with each clerk's place, points on each finished day, merits, total points and the loops that they began today with.
 
-## The rules that it keeps
+Whoever is first in the table as a day begins has one loop that day, and whoever is last has three. That goes for all who share those places. The rest have two, and so does everyone if all five are level, as on Monday. Unused loops don't carry over. The rivals choose as they do in a single game, with the loops that they have, and remember nothing of earlier days.
 
-The rules are in site/src/rules, which has no vars or views. These are **proved**, for every deal and any moves. The *record* is the list of turns that the replay shows.
+A day ends as a game does, and also shows the table, which now counts it. The ending says who will have one loop and who three, or on Friday who won the week. From there you can look at any finished day's results, replay and chart, which changes neither the table nor where you go on to.
 
-| Rule | What's proved | Where |
-|-|-|-|
-| Every card is in one canister or one collection. | Each card is listed in just one place. A move takes one card of the chosen kind from the open canister to its clerk, and moves no other. A clerk holds just the cards that the record says they kept. | game.stet |
-| Canisters arrive after exactly their tube's ticks. | The record has the tube that was chosen, which is one of that clerk's own. A canister is next opened at the end of its last tube, after just that many ticks, and the clock can't pass one that's due. | game.stet |
-| Simultaneous arrivals queue in a fixed order. | Canisters are opened in order of their tick, and then from A to E. | game.stet, turns.stet |
-| Rivals infer only from canisters that they opened. | A clerk's notebook has only the canisters that they opened, with the cards and signatures that each had then. If two games have the same tubes, and a rival began with as many loops and has seen and done the same in both, they make the same move. | game.stet, notebook.stet, office.stet |
-| A rival never stops the game. | A rival with a canister open always finds a legal move, and making it can't panic or hang. | rivals.stet, office.stet |
-| The game ends when the canisters are empty. | It's over just when every card is in a collection, which is after fifty turns. Nobody is sent an empty canister, every legal move is accepted, and an illegal one changes nothing. | game.stet |
-| Each desk has three tubes and a loop. | The tubes go to three different clerks and take 1 to 5 ticks, from quickest to slowest. The loop comes back in 7 to 9. Each desk is fed by three others. | network.stet |
-| Nobody uses more loops than they're allowed. | Nobody uses their loop more often than they were allowed when the game began, and nobody is refused a loop that they have left. A single game allows two. | game.stet, turns.stet |
-| The tubes allow the way back that's found, and no quicker one. | The way that's found begins with the chosen tube, follows the tubes to your desk, and leaves you a parcel once each rival on it has kept one. No other such way is quicker, or as quick and past fewer rivals. The rivals may never choose it. | game.stet, network.stet |
-| "Won't come back" means that it can't. | No way is found just when every way back would empty the canister first, even one that uses a rival's loop or passes a rival twice. | game.stet, network.stet |
-| A crossed-out box can never be filled. | A row's figure is never less than the number that are really in the canisters. However anyone plays, that figure plus the number that you've kept never grows. | supply.stet |
-| A row's figure never rises. | However anyone plays, it never rises. It's only tested that it falls as far as "How to play" says, and that it's the true count when you know what every canister holds. | supply.stet |
-| The shelf's figures tell no secrets. | A figure depends only on your notebook, how full each canister is, and whether that kind's seal counts as gone. That a seal counts as gone whichever rival won it, and for no other reason, is only tested. | supply.stet |
-| The first clerk with three of a kind wins its seal. | A seal is won on the first turn after which anyone has three, by that clerk alone, and is worth 5. | standings.stet |
-| Equal scores share a place. | Each clerk is listed once, best first, and their place is one more than the number who scored higher. | standings.stet |
-| The week's table ranks by merits, and then by points. | Each clerk is listed once, in order of place, with each day's points and their sum. Their merits add up 5, 3, 2, 1 or 0 for each day's place, shared or not. Their place is one more than the number who are ahead of them. The order of clerks who share a place is only tested. | merits.stet |
-| The table counts each finished day once, and nothing else. | It has the scores of each earlier day, and today's just when today has ended. You can go on just when a day before Friday has ended, which leaves the finished days as they were. | week.stet |
-| The first have one loop, and the last three. | A day is dealt in its own office, with the loops that the days before it give. A clerk has one if they lead someone and trail nobody, three if it's the other way round, and otherwise two. Nobody has more than a clerk who's behind them. Each day is an ordinary game, so every rule above holds in it. | merits.stet, week.stet |
-| A saved game has your moves. | A save has just the moves that you made. Restoring any save makes its moves in order, up to the first illegal one, and makes no other for you. It can't panic, and stops at your turn or at the end. That the deal and the rivals' moves come back the same is only tested. | saved.stet |
-| A saved week has your moves on each day. | A save has just the moves that you made on each day. Restoring any save gives each earlier day just its saved moves, and treats the latest as a saved game, with that day's loops. Later days are dropped only after one with an illegal or a missing move, or after Friday. It can't panic. | saved.stet |
+## Saves and links
 
-It's also proved, in app.stet, that the page never saves without first checking whether that would replace an unfinished game or week. The check itself is only tested.
+There is one save, by design, for either a game or a week. It's written in the browser after each of your moves. A reload returns to your turn, or to the latest ending if you haven't gone on, and another tab in the same game or week follows along. A first visit's office is saved at once, so it stays until you choose another. If the storage is full, or holds a save that can't be read, the office is kept in the address instead.
 
-Otherwise the proofs stop at the rules. None covers session.stet, the map or what a view draws, such as the shelf's boxes. They also assume that memory doesn't run out.
+Only your own moves are saved, and a save needn't outlast a retuning of the rivals. After one, an old game or week plays out differently, and goes back without a word to just before the first of your moves that's no longer legal. A saved week resumes just before an illegal move, or one that's missing from an earlier day, without its later days.
 
-Two things are **checked at run time**, with a panic if they fail: that each move in a replay is legal, and that the day you go on from was played with the right loops.
+The office's number in the toolbar copies a link to the same tubes and deal, and "Week 5 · Tuesday" copies `/?week=5`. That opens your saved week if it's week 5, and otherwise its Monday. A bad number is ignored, and a good week beats an office in the same address. "New game" and an office's link always give a single game, even in an office that your saved week is in. Opening a link leaves the save alone.
 
-These are **only tested**, on drawn games unless it says otherwise:
+A game is unfinished from your first move until it ends, and a week until Friday ends, between days too. You're asked before "New game" or "New week" leaves one, and before a move in another office or a new game replaces its save, whichever tab that's in. "Go to that game" opens the newest save where it was left, and drops the move or new game that raised the question. A reload stays there. For the first second and a half of each such question, "Replace it" is dimmed and does nothing. A press that begins in that time never counts, however long it's held.
 
-- That each canister is dealt ten parcels, and that generating an office ends.
-- That the page starts each new game or day in the office, and with the loops, that the rules above give it. That's tried in a few offices and weeks.
-- What sets and strays score, that a total adds those to the seals, and that a card changes your score by what it says.
-- That the search for a way back ends, and that its ticks match the soonest return that legal moves can make.
-- That the clues have every card that went missing between two visits, that they name the right clerks, and that what a notebook is certain of is true.
-- The rivals' balance and all four of their habits, on a few dozen fixed games. When they have the choice, Wren follows hers at least nine times in ten, and Otto his at least seven.
-- That a replay passes through the same states as its game, and that a save comes back from JSON as the very same game or week, rivals and all.
-- That no pipe is drawn over another.
-- That the page plays the rules' game, and hides what you haven't seen. At every step of four games and one day of a week, its text, the parcels that it pictures, its tooltips and its labels and descriptions for screen readers are compared with what follows from your notebook and from watching the office. The dialogs, the toasts, the notices and pointing at each part of the page are tried at a turn or two of office 7. Any text, tooltip or label that's added to the page has to be added to secrets.tests too. A secret that's told only by a color, a position or a sound wouldn't be noticed.
-- That the page saves each move and shows the same after a reload, on ten games, and that its scores, chart and replay match the record, on four.
-- That a whole game can be played by the keys, on four games, and so can the whole of week 5. All of the page's drawn games are from fixed seeds.
-- That a reload shows the same office, with each kind of address and save, and with the storage full.
-- That an unfinished saved game is replaced only if you agree. The page's buttons, pipes and keys are tried at four stages of one game, and so is "Go to that game". They're tried against a saved week too, from a game and from three stages of another week.
-- That "Replace it" takes a press just if it begins once the question is a second and a half old. Presses by finger, mouse, Enter and Space are drawn, of up to 0.8 seconds each, and some are held past the end of the wait.
-- That a refused move's notice is in view and covers or moves no parcel or tube. Each of the three is tried in five windows, at every 25 pixels of scrolling.
-- That the chart shows the replay's turn and the names, and that the page stays still as the turn changes. That's tried with drawn steps at four widths.
-- That a week is unfinished from your first move until Friday ends, that its links and questions are as described, and that going on, reloading, looking at an earlier day or using a second tab changes no finished day on the page. Those tests play weeks 5 and 16 with the owner's figures, and include a tab that was frozen and a storage that's full.
-- That the shelf words each figure and crosses out the right boxes, with the owner's figures for four offices and week 20, and that nothing on it is cut off or overlaps at two turns of office 225, at 1366 by 768 and at 340 pixels wide.
-- That filled, open and crossed-out boxes look different with forced colors, light and dark. test/forced_colors.py reads them from pictures of three shelves, in three windows.
-- That nothing on the Rivals and Canisters pages is cut off or overlaps, at 1366 by 768 and at 340 pixels wide. That's tried at two turns, one of them the wordiest in 300 games. The toolbar, the Week page, a day's ending and the question about a saved week are tried at the same sizes.
-- The rest of what the page shows and does, including how it words and lights a way back, and which is lit after drawn steps of the pointer and the focus. Those tests play offices 1 and 7, and a few others for the ways back, and compare them with figures worked out by hand or given by the owner, so retuning the rivals means working those out again.
+## Keys, notices and screens
 
-Nothing checks how the bell sounds, and the page hasn't been tried with a real screen reader.
+The shortcuts go by the character typed, so the letter keys need a Latin layout. Tab and Enter work on any. A canister's last parcel is kept at once by its own key, and 1 to 4 answer that there's nothing to send.
 
-## The code
+When a move is refused, a notice says why for three seconds, and a screen reader announces it. It appears beside the parcels or the tubes, or at the window's edge if they're out of sight. It covers none of them, and a press goes through it to a pipe on the map. It goes sooner if you make a move or start a game, and "Pick a parcel to keep first" goes as soon as you pick one.
 
-In site/src, rules/ is the game, with its longest proof in rules/proofs, map/ lays out the pipes, session.stet holds the game or week in progress and views/ draws it.
+At a game's end, the chart "Who took what" follows the replay. If it doesn't fit, it scrolls sideways just far enough to show the selected turn, and the clerks' names stay beside their rows. If you scroll it by hand, it stays there until the turn, the day or the window's width changes, or you press Watch.
+
+The map is one picture to a screen reader, so the notebook stands in for it, in text that everyone can see. Its Rivals page gives each rival's number of parcels, and then their tubes, quickest first and the loop last. Its Canisters page says where each canister is due, and in how many ticks. In a high-contrast theme, a filled box on the shelf is solid and an open one is a frame.
+
+## What is proved
+
+These hold for every deal and any moves. The files are in site/src/rules.
+
+- **Cards** (game.stet). Every card is in just one canister or one collection. A move takes one card of the chosen kind from the open canister to its clerk, and moves no other. A clerk holds just the cards that the replay's record says they kept.
+- **Arrivals** (game.stet, turns.stet). A canister goes down the tube that was chosen, which is one of that clerk's own, and is next opened at its end after exactly its ticks. Canisters are opened in the order of their ticks and letters.
+- **Moves and the end** (game.stet). Every legal move is accepted, an illegal one changes nothing, and nobody is sent an empty canister. A game is over just when every card is in a collection, which is after fifty turns.
+- **Tubes and loops** (network.stet, game.stet). Each desk has the tubes and the loop described above, and feeds and is fed by three other desks. Nobody uses more loops than they began with, or is refused one that they have left. An ordinary deal gives each clerk two.
+- **Rivals** (notebook.stet, office.stet, rivals.stet). A clerk's notebook has only the canisters that they opened, as each was then. A rival who has seen and done the same in two games, with the same tubes and loops, makes the same move in both. A rival always finds a legal move, and making it can't panic or hang.
+- **Ways back** (game.stet, network.stet). The way that's found begins with the chosen tube, follows the tubes to your desk and leaves you a parcel. No other such way is quicker, or as quick and past fewer rivals. None is found just when none exists, even by a rival's loop or past one rival twice.
+- **The shelf** (supply.stet). A row's figure is never less than the number that are really left, and it never rises. Nor does that figure plus the number that you've kept, so a crossed-out box can never be filled. A figure depends only on your notebook, how full each canister is, and whether that kind's seal counts as gone.
+- **Seals and places** (standings.stet). A seal goes to the first clerk with three, and to nobody else, and is worth 5. The results list each clerk once, best first, in a place that's one more than the number who scored higher.
+- **The week** (merits.stet, week.stet). The table's points, merits and places, and each day's office and loops, are as described above. Nobody has more loops than a clerk who's behind them. The table counts each finished day once and nothing else, and you can go on just when a day before Friday has ended. Each day is an ordinary game, so all of the above holds in it.
+- **Saves** (saved.stet). A save has just the moves that you made on each day. Restoring any save makes its moves in order, up to the first illegal one, and makes no other for you. It gives the latest day its loops, stops at your turn or at the end, and can't panic. It drops later days only after one with an illegal or a missing move, or after Friday.
+
+It's also proved, in site/src/app.stet, that the page never saves without first checking whether that would replace an unfinished game or week. The check itself is only tested, and nothing else about the page is proved. All of the proofs assume that memory doesn't run out.
+
+Two things are checked at run time, with a panic if they fail. Each move in a replay has to be legal, and the day that you go on from has to have been played with the right loops.
+
+## What is only tested
+
+These parts of the rules are tested, mostly on generated games.
+
+- Each canister is dealt ten parcels, generating an office ends, and so does the search for a way back. No pipe is drawn over another.
+- Sets and strays score as described, a total adds them to the seals, and a parcel changes your score by what it says. Clerks who are level in the week's table are in the right order.
+- A notebook's clues are complete and name the right clerks, and what it's certain of is true.
+- The shelf's figures fall as far as described, and are the true counts when you know what every canister holds. A seal counts as gone whichever rival won it, and for no other reason.
+- A replay passes through the same states as its game, and a save comes back as the very same game or week, with its deal and its rivals' moves.
+- The rivals are balanced, and follow their habits, in a few dozen fixed games. Given the choice, Wren follows hers at least nine times in ten, and Otto his at least seven.
+
+The page is tested on a few fixed games and weeks, so retuning the rivals means working out many of the expected figures again.
+
+- It starts each game in the right office with the right loops, and shows the rules' hands, ways back, shelf, scores, chart and replay. A whole game or week can be played by the keys.
+- It shows nothing that you may not know. Its text, pictured parcels, tooltips and labels are compared with a model at every step of five games. A secret that's told only by a color, a position or a sound wouldn't be noticed.
+- Saves, links and the questions before replacing a save work as described, with several tabs, a frozen tab, full storage and a refused clipboard.
+- Nothing on the shelf, the Canisters, Rivals and Week pages or a day's ending is cut off or overlaps, at 1366 and 340 pixels wide. The notices and the chart behave as described in several windows, and the shelf's boxes can be told apart in high-contrast themes.
+
+Stet's pages are experimental. This one has only been tried in Chromium, and never with a real phone or screen reader. Nothing checks how the bell sounds.
+
+## Working on the code
+
+    stet prove           # proves the claims
+    stet test --scripts  # runs the tests, which need Chromium and Python
+    stet release         # writes site/dist, to be served at the top of a site
+
+In site/src, rules/ is the game, and has no vars or views. The pipes are laid out in map/, and the page is drawn in views/. Five files run it between them.
+
+- session.stet holds the game or week on the screen.
+- clock.stet plays out the rivals' turns.
+- choice.stet tracks the picked parcel and the lit tube.
+- saving.stet guards the save.
+- links.stet reads and writes addresses.
+
+Each subject has a .tests file, and the players, saves and helpers that they share are in testing/. Any text, tooltip or label that's added to the page has to be added to the model in secrets/ too, and secrets.tests says where. The scripts in test/ do what a page test can't.
 
 The page uses Stet's look, icons, data table, dialogs, tabs, toasts, floating panel, tooltips and shortcuts. It leaves out extra/zoomable, since the map always fits its frame, and a double click to zoom would also send a canister down the pipe under it. The shelf is a plain list, since each row is a picture of a set and not cells of data. A refused move's notice isn't a toast, since a toast can't keep clear of the tray as the page scrolls, or be taken back when you pick a parcel.
